@@ -1,0 +1,99 @@
+// A leaflet, and the rules that say where it may be used and whether it may be printed. Each rule
+// is stated once for proofs, in the words of SPEC.md, and the code that tests it is proved to
+// agree.
+import ./requirements { CountryCode, Language, Lines, Name, Requirements, Statement, Translation }
+
+// A leaflet has its own copy of each text, since printed paper doesn't follow later edits.
+pub data Leaflet { paper: Name, capacity: Lines, statements: Map<Name, Map<Language, Translation>> }
+
+// ## Where a leaflet may be used
+
+// The leaflet has all of the country's required statements in all of its required languages, and
+// nothing that it forbids.
+pub spec fn meets(leaflet: Leaflet, requirements: Requirements, code: CountryCode) -> Bool {
+  country = requirements.countries.get(code) else return false
+  has_all_required = every name, statement in requirements.statements {
+    if statement.required_in.has(code) {
+      every language in country.languages {
+        statement.translations.get(language) is some(approved)
+          and leaflet.statements.get(name) is some(translations)
+          and translations.get(language) is some(printed)
+          and printed.text == approved.text
+      }
+    }
+  }
+
+  has_nothing_forbidden = every name, statement in requirements.statements {
+    if statement.forbidden_in.has(code) { not leaflet.statements.has(name) }
+  }
+
+  has_all_required and has_nothing_forbidden
+}
+
+pub fn Leaflet.serves(self, requirements: Requirements, code: CountryCode) -> Bool {
+  claim result == meets(self, requirements, code)
+
+  country = requirements.countries.get(code) else return false
+  for name, statement in requirements.statements {
+    if statement.forbidden_in.has(code) and @statements.has(name) { return false }
+    if statement.required_in.has(code)
+        and not country.languages.all(language => @prints(name, statement, language)) {
+      return false
+    }
+  }
+
+  true
+}
+
+fn Leaflet.prints(self, name: Name, statement: Statement, language: Language) -> Bool {
+  translations = @statements.get(name) else return false
+  printed = translations.get(language) else return false
+  approved = statement.translations.get(language) else return false
+  printed.text == approved.text
+}
+
+// ## Whether a leaflet may be printed
+
+pub spec fn total_lines(leaflet: Leaflet) -> Int {
+  leaflet.statements.values().sum(translations => translations.values().sum(each => each.lines))
+}
+
+pub fn Leaflet.lines(self) -> Int {
+  claim result == total_lines(self)
+
+  var total = 0
+  for _, translations in @statements {
+    for _, translation in translations { total += translation.lines }
+  }
+
+  total
+}
+
+// The leaflet fits a paper that's available, and each of its texts and lengths is the approved one.
+pub spec fn is_printable(leaflet: Leaflet, requirements: Requirements) -> Bool {
+  paper = requirements.papers.get(leaflet.paper) else return false
+  is_all_approved = every name, translations in leaflet.statements {
+    requirements.statements.get(name) is some(statement)
+      and every language, printed in translations {
+        statement.translations.get(language) is some(approved) and approved == printed
+      }
+  }
+
+  is_all_approved and leaflet.capacity == paper.capacity and total_lines(leaflet) <= paper.capacity
+}
+
+pub fn Leaflet.can_be_printed(self, requirements: Requirements) -> Bool {
+  claim result == is_printable(self, requirements)
+
+  paper = requirements.papers.get(@paper) else return false
+  if @capacity != paper.capacity or @lines() > @capacity { return false }
+  for name, translations in @statements {
+    statement = requirements.statements.get(name) else return false
+    for language, printed in translations {
+      approved = statement.translations.get(language) else return false
+      if approved != printed { return false }
+    }
+  }
+
+  true
+}

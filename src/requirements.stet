@@ -1,0 +1,37 @@
+// What the regulatory writers supply for a device.
+
+// Each kind of name has one spelling, so that a ban in "US" can't be missed by a rule about "us".
+pub type CountryCode = Text
+  where it.size == 2 and it.bytes.all(c => c is 'A'..='Z'), "must be two capital letters"
+
+pub type Language = Text
+  where is_slug(it) and it.size <= 35, "must be a language tag in lower case, such as de or pt-br"
+
+// The name of a statement or a paper.
+pub type Name = Text
+  where is_slug(it) and it.size <= 64, "must be 1 to 64 lower-case letters, digits and hyphens"
+
+fn is_slug(text: Str) -> Bool {
+  not text.is_empty() and text.bytes.all(c => c is 'a'..='z' | '0'..='9' | '-')
+}
+
+pub type Lines = Int where 1 <= it <= 100_000
+pub type Wording = Text where not it.is_blank(), "can't be blank"
+
+// A statement's approved wording in one language, and how many lines it takes in print.
+pub data Translation { text: Wording, lines: Lines }
+
+pub data Statement {
+  translations: Map<Language, Translation>,
+  required_in: List<CountryCode>,
+  forbidden_in: List<CountryCode>,
+}
+
+pub data Country { languages: List<Language> }
+pub data Paper { capacity: Lines }
+
+pub data Requirements {
+  papers: Map<Name, Paper> = Map(),
+  countries: Map<CountryCode, Country> = Map(),
+  statements: Map<Name, Statement> = Map(),
+}

@@ -1,0 +1,58 @@
+// Requirements and leaflets that several modules' tests start from.
+import ./leaflet { Leaflet }
+import ./requirements { Country, Language, Name, Paper, Requirements, Statement, Translation }
+
+// Every text takes ten lines. Germany, France and Switzerland can share a leaflet of 40 lines, and
+// the United States can't join them, because it forbids the CE mark.
+pub fn pump() -> Requirements {
+  var requirements = Requirements {}
+  requirements.papers["large"] = Paper { capacity: 60 }
+  requirements.papers["small"] = Paper { capacity: 20 }
+  requirements.countries["CH"] = Country { languages: ["de", "fr"] }
+  requirements.countries["DE"] = Country { languages: ["de"] }
+  requirements.countries["FR"] = Country { languages: ["fr"] }
+  requirements.countries["US"] = Country { languages: ["en"] }
+  requirements.statements["ce-mark"] = Statement {
+    translations: translated("ce-mark", ["de", "fr"]),
+    required_in: ["CH", "DE", "FR"],
+    forbidden_in: ["US"],
+  }
+
+  requirements.statements["latex"] = Statement {
+    translations: translated("latex", ["de", "en", "fr"]),
+    required_in: ["CH", "DE", "FR", "US"],
+    forbidden_in: [],
+  }
+
+  requirements
+}
+
+pub fn translated(name: Name, languages: [Language]) -> Map<Language, Translation> {
+  var translations = Map<Language, Translation>()
+  for language in languages {
+    translations[language] = Translation { text: "{name} in {language}", lines: 10 }
+  }
+
+  translations
+}
+
+// A leaflet on large paper, with each of these statements in each of these languages.
+pub fn printed(names: [Name], languages: [Language]) -> Leaflet {
+  var leaflet = Leaflet { paper: "large", capacity: 60, statements: Map() }
+  for name in names { leaflet.statements[name] = translated(name, languages) }
+  leaflet
+}
+
+pub fn european() -> Leaflet { printed(["ce-mark", "latex"], ["de", "fr"]) }
+
+// The pump's requirements, after an edit to one statement.
+pub fn pump_with(name: Name, change: fn(edit Statement)) -> Requirements {
+  var requirements = pump()
+  edit statement = requirements.statements.get(name) else panic("the pump has no such statement")
+  change(edit statement)
+  requirements
+}
+
+pub fn pump_with_new_french() -> Requirements {
+  pump_with("latex", latex => latex.translations["fr"] = Translation { text: "nouveau", lines: 10 })
+}
