@@ -25,13 +25,21 @@ pub data Statement {
   translations: Map<Language, Translation>,
   required_in: List<CountryCode>,
   forbidden_in: List<CountryCode>,
-}
+} where not required_in.any(code => forbidden_in.has(code))
 
-pub data Country { languages: List<Language> }
+pub type Languages = List<Language>
+  where 1 <= it.size <= 30 and Set.of(it).size == it.size, "must list 1 to 30 different languages"
+
+pub data Country { languages: Languages }
 pub data Paper { capacity: Lines }
 
 pub data Requirements {
   papers: Map<Name, Paper> = Map(),
   countries: Map<CountryCode, Country> = Map(),
   statements: Map<Name, Statement> = Map(),
+}
+
+// Returns 0 if there's no paper.
+pub fn Requirements.largest_capacity(self) -> Int {
+  @papers.map((_, paper) => Int(paper.capacity)).max() else 0
 }

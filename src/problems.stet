@@ -1,0 +1,55 @@
+// Why a set of requirements can't be printed yet, in terms that a writer can act on.
+import json { Json }
+import ./requirements { Country, CountryCode, Language, Name, Requirements }
+
+pub type Problem =
+  | no_paper
+  | nothing_required(NothingRequired)
+  | missing_translation(MissingTranslation)
+  | too_long(TooLong)
+
+pub data NothingRequired { country: CountryCode }
+pub data MissingTranslation { country: CountryCode, statement: Name, language: Language }
+pub data TooLong { country: CountryCode, lines: Int, capacity: Int }
+pub Problem is Json { tag = :member("problem") }
+
+const max_listed = 200
+
+// Returns an empty list if each country could at least have a leaflet of its own.
+pub fn find(requirements: Requirements) -> List<Problem> {
+  if requirements.papers.is_empty() { return [:no_paper] }
+  var problems = List<Problem>()
+  for code, country in requirements.countries {
+    problems.append(of_country(requirements, code, country))
+    if problems.size >= max_listed { break }
+  }
+
+  problems.truncate(max_listed)
+  problems
+}
+
+fn of_country(requirements: Requirements, code: CountryCode, country: Country) -> List<Problem> {
+  var problems = List<Problem>(), lines = 0
+  for name, statement in requirements.statements {
+    if not statement.required_in.has(code) { continue }
+    for language in country.languages {
+      if statement.translations.get(language) is some(translation) {
+        lines += translation.lines
+      } else {
+        missing = MissingTranslation { country: code, statement: name, language }
+        problems.push(:missing_translation(missing))
+      }
+    }
+  }
+
+  capacity = requirements.largest_capacity()
+  if lines > capacity {
+    problems.push(:too_long(TooLong { country: code, lines, capacity }))
+  }
+
+  if lines == 0 and problems.is_empty() {
+    problems.push(:nothing_required(NothingRequired { country: code }))
+  }
+
+  problems
+}
