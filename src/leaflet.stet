@@ -1,10 +1,16 @@
 // A leaflet, and the rules that say where it may be used and whether it may be printed. Each rule
 // is stated once for proofs, in the words of SPEC.md, and the code that tests it is proved to
 // agree.
-import ./requirements { CountryCode, Language, Lines, Name, Requirements, Statement, Translation }
+import ./requirements {
+  CountryCode, Language, Lines, Name, Requirements, Statement, Translation, weight_of,
+}
 
 // A leaflet has its own copy of each text, since printed paper doesn't follow later edits.
 pub data Leaflet { paper: Name, capacity: Lines, statements: Map<Name, Map<Language, Translation>> }
+
+pub fn Leaflet.weight(self) -> Int {
+  @statements.map((_, translations) => weight_of(translations)).sum()
+}
 
 // ## Where a leaflet may be used
 

@@ -7,6 +7,7 @@ pub type Problem =
   | nothing_required(NothingRequired)
   | missing_translation(MissingTranslation)
   | too_long(TooLong)
+  | set_too_large
 
 pub data NothingRequired { country: CountryCode }
 pub data MissingTranslation { country: CountryCode, statement: Name, language: Language }

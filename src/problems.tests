@@ -1,5 +1,5 @@
 import ./requirements { Paper, Statement }
-import ./samples { pump }
+import ./samples { codes, pump }
 
 test "finished requirements have no problems" { expect find(pump()).is_empty() }
 
@@ -30,7 +30,7 @@ test "a country that requires nothing is unfinished" {
 
 test "only the first 200 problems are listed" {
   var requirements = pump()
-  untranslated = Statement { translations: Map(), required_in: ["CH"], forbidden_in: [] }
+  untranslated = Statement { translations: Map(), required_in: codes(["CH"]), forbidden_in: Set() }
   for number in 0..150 { requirements.statements["new-{number}"] = untranslated }
   expect find(requirements).size == 200
 }

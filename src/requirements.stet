@@ -23,9 +23,9 @@ pub data Translation { text: Wording, lines: Lines }
 
 pub data Statement {
   translations: Map<Language, Translation>,
-  required_in: List<CountryCode>,
-  forbidden_in: List<CountryCode>,
-} where not required_in.any(code => forbidden_in.has(code))
+  required_in: Set<CountryCode>,
+  forbidden_in: Set<CountryCode>,
+} where not required_in.has_any(forbidden_in)
 
 pub type Languages = List<Language>
   where 1 <= it.size <= 30 and Set.of(it).size == it.size, "must list 1 to 30 different languages"
@@ -42,4 +42,13 @@ pub data Requirements {
 // Returns 0 if there's no paper.
 pub fn Requirements.largest_capacity(self) -> Int {
   @papers.map((_, paper) => Int(paper.capacity)).max() else 0
+}
+
+pub fn Requirements.needs_language(self, code: CountryCode, language: Language) -> Bool {
+  @countries.get(code) is some(country) and country.languages.has(language)
+}
+
+// Roughly how many bytes these take to store, which is what the quotas on text count.
+pub fn weight_of(translations: Map<Language, Translation>) -> Int {
+  translations.map((_, translation) => translation.text.size + 100).sum()
 }

@@ -1,6 +1,8 @@
 // Requirements and leaflets that several modules' tests start from.
 import ./leaflet { Leaflet }
-import ./requirements { Country, Language, Name, Paper, Requirements, Statement, Translation }
+import ./requirements {
+  Country, CountryCode, Language, Name, Paper, Requirements, Statement, Translation,
+}
 
 // Every text takes ten lines. Germany, France and Switzerland can share a leaflet of 40 lines, and
 // the United States can't join them, because it forbids the CE mark.
@@ -14,18 +16,20 @@ pub fn pump() -> Requirements {
   requirements.countries["US"] = Country { languages: ["en"] }
   requirements.statements["ce-mark"] = Statement {
     translations: translated("ce-mark", ["de", "fr"]),
-    required_in: ["CH", "DE", "FR"],
-    forbidden_in: ["US"],
+    required_in: codes(["CH", "DE", "FR"]),
+    forbidden_in: codes(["US"]),
   }
 
   requirements.statements["latex"] = Statement {
     translations: translated("latex", ["de", "en", "fr"]),
-    required_in: ["CH", "DE", "FR", "US"],
-    forbidden_in: [],
+    required_in: codes(["CH", "DE", "FR", "US"]),
+    forbidden_in: Set(),
   }
 
   requirements
 }
+
+pub fn codes(listed: [CountryCode]) -> Set<CountryCode> { Set.of(listed) }
 
 pub fn translated(name: Name, languages: [Language]) -> Map<Language, Translation> {
   var translations = Map<Language, Translation>()

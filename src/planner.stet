@@ -1,0 +1,164 @@
+// Chooses each country's leaflet. Countries that a leaflet in stock still serves keep to the stock,
+// and the others share as few new leaflets as possible.
+import ./leaflet { Leaflet, is_printable, meets }
+import ./packing { Puzzle }
+import ./problems { Problem }
+import ./requirements { CountryCode, Language, Name, Requirements, Statement, Translation }
+
+pub data Assignment { leaflet: Leaflet, countries: List<CountryCode> }
+
+// `is_fewest` says that no plan has fewer new leaflets. If it's false, that isn't known.
+pub data Plan { assignments: List<Assignment>, is_fewest: Bool }
+
+pub data Blocked { problems: List<Problem> }
+
+// Leaflets repeat each other's texts, so a set can be far larger than its requirements.
+const max_set_bytes = 16_000_000
+
+// Where several leaflets in `stock` would do equally well, the earliest is used.
+pub fn plan(requirements: Requirements, stock: [Leaflet], max_bytes: Int = max_set_bytes) -> Plan {
+  claim if succeeds { is_sound(result.assignments, requirements, stock) }
+
+  found = problems.find(requirements)
+  if not found.is_empty() { fail Blocked { problems: found } }
+
+  var assignments = assign_stock(requirements, stock)
+  unserved = requirements.countries.keys()
+    .filter(code => not assignments.any(stocked => stocked.countries.has(code)))
+
+  packed = packing.pack(puzzle_for(requirements, unserved))
+  var bytes = assignments.sum(stocked => stocked.leaflet.weight())
+  for group in packed.groups {
+    if bytes > max_bytes { break }
+    countries = group.map(at => copy unserved[at])
+    leaflet = compose(requirements, countries)
+    bytes += leaflet.weight()
+    assignments.push(Assignment { leaflet, countries })
+  }
+
+  if bytes > max_bytes { fail Blocked { problems: [:set_too_large] } }
+  assignments.sort_by(assignment => assignment.countries[..])
+  if not passes_check(assignments, requirements, stock) { panic("the plan breaks a rule") }
+  Plan { assignments, is_fewest: packed.is_fewest }
+}
+
+// ## The rules of a plan
+// The steps further down only propose a plan, and this check decides.
+
+pub spec fn is_sound(
+  assignments: [Assignment],
+  requirements: Requirements,
+  stock: [Leaflet],
+) -> Bool {
+  each_has_one = every code, _ in requirements.countries {
+    assignments.count(assignment => assignment.countries.has(code)) == 1
+  }
+
+  each_is_right = every assignment in assignments {
+    is_printable(assignment.leaflet, requirements)
+      and every code in assignment.countries { meets(assignment.leaflet, requirements, code) }
+  }
+
+  stock_comes_first = every assignment in assignments {
+    stock.has(assignment.leaflet) or every stocked in stock {
+      not is_printable(stocked, requirements)
+        or every code in assignment.countries { not meets(stocked, requirements, code) }
+    }
+  }
+
+  each_has_one and each_is_right and stock_comes_first
+}
+
+fn passes_check(assignments: [Assignment], requirements: Requirements, stock: [Leaflet]) -> Bool {
+  claim result == is_sound(assignments, requirements, stock)
+
+  for code, _ in requirements.countries {
+    if assignments.count(assignment => assignment.countries.has(code)) != 1 { return false }
+  }
+
+  for assignment in assignments {
+    Assignment { leaflet, countries } = assignment
+    if not leaflet.can_be_printed(requirements) { return false }
+    if not countries.all(code => leaflet.serves(requirements, code)) { return false }
+    if stock.has(leaflet) { continue }
+    for stocked in stock {
+      serves_one = countries.any(code => stocked.serves(requirements, code))
+      if serves_one and stocked.can_be_printed(requirements) { return false }
+    }
+  }
+
+  true
+}
+
+// ## Leaflets in stock
+
+// Repeatedly takes the leaflet that serves the most countries that have none yet. Stock that can't
+// be printed again is left out of the set, though it may still be used up.
+fn assign_stock(requirements: Requirements, stock: [Leaflet]) -> List<Assignment> {
+  codes = requirements.countries.keys()
+  var assignments = List<Assignment>()
+  var candidates = stock.filter(leaflet => leaflet.can_be_printed(requirements)).map(leaflet => {
+    Assignment { leaflet, countries: codes.filter(code => leaflet.serves(requirements, code)) }
+  })
+
+  loop {
+    candidates.retain(candidate => not candidate.countries.is_empty())
+    widest = candidates.find_min_by(candidate => -candidate.countries.size) else return assignments
+    chosen = candidates.remove(widest)
+    for edit other in candidates {
+      other.countries.retain(code => not chosen.countries.has(code))
+    }
+
+    assignments.push(chosen)
+  }
+}
+
+// ## New leaflets
+
+// Numbers these countries and the passages that they need.
+fn puzzle_for(requirements: Requirements, codes: [CountryCode]) -> Puzzle {
+  var lengths = List<Int>(), needs = List.filled(codes.size, List<Size>())
+  var clashes = List.filled(codes.size, Set<Size>())
+  for _, statement in requirements.statements {
+    requiring = positions(codes, statement.required_in)
+    for language, translation in statement.translations {
+      for country in requiring {
+        if requirements.needs_language(codes[country], language) {
+          needs[country].push(lengths.size)
+        }
+      }
+
+      lengths.push(translation.lines)
+    }
+
+    for forbidding in positions(codes, statement.forbidden_in) {
+      clashes[forbidding].extend(requiring)
+      for country in requiring { clashes[country].add(forbidding) }
+    }
+  }
+
+  capacity = requirements.largest_capacity()
+  Puzzle { capacity, lengths, needs, clashes: clashes.map(others => others.keys()) }
+}
+
+fn positions(codes: [CountryCode], wanted: Set<CountryCode>) -> List<Size> {
+  List.filled_by(codes.size, at => Size(at)).filter(at => wanted.has(codes[at]))
+}
+
+// Puts just what these countries need on the smallest paper that holds it.
+fn compose(requirements: Requirements, countries: [CountryCode]) -> Leaflet {
+  var statements = Map<Name, Map<Language, Translation>>(), lines = 0
+  for name, statement in requirements.statements {
+    requiring = countries.filter(code => statement.required_in.has(code))
+    for language, translation in statement.translations {
+      if requiring.any(code => requirements.needs_language(code, language)) {
+        statements.get_or_insert(name, Map())[language] = translation
+        lines += translation.lines
+      }
+    }
+  }
+
+  fitting = requirements.papers.entry_list().filter(paper => paper.value.capacity >= lines)
+  smallest = fitting.min_by(paper => paper.value.capacity) else panic("each group fits some paper")
+  Leaflet { paper: smallest.key, capacity: smallest.value.capacity, statements }
+}
