@@ -1,0 +1,89 @@
+// What may be done with leaflets that are already printed.
+import ./leaflet { Leaflet, meets }
+import ./requirements { CountryCode, Language, Name, Requirements }
+
+pub type Copies = Int where 1 <= it <= 1_000_000_000
+
+// The printed copies of one leaflet.
+pub data Batch { id: Text, leaflet: Leaflet, copies: Copies }
+
+// ## At a revision
+
+// A leaflet that's kept is part of the new set. One that's used up isn't, but is still right
+// somewhere.
+pub type Action = keep | use_up | discard
+
+pub data Disposition {
+  leaflet_id: Text,
+  copies: Copies,
+  action: Action,
+  usable_in: List<CountryCode>,
+}
+
+pub fn dispose(batch: Batch, requirements: Requirements, ids_in_set: [Text]) -> Disposition {
+  claim result.leaflet_id == batch.id and result.copies == batch.copies
+  claim every code: CountryCode {
+    result.usable_in.has(code) == meets(batch.leaflet, requirements, code)
+  }
+
+  claim (result.action is :discard) == result.usable_in.is_empty()
+
+  usable_in = requirements.countries.keys().filter(code => batch.leaflet.serves(requirements, code))
+  action = action_for(not usable_in.is_empty(), ids_in_set.has(batch.id))
+  Disposition { leaflet_id: batch.id, copies: batch.copies, action, usable_in }
+}
+
+table action_for(is_usable: Bool, is_in_set: Bool) -> Action {
+  false | _     => :discard
+  true  | true  => :keep
+  true  | false => :use_up
+}
+
+// ## Between revisions
+
+// The requirements as they were last released, and as the writers have them now.
+pub data Current { released: Requirements, latest: Requirements }
+
+pub type Status = usable | on_hold | unusable
+
+pub fn status(leaflet: Leaflet, current: Current, code: CountryCode) -> Status {
+  claim (result is :usable)
+    == (meets(leaflet, current.released, code) and meets(leaflet, current.latest, code))
+
+  // An edit that no approver has seen can't condemn a leaflet.
+  claim (result is :unusable) == not meets(leaflet, current.released, code)
+
+  if not leaflet.serves(current.released, code) { return :unusable }
+  if leaflet.serves(current.latest, code) { :usable } else { :on_hold }
+}
+
+// ## The harm that must never happen
+// These don't mention `meets`, so they would notice a mistake in it.
+
+pub proof fn a_banned_statement_is_never_shipped(
+  leaflet: Leaflet,
+  current: Current,
+  code: CountryCode,
+  name: Name,
+) {
+  require current.latest.statements.get(name) is some(statement)
+    and statement.forbidden_in.has(code)
+  require leaflet.statements.has(name)
+  claim status(leaflet, current, code) is not :usable
+}
+
+pub proof fn a_patient_can_read_each_warning(
+  leaflet: Leaflet,
+  current: Current,
+  code: CountryCode,
+  name: Name,
+  language: Language,
+) {
+  require current.latest.needs_language(code, language)
+  require status(leaflet, current, code) is :usable
+  claim if current.latest.statements.get(name) is some(warning) and warning.required_in.has(code) {
+    leaflet.statements.get(name) is some(translations)
+      and translations.get(language) is some(printed)
+      and warning.translations.get(language)?.text == printed.text
+  }
+}

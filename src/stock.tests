@@ -1,0 +1,29 @@
+import ./samples { european, printed, pump, pump_with, pump_with_new_french }
+
+fn judged(leaflet: Leaflet, requirements: Requirements, ids_in_set: [Text]) -> Text {
+  disposition = dispose(Batch { id: "old", leaflet, copies: 500 }, requirements, ids_in_set)
+  "{disposition.action.name}: {disposition.usable_in.join(" ")}"
+}
+
+test "stock is kept, used up where it's still right, or discarded" {
+  french = printed(["ce-mark", "latex"], ["fr"])
+  expect judged(european(), pump(), ["old"]) == "keep: CH DE FR"
+  expect judged(european(), pump_with_new_french(), ["new"]) == "use_up: DE"
+  expect judged(french, pump_with_new_french(), ["new"]) == "discard: "
+}
+
+test "stock can be used up after its paper is withdrawn" {
+  expect judged(Leaflet { ..european(), paper: "folio" }, pump(), ["new"]) == "use_up: CH DE FR"
+}
+
+test "a new ban holds stock at once, and lifting one frees nothing until it's released" {
+  banned = pump_with("ce-mark", mark => {
+    mark.required_in.swap_remove("CH")
+    mark.forbidden_in.add("CH")
+  })
+
+  expect status(european(), Current { released: pump(), latest: banned }, "DE") == :usable
+  expect status(european(), Current { released: pump(), latest: banned }, "CH") == :on_hold
+  expect status(european(), Current { released: banned, latest: banned }, "CH") == :unusable
+  expect status(european(), Current { released: banned, latest: pump() }, "CH") == :unusable
+}
