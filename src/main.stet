@@ -8,10 +8,16 @@ import server/auth
 import server/config
 import server/http
 import server/members
+import server/private_rows
 import server/saved_state
+import ./access
 import ./routes/accounts
 import ./routes/devices
 import ./state { database }
+
+// A device's rows can only be read for a member of its team. That takes this claim and those on the
+// two functions that it names.
+claim never uses private_rows.read_as except [access.viewer_for, access.editor_for]
 
 fn add_routes(edit router: http.Router<Text>) {
   accounts.add_routes(edit router)

@@ -1,4 +1,8 @@
 // These tests run the real server on a simulated network, disk and clock.
+import json
+import tasks
+import server/access_test { Customer }
+import server/request_search
 import server/scenarios { TestClient, anonymous, as_user }
 
 fn with_server(scene: fn()) { scenarios.run(main, scene) }
@@ -14,4 +18,87 @@ test "a device needs a name and someone who is signed in" with scenarios {
     expect ann.post("/devices", `{"name":" "}`).status() == 400
     expect anonymous().post("/devices", `{"name":"Pump"}`).status() == 401
   })
+}
+
+// `path` is the device's own, and the distributor is Germany's.
+data Team {
+  path: Text,
+  manager: TestClient,
+  writer: TestClient,
+  approver: TestClient,
+  distributor: TestClient,
+}
+
+fn new_team(name: Str) -> Team {
+  manager = sign_up(name)
+  id = manager.post("/devices", json.object().put("name", "{name}'s pump").finish()).text_at("id")
+  path = "/devices/{id}"
+  Team {
+    path,
+    manager,
+    writer: hire(manager, path, "{name}-writer", `{"role":"writer"}`),
+    approver: hire(manager, path, "{name}-approver", `{"role":"approver"}`),
+    distributor: hire(manager, path, "{name}-de", `{"role":"distributor","countries":["DE"]}`),
+  }
+}
+
+fn hire(manager: TestClient, path: Str, name: Str, seat: Str) -> TestClient {
+  member = sign_up(name)
+  expect manager.put("{path}/team/{name}", seat).status() == 204
+  member
+}
+
+test "a manager chooses the team" with scenarios {
+  with_server(() => {
+    Team { path, manager, writer, distributor, .. } = new_team("ann")
+    expect writer.get("{path}/team").int_at("team.size") == 4
+    expect distributor.get("/devices").text_at("devices.0.countries.0") == "DE"
+    expect distributor.get("{path}/team").status() == 403
+    expect writer.put("{path}/team/ann-writer", `{"role":"approver"}`).status() == 403
+    expect manager.put("{path}/team/nobody", `{"role":"writer"}`).status() == 404
+    expect manager.put("{path}/team/ann-de", `{"role":"distributor"}`).status() == 400
+    expect manager.put("{path}/team/ann", `{"role":"writer"}`).status() == 409
+
+    expect manager.delete("{path}/team/ann-writer").status() == 204
+    expect writer.get("{path}/team").status() == 404
+    expect writer.get("/devices").int_at("devices.size") == 0
+  })
+}
+
+test "two managers who remove each other at once leave one" with scenarios {
+  with_server(() => {
+    Team { path, manager, .. } = new_team("ann")
+    rivals = [(manager, "bo"), (hire(manager, path, "bo", `{"role":"manager"}`), "ann")]
+    statuses = simulate(only: [], () => {
+      tasks.map_index(2, at => rivals[at].0.delete("{path}/team/{rivals[at].1}").status())
+    })
+
+    expect statuses.sorted() == [204, 404]
+  })
+}
+
+// ## Every route
+// These tests find each route by themselves, and copy the requests that the set-up sends.
+
+fn set_up_customer(name: Str) -> Customer {
+  Team { path, manager, writer, approver, distributor } = new_team(name)
+  spare = hire(manager, path, "{name}-spare", `{"role":"manager"}`)
+  Customer {
+    people: [manager, writer, approver, distributor],
+    refused: [(distributor, "/devices/:device/*")],
+    leavers: [(spare, manager.new_request("DELETE", "{path}/team/{name}-spare", ""))],
+  }
+}
+
+test "each route keeps teams apart" with scenarios {
+  set_time_limit(10m)
+
+  // An account belongs to no one team, since a distributor may work for several makers.
+  access_test.run(with_server, set_up_customer, [
+    :shared_input("PUT /devices/:device/team/:name", "name"),
+  ])
+}
+
+test "no sequence of requests breaks a rule or panics" (seed: request_search.Seed) with scenarios {
+  request_search.run(with_server, seed, set_up_customer)
 }

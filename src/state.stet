@@ -1,21 +1,102 @@
 // The stored data, and the rules that every change to it has to follow.
-import server/private_rows { Private }
+import server/private_rows { Private, Reader }
 import server/saved_state { Tx }
 import server/store
+import ./requirements { CountryCode }
 
 pub type DeviceName = Text
   where not it.is_blank() and it.char_count() <= 200, "must have 1 to 200 characters"
 
-pub data Device { name: DeviceName }
+pub data Device { name: DeviceName, created_by: Text }
+pub data DeviceIndexes { creator: store.Index<Text> }
+
+pub DeviceIndexes is store.Indexes<Text, Private<Device>> {
+  fn add_keys(edit self, _id: Text, stored: Private<Device>) {
+    @creator.add(stored.read_for_index(@creator).created_by)
+  }
+}
+
+pub type Role = manager | writer | approver | distributor
+
+// A member's place on a device's team. Only a distributor has countries.
+pub data Seat { role: Role, countries: Set<CountryCode> = Set() }
+data SeatIndexes { member: store.Index<Text> }
+
+SeatIndexes is store.Indexes<(Text, Text), Seat> {
+  fn add_keys(edit self, key: (Text, Text), _seat: Seat) { @member.add(key.1) }
+}
 
 // Every key begins with a device's id, and that device is the owner of each `Private` row.
-pub type State { pub devices: store.Table<Text, Private<Device>> = store.Table() }
+pub type State {
+  pub devices: store.Table<Text, Private<Device>, store.InMemory, DeviceIndexes> = store.Table(),
+  seats: store.Table<(Text, Text), Seat, store.InMemory, SeatIndexes> = store.Table(),
+}
+
 pub State is store.Tables
 
 pub const database = saved_state.Database<State>.new()
 
+// ## Teams
+
+pub fn State.seat(self, device: Str, member: Str) -> Seat? { @seats.get((device, member)) }
+
+// Each member's id and seat.
+pub fn State.team(self, reader: Reader) -> List<(Text, Seat)> {
+  @seats.all().under(reader.owner).to_list().map((((_, member), seat)) => (copy member, copy seat))
+}
+
+pub fn State.devices_of(self, member: Str) -> List<Text> {
+  @seats.all_with_key(it => it.member, member).keys().map(key => copy key.0)
+}
+
+pub fn State.put_seat(edit self, device: Str, member: Str, take seat: Seat) {
+  @seats.put((device, member), seat)
+}
+
+pub fn State.remove_seat(edit self, device: Str, member: Str) { @seats.remove((device, member)) }
+
+fn State.has_role(self, device: Str, member: Str, role: Role) -> Bool {
+  @seat(device, member) is some(seat) and seat.role == role
+}
+
+// ## Rules
+
 pub State is saved_state.Stored {
   keeps_members = true
 
-  fn rules(_before: State, _after: State, edit _tx: Tx) {}
+  fn rules(before: State, after: State, edit tx: Tx) {
+    // A new table won't compile until it's listed here, as a reminder to give it rules.
+    State { devices: _, seats: _ } = after
+    team_rules(before, after, edit tx)
+  }
+}
+
+fn team_rules(before: State, after: State, edit tx: Tx) {
+  by_manager = after.seats.all_changes(before.seats, ((device, _), _, _) => {
+    before.has_role(device, tx.user_id, :manager) or not before.devices.has(device)
+  })
+
+  kept_by_manager = tx.keeps_rule("only a manager changes a device's team", by_manager)
+  proved require kept_by_manager
+
+  has_manager = after.seats.all_changes(before.seats, ((device, _), _, _) => {
+    after.seats.all().under(device).values().any(seat => seat.role is :manager)
+  })
+
+  tx.guard_rule("a team has a manager", has_manager, message: "A device needs a manager.")
+
+  few_seats = stays_within(after.seats, before.seats, 1_000)
+  tx.guard_rule("seat quota", few_seats, message: "A team can have 1,000 members.")
+
+  few_devices = after.devices.count_by(it => it.creator, tx.user_id) <= 1_000
+  tx.guard_rule("device quota", few_devices, message: "You can create 1,000 devices.")
+}
+
+// Whether each device whose rows changed has at most `limit` of them.
+fn stays_within<K: store.SavedKey, V: Copy + Owned + Equal, By: store.Indexes<(Text, K), V>>(
+  after: store.Table<(Text, K), V, store.InMemory, By>,
+  before: store.Table<(Text, K), V, store.InMemory, By>,
+  limit: Int,
+) -> Bool {
+  after.all_changes(before, ((device, _), _, _) => after.count_under(device) <= limit)
 }

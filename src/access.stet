@@ -1,0 +1,69 @@
+// Who may do what. Handlers look inside rows only through a Viewer, and don't test the caller
+// themselves.
+import error
+import server/http { SignedIn }
+import server/private_rows { Private, Reader }
+import server/saved_state { Tx }
+import ./state { Role, Seat, State }
+
+pub type Action = see_device | see_everything | change_team
+
+table may(role: Role, action: Action) -> Bool {
+  _            | :see_device     => true
+  :distributor | _               => false
+  _            | :see_everything => true
+  :manager     | :change_team    => true
+  _            | _               => false
+}
+
+// A member of one device's team.
+pub check Viewer { reader: Reader, seat: Seat }
+
+// An outsider gets 404, as if the device didn't exist. A member with the wrong role gets 403.
+pub fn viewer_for(state: State, caller: SignedIn<Text>, device: Str, action: Action) -> Viewer {
+  claim if succeeds { state.seat(result.reader.owner, caller.id) == result.seat }
+
+  seat = seat_for(state, caller.id, device, action)
+  Viewer { reader: private_rows.read_as(device), seat }
+}
+
+// The same, inside a change.
+pub fn editor_for(state: State, tx: Tx, device: Str, action: Action) -> Viewer {
+  claim if succeeds { state.seat(result.reader.owner, tx.user_id) == result.seat }
+
+  seat = seat_for(state, tx.user_id, device, action)
+  Viewer { reader: private_rows.read_as(device), seat }
+}
+
+// For a change that reads no private row.
+pub fn permit(state: State, tx: Tx, device: Str, action: Action) {
+  _ = seat_for(state, tx.user_id, device, action)
+}
+
+fn seat_for(state: State, member: Str, device: Str, action: Action) -> Seat {
+  seat = error.found(state.seat(device, member))
+  if not may(seat.role, action) { fail not_allowed() }
+  seat
+}
+
+fn not_allowed() -> error.Error {
+  error.forbidden("Your role doesn't allow that.", code: "not_allowed")
+}
+
+pub data Membership { device_name: Text, seat: Seat }
+
+pub fn Viewer.membership(self, state: State) -> Membership {
+  stored = state.devices.get(@reader.owner) else panic("a seat's device exists")
+  Membership { device_name: @unseal(stored).name, seat: @seat }
+}
+
+pub fn Viewer.team(self, state: State) -> List<(Text, Seat)> {
+  claim if succeeds { @seat.role is not :distributor }
+
+  if not may(@seat.role, :see_everything) { fail not_allowed() }
+  state.team(@reader)
+}
+
+fn Viewer.unseal<T: Copy>(self, stored: Private<T>) -> T {
+  stored.read(@reader) else panic("a row is kept under the id of the device that owns it")
+}

@@ -1,0 +1,47 @@
+// These tests break each rule on purpose. The routes never break most of them, so nothing else
+// would notice if one were weakened.
+
+// The device "pump" has one member in each role, whose id is that role's name.
+fn staffed() -> State {
+  var state = State {}
+  state.devices.insert("pump", Private("pump", Device { name: "Pump", created_by: "manager" }))
+  for role in Role.all { state.put_seat("pump", role.name, Seat { role }) }
+  state
+}
+
+// Lists everyone whom the rules let make this edit.
+fn who_may(change: fn(edit State)) -> Text {
+  before = staffed()
+  var after = copy before
+  change(edit after)
+  allowed = ["manager", "writer", "approver", "distributor", "outsider"].filter(member => {
+    var tx = saved_state.fake_tx(member, Moment.epoch())
+    saved_state.run_rules(before, after, edit tx)
+    tx.broken_rule is none
+  })
+
+  allowed.join(" ")
+}
+
+test "only a manager changes a team, and one has to remain" {
+  expect who_may(state => state.put_seat("pump", "outsider", Seat { role: :manager })) == "manager"
+  expect who_may(state => state.remove_seat("pump", "writer")) == "manager"
+  expect who_may(state => state.remove_seat("pump", "manager")) == ""
+}
+
+test "teams and devices have quotas" {
+  total = each(1_000, 1_001)
+  may_seat = who_may(state => {
+    for number in 4..total { state.put_seat("pump", "{number}", Seat { role: :writer }) }
+  })
+
+  may_create = who_may(state => {
+    device = Device { name: "Pump", created_by: "manager" }
+    for number in 1..total {
+      state.devices.insert("{number}", Private("{number}", device))
+    }
+  })
+
+  expect may_seat.contains("manager") == (total == 1_000)
+  expect may_create.contains("manager") == (total == 1_000)
+}
