@@ -83,6 +83,7 @@ test "two managers who remove each other at once leave one" with scenarios {
 fn set_up_customer(name: Str) -> Customer {
   Team { path, manager, writer, approver, distributor } = new_team(name)
   spare = hire(manager, path, "{name}-spare", `{"role":"manager"}`)
+  _ = hire(manager, path, "{name}-alps", `{"role":"distributor","countries":["CH","FR"]}`)
   Customer {
     people: [manager, writer, approver, distributor],
     refused: [(distributor, "/devices/:device/*")],

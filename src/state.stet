@@ -66,25 +66,25 @@ pub State is saved_state.Stored {
 
   fn rules(before: State, after: State, edit tx: Tx) {
     // A new table won't compile until it's listed here, as a reminder to give it rules.
-    State { devices: _, seats: _ } = after
-    team_rules(before, after, edit tx)
+    State { devices: _, seats } = after
+
+    team_by_manager = seats.all_changes(before.seats, ((device, _), _, _) => {
+      before.has_role(device, tx.user_id, :manager) or not before.devices.has(device)
+    })
+
+    kept_team = tx.keeps_rule("only a manager changes a device's team", team_by_manager)
+    proved require kept_team
+
+    has_manager = seats.all_changes(before.seats, ((device, _), _, _) => {
+      seats.all().under(device).values().any(seat => seat.role is :manager)
+    })
+
+    tx.guard_rule("a team has a manager", has_manager, message: "A device needs a manager.")
+    guard_quotas(before, after, edit tx)
   }
 }
 
-fn team_rules(before: State, after: State, edit tx: Tx) {
-  by_manager = after.seats.all_changes(before.seats, ((device, _), _, _) => {
-    before.has_role(device, tx.user_id, :manager) or not before.devices.has(device)
-  })
-
-  kept_by_manager = tx.keeps_rule("only a manager changes a device's team", by_manager)
-  proved require kept_by_manager
-
-  has_manager = after.seats.all_changes(before.seats, ((device, _), _, _) => {
-    after.seats.all().under(device).values().any(seat => seat.role is :manager)
-  })
-
-  tx.guard_rule("a team has a manager", has_manager, message: "A device needs a manager.")
-
+fn guard_quotas(before: State, after: State, edit tx: Tx) {
   few_seats = stays_within(after.seats, before.seats, 1_000)
   tx.guard_rule("seat quota", few_seats, message: "A team can have 1,000 members.")
 
