@@ -4,16 +4,19 @@ import error
 import server/http { SignedIn }
 import server/private_rows { Private, Reader }
 import server/saved_state { Tx }
+import server/store
+import ./requirements { Requirements }
 import ./state { Role, Seat, State }
 
-pub type Action = see_device | see_everything | change_team
+pub type Action = see_device | see_everything | change_team | change_requirements
 
 table may(role: Role, action: Action) -> Bool {
-  _            | :see_device     => true
-  :distributor | _               => false
-  _            | :see_everything => true
-  :manager     | :change_team    => true
-  _            | _               => false
+  _            | :see_device          => true
+  :distributor | _                    => false
+  _            | :see_everything      => true
+  :manager     | :change_team         => true
+  :writer      | :change_requirements => true
+  _            | _                    => false
 }
 
 // A member of one device's team.
@@ -57,11 +60,44 @@ pub fn Viewer.membership(self, state: State) -> Membership {
   Membership { device_name: @unseal(stored).name, seat: @seat }
 }
 
+// ## What distributors don't see
+
 pub fn Viewer.team(self, state: State) -> List<(Text, Seat)> {
   claim if succeeds { @seat.role is not :distributor }
 
-  if not may(@seat.role, :see_everything) { fail not_allowed() }
+  @refuse_distributor()
   state.team(@reader)
+}
+
+pub fn Viewer.requirements(self, state: State) -> Requirements {
+  claim if succeeds { @seat.role is not :distributor }
+
+  @refuse_distributor()
+  @read_requirements(state)
+}
+
+fn Viewer.refuse_distributor(self) {
+  if not may(@seat.role, :see_everything) { fail not_allowed() }
+}
+
+// ## Reading rows
+
+fn Viewer.read_requirements(self, state: State) -> Requirements {
+  Requirements {
+    papers: @rows_in(state.papers),
+    countries: @rows_in(state.countries),
+    statements: @rows_in(state.statements),
+  }
+}
+
+// The device's rows, by the second part of their keys.
+fn Viewer.rows_in<K: store.SavedKey + Key, T: Copy + Owned>(
+  self,
+  rows: store.Table<(Text, K), Private<T>>,
+) -> Map<K, T> {
+  var found = Map<K, T>()
+  for row in rows.all().under(@reader.owner) { found[row.key().1] = @unseal(row.value()) }
+  found
 }
 
 fn Viewer.unseal<T: Copy>(self, stored: Private<T>) -> T {

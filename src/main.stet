@@ -13,6 +13,7 @@ import server/saved_state
 import ./access
 import ./routes/accounts
 import ./routes/devices
+import ./routes/writing
 import ./state { database }
 
 // A device's rows can only be read for a member of its team. That takes this claim and those on the
@@ -22,6 +23,7 @@ claim never uses private_rows.read_as except [access.viewer_for, access.editor_f
 fn add_routes(edit router: http.Router<Text>) {
   accounts.add_routes(edit router)
   devices.add_routes(edit router)
+  writing.add_routes(edit router)
   router.health("/healthz", () => true)
 }
 

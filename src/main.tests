@@ -4,6 +4,8 @@ import tasks
 import server/access_test { Customer }
 import server/request_search
 import server/scenarios { TestClient, anonymous, as_user }
+import ./requirements { Requirements }
+import ./samples { pump }
 
 fn with_server(scene: fn()) { scenarios.run(main, scene) }
 
@@ -77,11 +79,84 @@ test "two managers who remove each other at once leave one" with scenarios {
   })
 }
 
+// ## Requirements
+
+fn Team.write(self, wanted: Requirements) {
+  for name, paper in wanted.papers { @write_one("papers/{name}", json.encode(paper)) }
+  for code, country in wanted.countries { @write_one("countries/{code}", json.encode(country)) }
+  for name, it in wanted.statements { @write_one("statements/{name}", json.encode(it)) }
+}
+
+fn Team.write_one(self, part: Str, body: Str) {
+  expect @writer.put("{@path}/{part}", body).status() == 204
+}
+
+fn pump_team(name: Str) -> Team {
+  team = new_team(name)
+  team.write(pump())
+  team
+}
+
+test "requirements read back, and bad ones change nothing" with scenarios {
+  with_server(() => {
+    Team { path, writer, approver, .. } = pump_team("ann")
+    for (part, body) in [
+      ("papers/small", `{"capacity":0}`),
+      ("countries/DE", `{"languages":[]}`),
+      ("countries/DE", `{"languages":["de","de"]}`),
+      ("countries/DE", `{"languages":["DE"]}`),
+      ("statements/ce-mark", `{"translations":{},"required_in":[]}`),
+      ("statements/ce-mark", `{"translations":{},"required_in":["US"],"forbidden_in":["US"]}`),
+      ("statements/ce-mark", `{"translations":{},"required_in":[],"forbidden_in":["UK"]}`),
+    ] {
+      expect writer.put("{path}/{part}", body).status() == 400
+    }
+
+    for translation in [
+      `"DE":{"text":"a","lines":1}`,
+      `"de":{"text":" ","lines":1}`,
+      `"de":{"text":"a","lines":0}`,
+    ] {
+      body = `{"required_in":[],"forbidden_in":[],"translations":{` + translation + `}}`
+      expect writer.put("{path}/statements/latex", body).status() == 400
+    }
+
+    expect approver.put("{path}/papers/small", `{"capacity":5}`).status() == 403
+    expect json.decode<Requirements>(approver.get("{path}/requirements").body) == pump()
+  })
+}
+
+test "deleting something never lifts a ban" with scenarios {
+  with_server(() => {
+    Team { path, writer, .. } = pump_team("ann")
+    expect writer.delete("{path}/statements/latex").status() == 204
+    expect writer.delete("{path}/statements/latex").status() == 404
+    expect writer.delete("{path}/statements/ce-mark").text_at("error") == "still_forbidden"
+    expect writer.delete("{path}/countries/US").text_at("error") == "country_in_use"
+
+    lifted = `{"translations":{},"required_in":[],"forbidden_in":[]}`
+    expect writer.put("{path}/statements/ce-mark", lifted).status() == 204
+    expect writer.delete("{path}/countries/US").status() == 204
+    expect writer.delete("{path}/statements/ce-mark").status() == 204
+  })
+}
+
 // ## Every route
 // These tests find each route by themselves, and copy the requests that the set-up sends.
 
 fn set_up_customer(name: Str) -> Customer {
-  Team { path, manager, writer, approver, distributor } = new_team(name)
+  team = pump_team(name)
+  Team { path, manager, writer, approver, distributor } = team
+  maker = `{"translations":{"de":{"text":"By NAME","lines":1}},"required_in":["DE"],"forbidden_in":[]}`.replace(
+    "NAME",
+    name,
+  )
+  team.write_one("statements/maker", maker)
+  for (part, body) in [("countries/JP", `{"languages":["ja"]}`), ("statements/spare", maker[..])] {
+    team.write_one(part, body)
+    expect writer.delete("{path}/{part}").status() == 204
+  }
+
   spare = hire(manager, path, "{name}-spare", `{"role":"manager"}`)
   _ = hire(manager, path, "{name}-alps", `{"role":"distributor","countries":["CH","FR"]}`)
   Customer {

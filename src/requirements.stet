@@ -1,4 +1,5 @@
 // What the regulatory writers supply for a device.
+import json { Json }
 
 // Each kind of name has one spelling, so that a ban in "US" can't be missed by a rule about "us".
 pub type CountryCode = Text
@@ -19,9 +20,9 @@ pub type Lines = Int where 1 <= it <= 100_000
 pub type Wording = Text where not it.is_blank(), "can't be blank"
 
 // A statement's approved wording in one language, and how many lines it takes in print.
-pub data Translation { text: Wording, lines: Lines }
+pub data Translation is Json { text: Wording, lines: Lines }
 
-pub data Statement {
+pub data Statement is Json {
   translations: Map<Language, Translation>,
   required_in: Set<CountryCode>,
   forbidden_in: Set<CountryCode>,
@@ -30,10 +31,10 @@ pub data Statement {
 pub type Languages = List<Language>
   where 1 <= it.size <= 30 and Set.of(it).size == it.size, "must list 1 to 30 different languages"
 
-pub data Country { languages: Languages }
-pub data Paper { capacity: Lines }
+pub data Country is Json { languages: Languages }
+pub data Paper is Json { capacity: Lines }
 
-pub data Requirements {
+pub data Requirements is Json {
   papers: Map<Name, Paper> = Map(),
   countries: Map<CountryCode, Country> = Map(),
   statements: Map<Name, Statement> = Map(),

@@ -2,7 +2,7 @@
 import server/private_rows { Private, Reader }
 import server/saved_state { Tx }
 import server/store
-import ./requirements { CountryCode }
+import ./requirements { Country, CountryCode, Name, Paper, Statement }
 
 pub type DeviceName = Text
   where not it.is_blank() and it.char_count() <= 200, "must have 1 to 200 characters"
@@ -30,6 +30,11 @@ SeatIndexes is store.Indexes<(Text, Text), Seat> {
 pub type State {
   pub devices: store.Table<Text, Private<Device>, store.InMemory, DeviceIndexes> = store.Table(),
   seats: store.Table<(Text, Text), Seat, store.InMemory, SeatIndexes> = store.Table(),
+
+  // The requirements as the writers have them now.
+  pub papers: store.Table<(Text, Name), Private<Paper>> = store.Table(),
+  pub countries: store.Table<(Text, CountryCode), Private<Country>> = store.Table(),
+  pub statements: store.Table<(Text, Name), Private<Statement>> = store.Table(),
 }
 
 pub State is store.Tables
@@ -66,7 +71,7 @@ pub State is saved_state.Stored {
 
   fn rules(before: State, after: State, edit tx: Tx) {
     // A new table won't compile until it's listed here, as a reminder to give it rules.
-    State { devices: _, seats } = after
+    State { devices: _, seats, papers, countries, statements } = after
 
     team_by_manager = seats.all_changes(before.seats, ((device, _), _, _) => {
       before.has_role(device, tx.user_id, :manager) or not before.devices.has(device)
@@ -80,8 +85,26 @@ pub State is saved_state.Stored {
     })
 
     tx.guard_rule("a team has a manager", has_manager, message: "A device needs a manager.")
+
+    by_writer = changed_by(:writer, papers, before.papers, before, tx)
+      and changed_by(:writer, countries, before.countries, before, tx)
+      and changed_by(:writer, statements, before.statements, before, tx)
+    kept_requirements = tx.keeps_rule("only a writer changes the requirements", by_writer)
+    proved require kept_requirements
+
     guard_quotas(before, after, edit tx)
   }
+}
+
+// Whether the change is made by someone who had that role for each device whose rows it changes.
+fn changed_by<K: store.SavedKey, V: Copy + Owned + Equal>(
+  role: Role,
+  after: store.Table<(Text, K), V>,
+  before: store.Table<(Text, K), V>,
+  state_before: State,
+  tx: Tx,
+) -> Bool {
+  after.all_changes(before, ((device, _), _, _) => state_before.has_role(device, tx.user_id, role))
 }
 
 fn guard_quotas(before: State, after: State, edit tx: Tx) {
@@ -90,6 +113,15 @@ fn guard_quotas(before: State, after: State, edit tx: Tx) {
 
   few_devices = after.devices.count_by(it => it.creator, tx.user_id) <= 1_000
   tx.guard_rule("device quota", few_devices, message: "You can create 1,000 devices.")
+
+  few_papers = stays_within(after.papers, before.papers, 100)
+  tx.guard_rule("paper quota", few_papers, message: "A device can have 100 papers.")
+
+  few_countries = stays_within(after.countries, before.countries, 250)
+  tx.guard_rule("country quota", few_countries, message: "A device can have 250 countries.")
+
+  few_statements = stays_within(after.statements, before.statements, 500)
+  tx.guard_rule("statement quota", few_statements, message: "A device can have 500 statements.")
 }
 
 // Whether each device whose rows changed has at most `limit` of them.

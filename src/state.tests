@@ -45,3 +45,25 @@ test "teams and devices have quotas" {
   expect may_seat.contains("manager") == (total == 1_000)
   expect may_create.contains("manager") == (total == 1_000)
 }
+
+test "only a writer changes the requirements, up to each quota" {
+  excess = each(0, 1)
+  allowed = if excess == 0 { "writer" } else { "" }
+  paper = Private("pump", Paper { capacity: 10 })
+  country = Private("pump", Country { languages: ["de"] })
+  statement =
+    Private("pump", Statement { translations: Map(), required_in: Set(), forbidden_in: Set() })
+  expect allowed == who_may(state => {
+    for n in 0..100 + excess { state.papers.put(("pump", "{n}"), paper) }
+  })
+
+  expect allowed == who_may(state => {
+    for n in 0..250 + excess { state.countries.put(("pump", code_number(n)), country) }
+  })
+
+  expect allowed == who_may(state => {
+    for n in 0..500 + excess { state.statements.put(("pump", "{n}"), statement) }
+  })
+}
+
+fn code_number(n: Int) -> CountryCode { "{Char('A' + u8(n / 26))}{Char('A' + u8(n % 26))}" }
