@@ -1,12 +1,22 @@
 // A leaflet, and the rules that say where it may be used and whether it may be printed. Each rule
 // is stated once for proofs, in the words of SPEC.md, and the code that tests it is proved to
 // agree.
+import codec
+import json { Json }
+import sha256
 import ./requirements {
   CountryCode, Language, Lines, Name, Requirements, Statement, Translation, weight_of,
 }
 
 // A leaflet has its own copy of each text, since printed paper doesn't follow later edits.
-pub data Leaflet { paper: Name, capacity: Lines, statements: Map<Name, Map<Language, Translation>> }
+pub data Leaflet is Json {
+  paper: Name,
+  capacity: Lines,
+  statements: Map<Name, Map<Language, Translation>>,
+}
+
+// The id comes from the content, so a leaflet that comes back in a later revision keeps it.
+pub fn Leaflet.id(self) -> Text { codec.hex(sha256.sha256(json.encode(self))[..8]) }
 
 pub fn Leaflet.weight(self) -> Int {
   @statements.map((_, translations) => weight_of(translations)).sum()

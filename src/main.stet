@@ -13,6 +13,7 @@ import server/saved_state
 import ./access
 import ./routes/accounts
 import ./routes/devices
+import ./routes/releasing
 import ./routes/writing
 import ./state { database }
 
@@ -24,6 +25,7 @@ fn add_routes(edit router: http.Router<Text>) {
   accounts.add_routes(edit router)
   devices.add_routes(edit router)
   writing.add_routes(edit router)
+  releasing.add_routes(edit router)
   router.health("/healthz", () => true)
 }
 

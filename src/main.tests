@@ -3,9 +3,9 @@ import json
 import tasks
 import server/access_test { Customer }
 import server/request_search
-import server/scenarios { TestClient, anonymous, as_user }
+import server/scenarios { Reply, TestClient, anonymous, as_user }
 import ./requirements { Requirements }
-import ./samples { pump }
+import ./samples { european, pump, pump_with_new_french }
 
 fn with_server(scene: fn()) { scenarios.run(main, scene) }
 
@@ -138,6 +138,37 @@ test "deleting something never lifts a ban" with scenarios {
     expect writer.put("{path}/statements/ce-mark", lifted).status() == 204
     expect writer.delete("{path}/countries/US").status() == 204
     expect writer.delete("{path}/statements/ce-mark").status() == 204
+  })
+}
+
+// ## Plans and releases
+
+fn Team.plan(self) -> Reply { @approver.get("{@path}/plan") }
+
+test "the plan follows the requirements, and says what blocks it" with scenarios {
+  with_server(() => {
+    team = pump_team("ann")
+    plan = team.plan()
+    expect plan.json_at("leaflets.0.countries") == `["CH","DE","FR"]`
+    expect plan.json_at("contents.{plan.text_at("leaflets.0.id")}") == json.encode(european())
+
+    team.write_one("countries/US", `{"languages":["en","es"]}`)
+    expect team.plan().status() == 409
+    expect team.plan().json_at("problems")
+      == `[{"problem":"missing_translation","country":"US","statement":"latex","language":"es"}]`
+  })
+}
+
+test "the plan's version changes with each kind of edit, but not with a repeat" with scenarios {
+  with_server(() => {
+    team = pump_team("ann")
+    version = team.plan().int_at("version")
+    team.write(pump())
+    expect team.plan().int_at("version") == version
+    team.write(pump_with_new_french())
+    team.write_one("papers/small", `{"capacity":21}`)
+    team.write_one("countries/CH", `{"languages":["de"]}`)
+    expect team.plan().int_at("version") == version + 3
   })
 }
 

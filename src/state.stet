@@ -35,11 +35,16 @@ pub type State {
   pub papers: store.Table<(Text, Name), Private<Paper>> = store.Table(),
   pub countries: store.Table<(Text, CountryCode), Private<Country>> = store.Table(),
   pub statements: store.Table<(Text, Name), Private<Statement>> = store.Table(),
+
+  versions: store.Table<Text, Int> = store.Table(),
 }
 
 pub State is store.Tables
 
 pub const database = saved_state.Database<State>.new()
+
+// This goes up with every change to anything that the device's plan is made from.
+pub fn State.version(self, device: Str) -> Int { @versions.get(device) else 0 }
 
 // ## Teams
 
@@ -69,9 +74,17 @@ fn State.has_role(self, device: Str, member: Str, role: Role) -> Bool {
 pub State is saved_state.Stored {
   keeps_members = true
 
+  fn add_to_change(before: State, edit after: State, edit _tx: Tx) {
+    var changed = Set<Text>()
+    note_changes(after.papers, before.papers, edit changed)
+    note_changes(after.countries, before.countries, edit changed)
+    note_changes(after.statements, before.statements, edit changed)
+    for device in changed { after.versions.put(device, before.version(device) + 1) }
+  }
+
   fn rules(before: State, after: State, edit tx: Tx) {
     // A new table won't compile until it's listed here, as a reminder to give it rules.
-    State { devices: _, seats, papers, countries, statements } = after
+    State { devices: _, seats, papers, countries, statements, versions: _ } = after
 
     team_by_manager = seats.all_changes(before.seats, ((device, _), _, _) => {
       before.has_role(device, tx.user_id, :manager) or not before.devices.has(device)
@@ -94,6 +107,17 @@ pub State is saved_state.Stored {
 
     guard_quotas(before, after, edit tx)
   }
+}
+
+fn note_changes<K: store.SavedKey, V: Copy + Owned + Equal>(
+  after: store.Table<(Text, K), V>,
+  before: store.Table<(Text, K), V>,
+  edit devices: Set<Text>,
+) {
+  _ = after.all_changes(before, ((device, _), _, _) => {
+    devices.add(device)
+    true
+  })
 }
 
 // Whether the change is made by someone who had that role for each device whose rows it changes.

@@ -1,4 +1,5 @@
 // What may be done with leaflets that are already printed.
+import json { Json }
 import ./leaflet { Leaflet, meets }
 import ./requirements { CountryCode, Language, Name, Requirements }
 
@@ -13,7 +14,7 @@ pub data Batch { id: Text, leaflet: Leaflet, copies: Copies }
 // somewhere.
 pub type Action = keep | use_up | discard
 
-pub data Disposition {
+pub data Disposition is Json {
   leaflet_id: Text,
   copies: Copies,
   action: Action,

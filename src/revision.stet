@@ -1,0 +1,52 @@
+// A revision is a released set of leaflets, along with what becomes of the stock.
+import json { Json }
+import ./leaflet { Leaflet }
+import ./planner
+import ./requirements { CountryCode, Lines, Name, Requirements }
+import ./stock { Batch, Disposition }
+
+// One leaflet of a set. `replaces` has the other leaflets that its countries had in the revision
+// before, which is how a split or a reissue shows.
+pub data Entry is Json {
+  id: Text,
+  countries: List<CountryCode>,
+  paper: Name,
+  capacity: Lines,
+  lines: Int,
+  needs_printing: Bool,
+  replaces: List<Text>,
+}
+
+// What would be released now. `contents` has each entry's leaflet, by id.
+pub data Proposal {
+  leaflets: List<Entry>,
+  stock: List<Disposition>,
+  contents: Map<Text, Leaflet>,
+  is_fewest: Bool,
+}
+
+pub fn propose(requirements: Requirements, batches: [Batch], previous: [Entry]) -> Proposal {
+  plentiful_first = batches.sorted_by(batch => -batch.copies).map(batch => copy batch.leaflet)
+  plan = planner.plan(requirements, plentiful_first)
+  var leaflets = List<Entry>(), contents = Map<Text, Leaflet>()
+  for assignment in plan.assignments {
+    planner.Assignment { leaflet, countries } = assignment
+    id = leaflet.id()
+    if contents.has(id) { panic("two leaflets have the same id") }
+    replaced = previous.filter(it => it.id != id and it.countries.any(code => countries.has(code)))
+    contents[id] = leaflet
+    leaflets.push(Entry {
+      id,
+      countries,
+      paper: leaflet.paper,
+      capacity: leaflet.capacity,
+      lines: leaflet.lines(),
+      needs_printing: not batches.any(batch => batch.id == id),
+      replaces: replaced.map(it => copy it.id),
+    })
+  }
+
+  ids = contents.keys()
+  dispositions = batches.map(batch => stock.dispose(batch, requirements, ids))
+  Proposal { leaflets, stock: dispositions, contents, is_fewest: plan.is_fewest }
+}

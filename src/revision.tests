@@ -1,0 +1,32 @@
+import ./samples { european, printed, pump, pump_with }
+
+fn batch(leaflet: Leaflet, copies: stock.Copies) -> Batch {
+  Batch { id: leaflet.id(), leaflet, copies }
+}
+
+test "a country that splits off gets a new leaflet, and the others keep theirs" {
+  first = propose(pump(), [], [])
+  banned = pump_with("ce-mark", mark => {
+    mark.required_in.swap_remove("CH")
+    mark.forbidden_in.add("CH")
+  })
+
+  second = propose(banned, [], first.leaflets).leaflets
+  expect second.map(it => it.countries.join("+")) == ["CH+US", "DE+FR"]
+  expect second[0].replaces == first.contents.keys()
+  expect second[1].id == european().id() and second[1].replaces.is_empty()
+}
+
+test "a leaflet that's unchanged keeps its id and replaces nothing" {
+  first = propose(pump(), [], [])
+  expect propose(pump(), [], first.leaflets) == first
+}
+
+test "of two leaflets that would do, the more plentiful is kept and the other is used up" {
+  large = printed(["latex"], ["en"])
+  small = Leaflet { ..large, paper: "small", capacity: 20 }
+  proposal = propose(pump(), [batch(small, 10), batch(large, 11)], [])
+  expect proposal.leaflets.map(it => it.needs_printing) == [true, false]
+  expect proposal.leaflets[1].id == large.id()
+  expect proposal.stock.map(it => it.action) == [:use_up, :keep]
+}
