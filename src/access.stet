@@ -5,10 +5,12 @@ import server/http { SignedIn }
 import server/private_rows { Private, Reader }
 import server/saved_state { Tx }
 import server/store
+import ./leaflet { Leaflet }
 import ./requirements { Requirements }
+import ./revision { Revision }
 import ./state { Role, Seat, State }
 
-pub type Action = see_device | see_everything | change_team | change_requirements
+pub type Action = see_device | see_everything | change_team | change_requirements | release
 
 table may(role: Role, action: Action) -> Bool {
   _            | :see_device          => true
@@ -16,6 +18,7 @@ table may(role: Role, action: Action) -> Bool {
   _            | :see_everything      => true
   :manager     | :change_team         => true
   :writer      | :change_requirements => true
+  :approver    | :release             => true
   _            | _                    => false
 }
 
@@ -60,6 +63,11 @@ pub fn Viewer.membership(self, state: State) -> Membership {
   Membership { device_name: @unseal(stored).name, seat: @seat }
 }
 
+// Returns 0 before the first release.
+pub fn Viewer.latest_number(self, state: State) -> Int {
+  state.revisions.count_under(@reader.owner)
+}
+
 // ## What distributors don't see
 
 pub fn Viewer.team(self, state: State) -> List<(Text, Seat)> {
@@ -74,6 +82,20 @@ pub fn Viewer.requirements(self, state: State) -> Requirements {
 
   @refuse_distributor()
   @read_requirements(state)
+}
+
+pub fn Viewer.revision(self, state: State, number: Int) -> Revision? {
+  claim if succeeds { @seat.role is not :distributor }
+
+  @refuse_distributor()
+  @unseal(try state.revisions.get((@reader.owner, number)))
+}
+
+pub fn Viewer.leaflet(self, state: State, id: Str) -> Leaflet? {
+  claim if succeeds { @seat.role is not :distributor }
+
+  @refuse_distributor()
+  @unseal(try state.leaflets.get((@reader.owner, id)))
 }
 
 fn Viewer.refuse_distributor(self) {

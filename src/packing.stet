@@ -98,6 +98,9 @@ fn Search.fill_greedily(edit self, longest_first: [Size]) -> List<List<Size>> {
 // Tries every way of placing the waiting countries that could beat the best arrangement so far. The
 // country with the fewest choices goes first, so that a dead end shows early.
 fn Search.improve(edit self, waiting: [Size]) {
+  claim terminates
+  decreases waiting.size
+
   if @sheets.size >= @best.size { return }
   if @effort_left <= 0 {
     @gave_up = true

@@ -17,6 +17,13 @@ pub data Entry is Json {
   replaces: List<Text>,
 }
 
+pub data Revision {
+  approver: Text,
+  released_at: Moment,
+  leaflets: List<Entry>,
+  stock: List<Disposition>,
+}
+
 // What would be released now. `contents` has each entry's leaflet, by id.
 pub data Proposal {
   leaflets: List<Entry>,

@@ -2,7 +2,9 @@
 import server/private_rows { Private, Reader }
 import server/saved_state { Tx }
 import server/store
-import ./requirements { Country, CountryCode, Name, Paper, Statement }
+import ./leaflet { Leaflet }
+import ./requirements { Country, CountryCode, Name, Paper, Requirements, Statement }
+import ./revision { Revision }
 
 pub type DeviceName = Text
   where not it.is_blank() and it.char_count() <= 200, "must have 1 to 200 characters"
@@ -35,6 +37,11 @@ pub type State {
   pub papers: store.Table<(Text, Name), Private<Paper>> = store.Table(),
   pub countries: store.Table<(Text, CountryCode), Private<Country>> = store.Table(),
   pub statements: store.Table<(Text, Name), Private<Statement>> = store.Table(),
+
+  // Revisions are numbered from 1. `released` has the requirements of the latest one.
+  pub revisions: store.Table<(Text, Int), Private<Revision>> = store.Table(),
+  pub leaflets: store.Table<(Text, Text), Private<Leaflet>> = store.Table(),
+  pub released: store.Table<Text, Private<Requirements>> = store.Table(),
 
   versions: store.Table<Text, Int> = store.Table(),
 }
@@ -79,12 +86,23 @@ pub State is saved_state.Stored {
     note_changes(after.papers, before.papers, edit changed)
     note_changes(after.countries, before.countries, edit changed)
     note_changes(after.statements, before.statements, edit changed)
+    note_changes(after.revisions, before.revisions, edit changed)
     for device in changed { after.versions.put(device, before.version(device) + 1) }
   }
 
   fn rules(before: State, after: State, edit tx: Tx) {
     // A new table won't compile until it's listed here, as a reminder to give it rules.
-    State { devices: _, seats, papers, countries, statements, versions: _ } = after
+    State {
+      devices: _,
+      seats,
+      papers,
+      countries,
+      statements,
+      revisions,
+      leaflets,
+      released,
+      versions: _,
+    } = after
 
     team_by_manager = seats.all_changes(before.seats, ((device, _), _, _) => {
       before.has_role(device, tx.user_id, :manager) or not before.devices.has(device)
@@ -104,6 +122,20 @@ pub State is saved_state.Stored {
       and changed_by(:writer, statements, before.statements, before, tx)
     kept_requirements = tx.keeps_rule("only a writer changes the requirements", by_writer)
     proved require kept_requirements
+
+    by_approver = changed_by(:approver, revisions, before.revisions, before, tx)
+      and changed_by(:approver, leaflets, before.leaflets, before, tx)
+      and released.all_changes(before.released, (device, _, _) => {
+        before.has_role(device, tx.user_id, :approver)
+      })
+
+    kept_approval = tx.keeps_rule("only an approver releases", by_approver)
+    proved require kept_approval
+
+    is_fixed = revisions.all_old_rows(before.revisions, _ => false)
+      and leaflets.all_old_rows(before.leaflets, _ => false)
+    kept_history = tx.keeps_rule("what's released never changes", is_fixed)
+    proved require kept_history
 
     guard_quotas(before, after, edit tx)
   }
@@ -146,6 +178,9 @@ fn guard_quotas(before: State, after: State, edit tx: Tx) {
 
   few_statements = stays_within(after.statements, before.statements, 500)
   tx.guard_rule("statement quota", few_statements, message: "A device can have 500 statements.")
+
+  few_revisions = stays_within(after.revisions, before.revisions, 10_000)
+  tx.guard_rule("revision quota", few_revisions, message: "A device can have 10,000 revisions.")
 }
 
 // Whether each device whose rows changed has at most `limit` of them.

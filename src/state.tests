@@ -1,12 +1,22 @@
 // These tests break each rule on purpose. The routes never break most of them, so nothing else
 // would notice if one were weakened.
 
-// The device "pump" has one member in each role, whose id is that role's name.
+// The device "pump" has one member in each role, whose id is that role's name, and one revision.
 fn staffed() -> State {
   var state = State {}
   state.devices.insert("pump", Private("pump", Device { name: "Pump", created_by: "manager" }))
   for role in Role.all { state.put_seat("pump", role.name, Seat { role }) }
+  state.revisions.insert(("pump", 1), revision_by("ann"))
+  state.leaflets.insert(("pump", "first"), leaflet_on("small"))
   state
+}
+
+fn revision_by(approver: Str) -> Private<Revision> {
+  Private("pump", Revision { approver, released_at: Moment.epoch(), leaflets: [], stock: [] })
+}
+
+fn leaflet_on(paper: Name) -> Private<Leaflet> {
+  Private("pump", Leaflet { paper, capacity: 10, statements: Map() })
 }
 
 // Lists everyone whom the rules let make this edit.
@@ -67,3 +77,21 @@ test "only a writer changes the requirements, up to each quota" {
 }
 
 fn code_number(n: Int) -> CountryCode { "{Char('A' + u8(n / 26))}{Char('A' + u8(n % 26))}" }
+
+test "only an approver releases" {
+  expect who_may(state => state.leaflets.put(("pump", "new"), leaflet_on("large"))) == "approver"
+  expect who_may(state => state.released.put("pump", Private("pump", Requirements {})))
+    == "approver"
+  for (last, allowed) in [(2, "approver"), (10_000, "approver"), (10_001, "")] {
+    expect allowed == who_may(state => {
+      for number in 2..=last { state.revisions.put(("pump", number), revision_by("bo")) }
+    })
+  }
+}
+
+test "nobody changes what has been released" {
+  expect who_may(state => state.revisions.put(("pump", 1), revision_by("bo"))) == ""
+  expect who_may(state => state.revisions.remove(("pump", 1))) == ""
+  expect who_may(state => state.leaflets.put(("pump", "first"), leaflet_on("large"))) == ""
+  expect who_may(state => state.leaflets.remove(("pump", "first"))) == ""
+}

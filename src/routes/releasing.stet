@@ -1,17 +1,23 @@
 // Reviewing the plan, and releasing it as a revision.
+import error
 import json { Json }
-import server/http { Request, Response, SignedIn }
+import server/http { Created, Reply, Request, Response, SignedIn }
+import server/private_rows { Private }
 import server/verbs { Verbs }
 import ../access { Viewer }
 import ../leaflet { Leaflet }
 import ../planner { Blocked }
 import ../problems { Problem }
-import ../revision { Entry, Proposal }
+import ../revision { Entry, Proposal, Revision }
 import ../state { database, State }
 import ../stock { Disposition }
 
 pub fn add_routes(edit router: http.Router<Text>) {
   router.read("GET /devices/:device/plan", show_plan)
+  router.write("POST /devices/:device/revisions", release)
+  router.read("GET /devices/:device/revisions", list_revisions)
+  router.read("GET /devices/:device/revisions/:number", show_revision)
+  router.read("GET /devices/:device/leaflets/:id", show_leaflet)
 }
 
 // ## The plan
@@ -19,7 +25,8 @@ pub fn add_routes(edit router: http.Router<Text>) {
 type Outcome = ready(Proposal) | blocked(List<Problem>)
 
 fn work_out(state: State, viewer: Viewer) -> Outcome {
-  proposal = revision.propose(viewer.requirements(state), [], []) catch Blocked(blocked) {
+  previous = viewer.revision(state, viewer.latest_number(state))?.leaflets else []
+  proposal = revision.propose(viewer.requirements(state), [], previous) catch Blocked(blocked) {
     return :blocked(blocked.problems)
   }
 
@@ -52,4 +59,101 @@ fn blocked_response(problems: [Problem]) -> Response {
     .put("message", "The requirements can't be printed as they are.")
     .put("problems", problems)
   http.json(409, body.finish())
+}
+
+// ## Releasing
+
+data Approval is Json { version: Int }
+
+fn release(caller: SignedIn<Text>, request: Request, device: Str, approval: Approval) -> Response {
+  // Planning is too slow to do inside a change. Its refusals wait for the change all the same, so
+  // that a retry under an idempotency key gets its first answer.
+  (planned_version, outcome) = database.read(request, state => {
+    (state.version(device), work_out(state, access.viewer_for(state, caller, device, :release)))
+  })
+
+  database.write(request, caller, (state, tx) => {
+    viewer = access.editor_for(state, tx, device, :release)
+    if approval.version != planned_version or state.version(device) != planned_version {
+      fail error.conflict("The plan has changed. Review it again.", code: "stale_plan")
+    }
+
+    match outcome {
+      :blocked(problems) => blocked_response(problems)
+      :ready(proposal) => {
+        approver = tx.members.get(tx.user_id)?.name else panic("the caller is a member")
+        Proposal { leaflets, stock, contents, .. } = proposal
+        released = Revision { approver, released_at: tx.now, leaflets, stock }
+        number = viewer.latest_number(state) + 1
+        state.revisions.insert((device, number), Private(device, released))
+        state.released.put(device, Private(device, viewer.requirements(state)))
+        save_leaflets(edit state, device, contents)
+        Created(reply_for(number, released)).respond()
+      }
+    }
+  })
+}
+
+fn save_leaflets(edit state: State, device: Str, contents: Map<Text, Leaflet>) {
+  for id, leaflet in contents {
+    row = Private(device, leaflet)
+    if state.leaflets.get((device, id)) is some(earlier) {
+      if earlier != row { panic("two leaflets have the same id") }
+    } else {
+      state.leaflets.insert((device, id), row)
+    }
+  }
+}
+
+// ## What has been released
+
+data RevisionReply is Json {
+  number: Int,
+  approver: Text,
+  released_at: Moment,
+  leaflets: List<Entry>,
+  stock: List<Disposition>,
+}
+
+fn reply_for(number: Int, released: Revision) -> RevisionReply {
+  Revision { approver, released_at, leaflets, stock } = released
+  RevisionReply { number, approver, released_at, leaflets, stock }
+}
+
+data Wanted is http.Query { from: Text = "" }
+data RevisionsReply is Json { revisions: List<RevisionReply>, next: Text? }
+
+fn list_revisions(
+  caller: SignedIn<Text>,
+  request: Request,
+  device: Str,
+  wanted: Wanted,
+) -> RevisionsReply {
+  database.read(request, state => {
+    viewer = access.viewer_for(state, caller, device, :see_everything)
+    newest_first = state.revisions.all().under(device).reversed()
+    page = newest_first.page(wanted.from, 20, ((_, number), _) => {
+      reply_for(number, try viewer.revision(state, number))
+    })
+
+    RevisionsReply { revisions: page.items, next: page.next }
+  })
+}
+
+fn show_revision(
+  caller: SignedIn<Text>,
+  request: Request,
+  device: Str,
+  number: Int,
+) -> RevisionReply {
+  database.read(request, state => {
+    viewer = access.viewer_for(state, caller, device, :see_everything)
+    reply_for(number, error.found(viewer.revision(state, number)))
+  })
+}
+
+fn show_leaflet(caller: SignedIn<Text>, request: Request, device: Str, id: Str) -> Leaflet {
+  database.read(request, state => {
+    error.found(access.viewer_for(state, caller, device, :see_everything).leaflet(state, id))
+  })
 }
