@@ -8,15 +8,23 @@ import server/store
 import ./leaflet { Leaflet }
 import ./requirements { Requirements }
 import ./revision { Revision }
-import ./state { Role, Seat, State }
+import ./state { Holding, Role, Seat, State }
+import ./stock { Batch, Current }
 
-pub type Action = see_device | see_everything | change_team | change_requirements | release
+pub type Action =
+  | see_device
+  | see_everything
+  | change_team
+  | count_stock
+  | change_requirements
+  | release
 
 table may(role: Role, action: Action) -> Bool {
   _            | :see_device          => true
   :distributor | _                    => false
   _            | :see_everything      => true
   :manager     | :change_team         => true
+  :manager     | :count_stock         => true
   :writer      | :change_requirements => true
   :approver    | :release             => true
   _            | _                    => false
@@ -98,6 +106,28 @@ pub fn Viewer.leaflet(self, state: State, id: Str) -> Leaflet? {
   @unseal(try state.leaflets.get((@reader.owner, id)))
 }
 
+pub fn Viewer.holdings(self, state: State) -> Map<Text, Holding> {
+  claim if succeeds { @seat.role is not :distributor }
+
+  @refuse_distributor()
+  @rows_in(state.holdings)
+}
+
+pub fn Viewer.batches(self, state: State) -> List<Batch> {
+  claim if succeeds { @seat.role is not :distributor }
+
+  @refuse_distributor()
+  @read_batches(state)
+}
+
+// Returns none before the first release.
+pub fn Viewer.current(self, state: State) -> Current? {
+  claim if succeeds { @seat.role is not :distributor }
+
+  @refuse_distributor()
+  @read_current(state)
+}
+
 fn Viewer.refuse_distributor(self) {
   if not may(@seat.role, :see_everything) { fail not_allowed() }
 }
@@ -110,6 +140,21 @@ fn Viewer.read_requirements(self, state: State) -> Requirements {
     countries: @rows_in(state.countries),
     statements: @rows_in(state.statements),
   }
+}
+
+fn Viewer.read_current(self, state: State) -> Current? {
+  released = @unseal(try state.released.get(@reader.owner))
+  Current { released, latest: @read_requirements(state) }
+}
+
+fn Viewer.read_batches(self, state: State) -> List<Batch> {
+  @rows_in(state.holdings).map((id, holding) => {
+    Batch { id, leaflet: @released_leaflet(state, id), copies: holding.copies }
+  })
+}
+
+fn Viewer.released_leaflet(self, state: State, id: Str) -> Leaflet {
+  @unseal(state.leaflets.get((@reader.owner, id)) else panic("a released leaflet is never removed"))
 }
 
 // The device's rows, by the second part of their keys.

@@ -14,6 +14,7 @@ import ./access
 import ./routes/accounts
 import ./routes/devices
 import ./routes/releasing
+import ./routes/warehouse
 import ./routes/writing
 import ./state { database }
 
@@ -26,6 +27,7 @@ fn add_routes(edit router: http.Router<Text>) {
   devices.add_routes(edit router)
   writing.add_routes(edit router)
   releasing.add_routes(edit router)
+  warehouse.add_routes(edit router)
   router.health("/healthz", () => true)
 }
 

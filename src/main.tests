@@ -257,6 +257,62 @@ test "whatever fails, an acknowledged release is kept and a retry makes no secon
   })
 }
 
+// ## Stock
+
+fn Team.count(self, id: Str, copies: Int) {
+  body = json.object().put("copies", copies).finish()
+  expect @manager.put("{@path}/stock/{id}", body).status() == 204
+}
+
+// Releases the plan, and prints its first leaflet. Returns that one's id.
+fn Team.print_first(self) -> Text {
+  id = @release().text_at("leaflets.0.id")
+  @count(id, 500)
+  id
+}
+
+test "stock is kept, then held, used up and discarded as the wording changes" with scenarios {
+  with_server(() => {
+    team = pump_team("ann")
+    Team { path, manager, .. } = team
+    id = team.print_first()
+    unchanged = team.release()
+    expect unchanged.text_at("stock.0.action") == "keep"
+    expect unchanged.json_at("leaflets.0.needs_printing") == "false"
+
+    var reworded = pump_with_new_french()
+    team.write(reworded)
+    expect manager.get("{path}/stock").json_at("stock.0.usable_in") == `["DE"]`
+    expect manager.get("{path}/stock").json_at("stock.0.on_hold_in") == `["CH","FR"]`
+
+    reissued = team.release()
+    expect reissued.text_at("stock.0.action") == "use_up"
+    expect reissued.json_at("stock.0.usable_in") == `["DE"]`
+    expect manager.get("{path}/stock").json_at("stock.0.on_hold_in") == "[]"
+
+    reworded.statements["latex"].translations["de"].text = "neu"
+    team.write(reworded)
+    expect team.release().text_at("stock.0.action") == "discard"
+
+    team.count(id, 0)
+    expect team.release().int_at("stock.size") == 0
+  })
+}
+
+test "a count has to be of a released leaflet, and outdates the plan" with scenarios {
+  with_server(() => {
+    team = pump_team("ann")
+    id = team.print_first()
+    expect team.manager.put("{team.path}/stock/unknown", `{"copies":1}`).status() == 404
+    expect team.manager.put("{team.path}/stock/{id}", `{"copies":-1}`).status() == 400
+    expect team.writer.put("{team.path}/stock/{id}", `{"copies":1}`).status() == 403
+
+    approval = team.approval()
+    team.count(id, 0)
+    expect team.approve(approval).text_at("error") == "stale_plan"
+  })
+}
+
 // ## Every route
 // These tests find each route by themselves, and copy the requests that the set-up sends.
 
@@ -273,7 +329,7 @@ fn set_up_customer(name: Str) -> Customer {
     expect writer.delete("{path}/{part}").status() == 204
   }
 
-  _ = team.release()
+  _ = team.print_first()
   spare = hire(manager, path, "{name}-spare", `{"role":"manager"}`)
   _ = hire(manager, path, "{name}-alps", `{"role":"distributor","countries":["CH","FR"]}`)
   Customer {

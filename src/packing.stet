@@ -118,6 +118,8 @@ fn Search.improve(edit self, waiting: [Size]) {
   for at in choices.sorted_by(choice => @sheets[choice].extra_lines[next]) {
     fuller = @joined(@sheets[at], next)
     before = replace(edit @sheets[at], fuller)
+
+    // allow(deep-input): each level places one country, and there are only 676 two-letter codes
     @improve(rest)
     @sheets[at] = before
     if @gave_up { return }

@@ -5,6 +5,7 @@ import server/store
 import ./leaflet { Leaflet }
 import ./requirements { Country, CountryCode, Name, Paper, Requirements, Statement }
 import ./revision { Revision }
+import ./stock { Copies }
 
 pub type DeviceName = Text
   where not it.is_blank() and it.char_count() <= 200, "must have 1 to 200 characters"
@@ -28,6 +29,10 @@ SeatIndexes is store.Indexes<(Text, Text), Seat> {
   fn add_keys(edit self, key: (Text, Text), _seat: Seat) { @member.add(key.1) }
 }
 
+// The stock of one leaflet. It repeats the leaflet's weight, so that the quota needn't read them
+// all.
+pub data Holding { copies: Copies, weight: Int }
+
 // Every key begins with a device's id, and that device is the owner of each `Private` row.
 pub type State {
   pub devices: store.Table<Text, Private<Device>, store.InMemory, DeviceIndexes> = store.Table(),
@@ -43,6 +48,7 @@ pub type State {
   pub leaflets: store.Table<(Text, Text), Private<Leaflet>> = store.Table(),
   pub released: store.Table<Text, Private<Requirements>> = store.Table(),
 
+  pub holdings: store.Table<(Text, Text), Private<Holding>> = store.Table(),  // by leaflet
   versions: store.Table<Text, Int> = store.Table(),
 }
 
@@ -87,6 +93,7 @@ pub State is saved_state.Stored {
     note_changes(after.countries, before.countries, edit changed)
     note_changes(after.statements, before.statements, edit changed)
     note_changes(after.revisions, before.revisions, edit changed)
+    note_changes(after.holdings, before.holdings, edit changed)
     for device in changed { after.versions.put(device, before.version(device) + 1) }
   }
 
@@ -101,6 +108,7 @@ pub State is saved_state.Stored {
       revisions,
       leaflets,
       released,
+      holdings,
       versions: _,
     } = after
 
@@ -136,6 +144,13 @@ pub State is saved_state.Stored {
       and leaflets.all_old_rows(before.leaflets, _ => false)
     kept_history = tx.keeps_rule("what's released never changes", is_fixed)
     proved require kept_history
+
+    stock_by_manager = changed_by(:manager, holdings, before.holdings, before, tx)
+    kept_stock = tx.keeps_rule("only a manager counts stock", stock_by_manager)
+    proved require kept_stock
+
+    is_released = holdings.all_changes(before.holdings, (key, _, _) => leaflets.has(key))
+    tx.guard_rule("only a released leaflet can be in stock", is_released)
 
     guard_quotas(before, after, edit tx)
   }
@@ -181,6 +196,9 @@ fn guard_quotas(before: State, after: State, edit tx: Tx) {
 
   few_revisions = stays_within(after.revisions, before.revisions, 10_000)
   tx.guard_rule("revision quota", few_revisions, message: "A device can have 10,000 revisions.")
+
+  few_holdings = stays_within(after.holdings, before.holdings, 500)
+  tx.guard_rule("stock quota", few_holdings, message: "A device can have stock of 500 leaflets.")
 }
 
 // Whether each device whose rows changed has at most `limit` of them.

@@ -8,6 +8,10 @@ fn staffed() -> State {
   for role in Role.all { state.put_seat("pump", role.name, Seat { role }) }
   state.revisions.insert(("pump", 1), revision_by("ann"))
   state.leaflets.insert(("pump", "first"), leaflet_on("small"))
+  for number in 0..501 {
+    state.leaflets.insert(("pump", "{number}"), leaflet_on("small"))
+  }
+
   state
 }
 
@@ -94,4 +98,14 @@ test "nobody changes what has been released" {
   expect who_may(state => state.revisions.remove(("pump", 1))) == ""
   expect who_may(state => state.leaflets.put(("pump", "first"), leaflet_on("large"))) == ""
   expect who_may(state => state.leaflets.remove(("pump", "first"))) == ""
+}
+
+test "only a manager counts stock, of up to 500 released leaflets" {
+  holding = Private("pump", Holding { copies: 1, weight: 0 })
+  expect who_may(state => state.holdings.put(("pump", "unknown"), holding)) == ""
+  for (total, allowed) in [(1, "manager"), (500, "manager"), (501, "")] {
+    expect allowed == who_may(state => {
+      for number in 0..total { state.holdings.put(("pump", "{number}"), holding) }
+    })
+  }
 }

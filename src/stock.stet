@@ -3,7 +3,8 @@ import json { Json }
 import ./leaflet { Leaflet, meets }
 import ./requirements { CountryCode, Language, Name, Requirements }
 
-pub type Copies = Int where 1 <= it <= 1_000_000_000
+pub const max_copies = 1_000_000_000
+pub type Copies = Int where 1 <= it <= max_copies
 
 // The printed copies of one leaflet.
 pub data Batch { id: Text, leaflet: Leaflet, copies: Copies }
@@ -47,9 +48,12 @@ pub data Current { released: Requirements, latest: Requirements }
 
 pub type Status = usable | on_hold | unusable
 
+pub spec fn is_usable(leaflet: Leaflet, current: Current, code: CountryCode) -> Bool {
+  meets(leaflet, current.released, code) and meets(leaflet, current.latest, code)
+}
+
 pub fn status(leaflet: Leaflet, current: Current, code: CountryCode) -> Status {
-  claim (result is :usable)
-    == (meets(leaflet, current.released, code) and meets(leaflet, current.latest, code))
+  claim (result is :usable) == is_usable(leaflet, current, code)
 
   // An edit that no approver has seen can't condemn a leaflet.
   claim (result is :unusable) == not meets(leaflet, current.released, code)

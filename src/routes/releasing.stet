@@ -26,7 +26,11 @@ type Outcome = ready(Proposal) | blocked(List<Problem>)
 
 fn work_out(state: State, viewer: Viewer) -> Outcome {
   previous = viewer.revision(state, viewer.latest_number(state))?.leaflets else []
-  proposal = revision.propose(viewer.requirements(state), [], previous) catch Blocked(blocked) {
+  proposal = revision.propose(
+    viewer.requirements(state),
+    viewer.batches(state),
+    previous,
+  ) catch Blocked(blocked) {
     return :blocked(blocked.problems)
   }
 

@@ -1,0 +1,76 @@
+// How many copies of each released leaflet are in stock, and where they may be used today.
+import error
+import json { Json }
+import server/http { Request, Response, SignedIn }
+import server/private_rows { Private }
+import server/verbs { Verbs }
+import ../access
+import ../requirements { CountryCode }
+import ../state { database, Holding }
+import ../stock { Batch, Copies, Current }
+
+pub fn add_routes(edit router: http.Router<Text>) {
+  router.read("GET /devices/:device/stock", list)
+  router.write("PUT /devices/:device/stock/:id", count)
+}
+
+// A plan reads every leaflet that's in stock.
+const max_stock_bytes = 48_000_000
+
+type CopiesOrNone = Int where 0 <= it <= stock.max_copies
+data Count is Json { copies: CopiesOrNone }
+
+fn count(caller: SignedIn<Text>, request: Request, device: Str, id: Str, new: Count) -> Response {
+  database.write(request, caller, (state, tx) => {
+    viewer = access.editor_for(state, tx, device, :count_stock)
+    leaflet = error.found(viewer.leaflet(state, id))
+    if Copies.of(new.copies) is some(copies) {
+      state.holdings.put((device, id), Private(device, Holding {
+        copies,
+        weight: leaflet.weight(),
+      }))
+    } else {
+      state.holdings.remove((device, id))
+    }
+
+    if viewer.holdings(state).values().sum(holding => holding.weight) > max_stock_bytes {
+      fail error.conflict("The leaflets in stock can take 48 MB.", code: "too_much_text")
+    }
+
+    http.empty(204)
+  })
+}
+
+data BatchReply {
+  leaflet_id: Text,
+  copies: Copies,
+  usable_in: List<CountryCode>,
+  on_hold_in: List<CountryCode>,
+}
+
+data StockReply is Json { stock: List<BatchReply> }
+
+fn list(caller: SignedIn<Text>, request: Request, device: Str) -> StockReply {
+  database.read(request, state => {
+    viewer = access.viewer_for(state, caller, device, :see_everything)
+
+    // Only a released leaflet can be in stock.
+    current = viewer.current(state) else return StockReply { stock: [] }
+    StockReply { stock: viewer.batches(state).map(batch => reply_for(batch, current)) }
+  })
+}
+
+fn reply_for(batch: Batch, current: Current) -> BatchReply {
+  claim result.leaflet_id == batch.id
+  claim every code: CountryCode {
+    result.usable_in.has(code) == stock.is_usable(batch.leaflet, current, code)
+  }
+
+  codes = current.released.countries.keys()
+  BatchReply {
+    leaflet_id: batch.id,
+    copies: batch.copies,
+    usable_in: codes.filter(code => stock.status(batch.leaflet, current, code) is :usable),
+    on_hold_in: codes.filter(code => stock.status(batch.leaflet, current, code) is :on_hold),
+  }
+}
