@@ -6,10 +6,10 @@ import server/private_rows { Private, Reader }
 import server/saved_state { Tx }
 import server/store
 import ./leaflet { Leaflet }
-import ./requirements { Requirements }
+import ./requirements { CountryCode, Requirements }
 import ./revision { Revision }
 import ./state { Holding, Role, Seat, State }
-import ./stock { Batch, Current }
+import ./stock { Batch, Current, Supply }
 
 pub type Action =
   | see_device
@@ -74,6 +74,21 @@ pub fn Viewer.membership(self, state: State) -> Membership {
 // Returns 0 before the first release.
 pub fn Viewer.latest_number(self, state: State) -> Int {
   state.revisions.count_under(@reader.owner)
+}
+
+pub fn Viewer.supply(self, state: State, code: CountryCode) -> Supply {
+  claim if succeeds and @seat.role is :distributor { @seat.countries.has(code) }
+
+  if not @seat.countries.has(code) { @refuse_distributor() }
+  number = @latest_number(state)
+  latest = @unseal(state.revisions.get((@reader.owner, number)) else fail not_released())
+  entry = latest.leaflets.first_where(it => it.countries.has(code)) else fail not_released()
+  current = @read_current(state) else panic("a release saves its requirements")
+  stock.supply(number, @released_leaflet(state, entry.id), @read_batches(state), current, code)
+}
+
+fn not_released() -> error.Error {
+  error.new(404, "This country has no released leaflet.", code: "not_released")
 }
 
 // ## What distributors don't see

@@ -13,6 +13,7 @@ import server/saved_state
 import ./access
 import ./routes/accounts
 import ./routes/devices
+import ./routes/distributing
 import ./routes/releasing
 import ./routes/warehouse
 import ./routes/writing
@@ -28,6 +29,7 @@ fn add_routes(edit router: http.Router<Text>) {
   writing.add_routes(edit router)
   releasing.add_routes(edit router)
   warehouse.add_routes(edit router)
+  distributing.add_routes(edit router)
   router.health("/healthz", () => true)
 }
 

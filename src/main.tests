@@ -6,7 +6,7 @@ import server/request_search
 import server/scenarios { Reply, TestClient, anonymous, as_user }
 import ./leaflet { Leaflet }
 import ./requirements { Requirements }
-import ./samples { european, pump, pump_with_new_french }
+import ./samples { european, pump, pump_with_mark_banned_in, pump_with_new_french }
 
 fn with_server(scene: fn()) { scenarios.run(main, scene) }
 
@@ -313,6 +313,41 @@ test "a count has to be of a released leaflet, and outdates the plan" with scena
   })
 }
 
+// ## Distributors
+
+test "a distributor gets the released leaflet of their own country alone" with scenarios {
+  with_server(() => {
+    team = pump_team("ann")
+    Team { path, distributor, writer, .. } = team
+    expect distributor.get("{path}/countries/DE/leaflet").text_at("error") == "not_released"
+
+    id = team.print_first()
+    own = distributor.get("{path}/countries/DE/leaflet")
+    expect own.text_at("leaflet_id") == id and own.json_at("leaflet") == json.encode(european())
+    expect own.text_at("status") == "usable" and own.text_at("stock.0.status") == "usable"
+    expect distributor.get("{path}/countries/US/leaflet").status() == 403
+    expect writer.get("{path}/countries/US/leaflet").text_at("stock.0.status") == "unusable"
+    expect writer.get("{path}/countries/JP/leaflet").text_at("error") == "not_released"
+  })
+}
+
+test "a distributor hears of a new ban before its leaflet is split off" with scenarios {
+  with_server(() => {
+    team = pump_team("ann")
+    (id, german) = (team.print_first(), "{team.path}/countries/DE/leaflet")
+    team.write(pump_with_mark_banned_in("DE"))
+
+    held = team.distributor.get(german)
+    expect held.int_at("revision") == 1 and held.text_at("leaflet_id") == id
+    expect held.text_at("status") == "on_hold" and held.text_at("stock.0.status") == "on_hold"
+
+    expect team.release().json_at("stock.0.usable_in") == `["CH","FR"]`
+    split = team.distributor.get(german)
+    expect split.int_at("revision") == 2 and not split.contains("ce-mark")
+    expect split.text_at("status") == "usable" and split.text_at("stock.0.status") == "unusable"
+  })
+}
+
 // ## Every route
 // These tests find each route by themselves, and copy the requests that the set-up sends.
 
@@ -334,7 +369,7 @@ fn set_up_customer(name: Str) -> Customer {
   _ = hire(manager, path, "{name}-alps", `{"role":"distributor","countries":["CH","FR"]}`)
   Customer {
     people: [manager, writer, approver, distributor],
-    refused: [(distributor, "/devices/:device/*")],
+    refused: [(distributor, "/devices/:device/* except /devices/:device/countries/:code/leaflet")],
     leavers: [(spare, manager.new_request("DELETE", "{path}/team/{name}-spare", ""))],
   }
 }

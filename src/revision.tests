@@ -1,4 +1,4 @@
-import ./samples { european, printed, pump, pump_with }
+import ./samples { european, printed, pump, pump_with_mark_banned_in }
 
 fn batch(leaflet: Leaflet, copies: stock.Copies) -> Batch {
   Batch { id: leaflet.id(), leaflet, copies }
@@ -6,10 +6,7 @@ fn batch(leaflet: Leaflet, copies: stock.Copies) -> Batch {
 
 test "a country that splits off gets a new leaflet, and the others keep theirs" {
   first = propose(pump(), [], [])
-  banned = pump_with("ce-mark", mark => {
-    mark.required_in.swap_remove("CH")
-    mark.forbidden_in.add("CH")
-  })
+  banned = pump_with_mark_banned_in("CH")
 
   second = propose(banned, [], first.leaflets).leaflets
   expect second.map(it => it.countries.join("+")) == ["CH+US", "DE+FR"]

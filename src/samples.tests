@@ -60,3 +60,10 @@ pub fn pump_with(name: Name, change: fn(edit Statement)) -> Requirements {
 pub fn pump_with_new_french() -> Requirements {
   pump_with("latex", latex => latex.translations["fr"] = Translation { text: "nouveau", lines: 10 })
 }
+
+pub fn pump_with_mark_banned_in(code: CountryCode) -> Requirements {
+  pump_with("ce-mark", mark => {
+    mark.required_in.swap_remove(code)
+    mark.forbidden_in.add(code)
+  })
+}

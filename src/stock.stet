@@ -62,6 +62,44 @@ pub fn status(leaflet: Leaflet, current: Current, code: CountryCode) -> Status {
   if leaflet.serves(current.latest, code) { :usable } else { :on_hold }
 }
 
+// All that one country's distributor is told. `status` is that of the country's released leaflet.
+pub data Supply is Json {
+  revision: Int,
+  leaflet_id: Text,
+  status: Status,
+  leaflet: Leaflet,
+  stock: List<Verdict>,
+}
+
+pub data Verdict { leaflet_id: Text, status: Status }
+
+pub fn supply(
+  revision: Int,
+  leaflet: Leaflet,
+  batches: [Batch],
+  current: Current,
+  code: CountryCode,
+) -> Supply {
+  claim identical(result.leaflet, leaflet)
+  claim (result.status is :usable) == is_usable(leaflet, current, code)
+  claim result.stock.size == batches.size
+  claim every at, batch in batches {
+    result.stock[at].leaflet_id == batch.id
+      and (result.stock[at].status is :usable) == is_usable(batch.leaflet, current, code)
+  }
+
+  Supply {
+    revision,
+    leaflet_id: leaflet.id(),
+    status: status(leaflet, current, code),
+    leaflet,
+    stock: batches.map(batch => Verdict {
+      leaflet_id: batch.id,
+      status: status(batch.leaflet, current, code),
+    }),
+  }
+}
+
 // ## The harm that must never happen
 // These don't mention `meets`, so they would notice a mistake in it.
 

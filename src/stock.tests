@@ -1,4 +1,4 @@
-import ./samples { european, printed, pump, pump_with, pump_with_new_french }
+import ./samples { european, printed, pump, pump_with_mark_banned_in, pump_with_new_french }
 
 fn judged(leaflet: Leaflet, requirements: Requirements, ids_in_set: [Text]) -> Text {
   disposition = dispose(Batch { id: "old", leaflet, copies: 500 }, requirements, ids_in_set)
@@ -17,10 +17,7 @@ test "stock can be used up after its paper is withdrawn" {
 }
 
 test "a new ban holds stock at once, and lifting one frees nothing until it's released" {
-  banned = pump_with("ce-mark", mark => {
-    mark.required_in.swap_remove("CH")
-    mark.forbidden_in.add("CH")
-  })
+  banned = pump_with_mark_banned_in("CH")
 
   expect status(european(), Current { released: pump(), latest: banned }, "DE") == :usable
   expect status(european(), Current { released: pump(), latest: banned }, "CH") == :on_hold
