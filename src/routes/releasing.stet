@@ -13,8 +13,12 @@ import ../state { database, State }
 import ../stock { Disposition }
 
 pub fn add_routes(edit router: http.Router<Text>) {
-  router.read("GET /devices/:device/plan", show_plan)
-  router.write("POST /devices/:device/revisions", release)
+  // Planning takes several seconds for a device that's at its quotas.
+  router.with(http.Options { time_limit: 2m }, group => {
+    group.read("GET /devices/:device/plan", show_plan)
+    group.write("POST /devices/:device/revisions", release)
+  })
+
   router.read("GET /devices/:device/revisions", list_revisions)
   router.read("GET /devices/:device/revisions/:number", show_revision)
   router.read("GET /devices/:device/leaflets/:id", show_leaflet)

@@ -10,8 +10,12 @@ import ../state { database, Holding }
 import ../stock { Batch, Copies, Current }
 
 pub fn add_routes(edit router: http.Router<Text>) {
-  router.read("GET /devices/:device/stock", list)
   router.write("PUT /devices/:device/stock/:id", count)
+
+  // This takes several seconds for a device that's at its quotas.
+  router.with(http.Options { time_limit: 2m }, group => {
+    group.read("GET /devices/:device/stock", list)
+  })
 }
 
 // A plan reads every leaflet that's in stock.
@@ -66,11 +70,14 @@ fn reply_for(batch: Batch, current: Current) -> BatchReply {
     result.usable_in.has(code) == stock.is_usable(batch.leaflet, current, code)
   }
 
-  codes = current.released.countries.keys()
-  BatchReply {
-    leaflet_id: batch.id,
-    copies: batch.copies,
-    usable_in: codes.filter(code => stock.status(batch.leaflet, current, code) is :usable),
-    on_hold_in: codes.filter(code => stock.status(batch.leaflet, current, code) is :on_hold),
+  var usable_in = List<CountryCode>(), on_hold_in = List<CountryCode>()
+  for code, _ in current.released.countries {
+    match stock.status(batch.leaflet, current, code) {
+      :usable => usable_in.push(code)
+      :on_hold => on_hold_in.push(code)
+      :unusable => {}
+    }
   }
+
+  BatchReply { leaflet_id: batch.id, copies: batch.copies, usable_in, on_hold_in }
 }

@@ -1,0 +1,149 @@
+#!/usr/bin/env python3
+"""Takes devices that are at the quotas through every route of the built server.
+
+Usage: slow/largest.py PROGRAM
+"""
+import itertools
+import json
+import os
+import random
+import socket
+import string
+import subprocess
+import sys
+import tempfile
+import time
+import urllib.error
+import urllib.request
+
+CODES = ["".join(pair) for pair in itertools.product(string.ascii_uppercase, repeat=2)][:250]
+tokens, slowest = {}, {}
+with socket.create_server(("127.0.0.1", 0)) as probe:
+    PORT = probe.getsockname()[1]
+URL = f"http://127.0.0.1:{PORT}"
+
+
+def call(member, method, path, body=None, status=200):
+    headers = {"content-type": "application/json"}
+    if member:
+        headers["authorization"] = f"Bearer {tokens[member]}"
+    data = None if body is None else json.dumps(body).encode()
+    request = urllib.request.Request(URL + path, data, headers, method=method)
+    started = time.monotonic()
+    try:
+        response = urllib.request.urlopen(request, timeout=120)
+    except urllib.error.HTTPError as refusal:
+        response = refusal
+    text = response.read()
+    route = " ".join([method] + path.split("/")[3::2])
+    slowest[route] = max(slowest.get(route, 0), round(time.monotonic() - started, 2))
+    assert response.status == status, (method, path, response.status, text[:300])
+    return json.loads(text) if text else None
+
+
+def new_device(capacity, languages_of):
+    device = "/devices/" + call("manager", "POST", "/devices", {"name": "Pump"}, 201)["id"]
+    for role in ["writer", "approver"]:
+        call("manager", "PUT", f"{device}/team/{role}", {"role": role}, 204)
+    call("writer", "PUT", f"{device}/papers/sheet", {"capacity": capacity}, 204)
+    for at, code in enumerate(CODES):
+        call("writer", "PUT", f"{device}/countries/{code}", {"languages": languages_of(at)}, 204)
+    return device
+
+
+def write(device, name, languages, text, required_in, forbidden_in=(), status=204):
+    statement = {
+        "translations": {language: {"text": text, "lines": 1} for language in languages},
+        "required_in": required_in,
+        "forbidden_in": forbidden_in,
+    }
+    return call("writer", "PUT", f"{device}/statements/{name}", statement, status)
+
+
+def release(device):
+    plan = call("approver", "GET", f"{device}/plan")
+    revision = call("approver", "POST", f"{device}/revisions", {"version": plan["version"]}, 201)
+    assert revision["leaflets"] == plan["leaflets"]
+    return revision["leaflets"]
+
+
+def stock(device, leaflets, status=204):
+    for leaflet in leaflets:
+        call("manager", "PUT", f"{device}/stock/{leaflet['id']}", {"copies": 10**9}, status)
+
+
+def resize_paper(device, capacity):
+    """Makes the next release reissue every leaflet."""
+    call("writer", "PUT", f"{device}/papers/sheet", {"capacity": capacity}, 204)
+
+
+def read_everything(device):
+    for part in ["requirements", "plan", "revisions", "revisions/1", "stock"]:
+        call("manager", "GET", f"{device}/{part}")
+    supply = call("manager", "GET", f"{device}/countries/AA/leaflet")
+    assert supply["status"] == "usable"
+    assert call("manager", "GET", f"{device}/leaflets/{supply['leaflet_id']}") == supply["leaflet"]
+
+
+def most_text():
+    """Every country needs all 500 statements in 30 languages, and all of the stock serves it."""
+    languages = [f"l{number}" for number in range(150)]
+    device = new_device(100_000, lambda at: languages[at % 5 :: 5])
+    for number in range(500):
+        write(device, number, languages, "sixsix", CODES)
+    assert write(device, 0, languages, "x" * 400, CODES, status=409)["error"] == "too_much_text"
+    for number in range(7):
+        resize_paper(device, 99_000 + number)
+        stock(device, release(device), 204 if number < 6 else 409)
+    read_everything(device)
+
+
+def most_leaflets():
+    """No two countries can share, so two revisions fill the stock."""
+    device = new_device(1_000, lambda _: ["en"])
+    for at, code in enumerate(CODES):
+        write(device, f"common-{at}", ["en"], "x" * 150, CODES)
+        write(device, f"own-{at}", ["en"], code, [code], CODES[:at] + CODES[at + 1 :])
+    for capacity in [1_001, 1_002]:
+        resize_paper(device, capacity)
+        leaflets = release(device)
+        assert len(leaflets) == 250
+        stock(device, leaflets)
+    read_everything(device)
+    resize_paper(device, 1_003)
+    stock(device, release(device)[:1], 409)
+    write(device, "common-0", ["en"], "x" * 990_000, CODES)
+    problems = call("writer", "GET", f"{device}/plan", status=409)["problems"]
+    assert problems == [{"problem": "set_too_large"}]
+
+
+def hardest_packing():
+    """The search runs out of effort, and still gives the same answer each time."""
+    rng = random.Random(1)
+    languages = [f"l{number}" for number in range(40)]
+    device = new_device(400, lambda _: rng.sample(languages, rng.randint(1, 3)))
+    for number in range(100):
+        codes = rng.sample(CODES, 200)
+        write(device, number, languages, "x" * 200, codes[1:], codes[:1])
+    assert len(release(device)) < 150
+    assert not call("approver", "GET", f"{device}/plan")["is_fewest"]
+
+
+folder = tempfile.TemporaryDirectory()
+settings = {**os.environ, "PORT": str(PORT), "DATA": folder.name}
+server = subprocess.Popen(
+    [sys.argv[1]], env=settings, stdout=subprocess.PIPE, stderr=subprocess.DEVNULL
+)
+try:
+    server.stdout.readline()
+    for name in ["manager", "writer", "approver"]:
+        login = {"name": name, "password": "a long password"}
+        tokens[name] = call(None, "POST", "/join", login)["token"]
+    for case in [hardest_packing, most_leaflets, most_text]:
+        slowest.clear()
+        case()
+        print(case.__name__, "- slowest seconds:", slowest, flush=True)
+finally:
+    server.kill()
+    server.wait()
+    folder.cleanup()
