@@ -14,6 +14,15 @@ fn sign_up(name: Str) -> TestClient {
   as_user(name).with_login(anonymous().post("/join", "name={name}&password={name}+password", :form))
 }
 
+test "an account can't be named by an email address" with scenarios {
+  with_server(() => {
+    login = `{"name":"ann@example.com","password":"a long password"}`
+    expect anonymous().post("/join", login).text_at("error") == "bad_name"
+  })
+}
+
+// ## Devices and teams
+
 test "a device needs a name and someone who is signed in" with scenarios {
   with_server(() => {
     ann = sign_up("ann")

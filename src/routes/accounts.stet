@@ -1,4 +1,6 @@
 // Signing up, logging in and logging out.
+import error
+import server/account
 import server/http { Anyone, NoLimit, Request, Response, SignedIn }
 import server/members
 import server/verbs { Verbs }
@@ -16,6 +18,11 @@ pub fn add_routes(edit router: http.Router<Text>) {
 
 // server/members limits the rate of these two itself.
 fn join(_: Anyone<NoLimit>, request: Request) -> Response {
+  // The library can't find a member by an unconfirmed address, so no manager could seat them.
+  if account.text_in(request, "name").contains("@") {
+    fail error.bad_request("A name can't contain @.", code: "bad_name")
+  }
+
   members.sign_up_by_name(request, database)
 }
 
