@@ -19,6 +19,36 @@
 2. My country's leaflet has nothing that we forbid, in any language.
 3. No leaflet has more lines than its paper holds.
 4. I'm never told that stock is usable in a country whose current requirements it doesn't meet.
-5. A release gives every country exactly one leaflet, and never a new one if one in stock will do.
+5. A release gives every country exactly one leaflet, and never a new one if a leaflet in stock is
+   right for it and can be printed again.
 6. Only an approver releases a set, it's the set that they reviewed, and it never changes afterward.
 7. Nobody outside a device's team sees it, and a distributor sees only their own countries' leaflets.
+
+## Other rules
+
+- A country is two capital letters. Languages (up to 35 bytes), and the names of statements and
+  papers (up to 64), are lower-case letters, digits and hyphens. Another spelling gets 400 in a body,
+  and 404 in a path.
+- A statement is known by its name. The same text under another name is another statement, so a ban
+  on one doesn't reach stock that has the other.
+- A leaflet's length is the sum of its translations' lines, with nothing added for headings.
+- A new leaflet has each statement only in the languages of its countries that require it, and goes
+  on the smallest paper that holds it. Ties go to the first name.
+- The leaflet in stock that serves the most countries is chosen first, and then the one with the
+  most copies. A released leaflet with no copies counted gets no preference.
+- Stock whose paper, wording or lengths have changed leaves the set, since it can't be printed again.
+  It can still be used up wherever it meets the requirements.
+- The search for fewer new leaflets stops after a fixed number of steps, and `is_fewest` is then false.
+- A leaflet's id comes from its paper and content, so the same leaflet has the same id in any revision.
+- One country's problem blocks the whole release. The first 200 problems are listed.
+- A statement can name only the device's own countries, and none as both requiring and forbidding it.
+- A country can't be deleted while a statement names it, nor a statement while a country forbids it.
+- Only a leaflet that was released here can be in stock. A revision changes no count, so discarded
+  stock is listed until a manager sets it to 0.
+- Anyone can sign up, under a name with no @, and accounts aren't deleted. A manager can seat any
+  account. A member has one role for each device, and a device always has a manager.
+- A member can create 1,000 devices. A device can have 1,000 members, 100 papers, 250 countries of up
+  to 30 languages, 500 statements, 10,000 revisions, and up to a billion copies each of 500 leaflets.
+  A length or a capacity is 1 to 100,000 lines.
+- A device's statements can take 8 MB, a set 16 MB and the leaflets in stock 48 MB, where a
+  translation counts as its text plus 100 bytes. One statement's request can take 1 MB.
