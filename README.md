@@ -84,8 +84,9 @@ with `problems`: `no_paper`, `missing_translation`, `too_long`, `nothing_require
 
 - Given a leaflet and the requirements, the leaflet is declared usable in a country exactly when it
   has all of that country's required statements, in all of its languages and the approved wording,
-  and nothing that it forbids. A revision discards stock exactly when it's usable nowhere. Loading
-  the right leaflets and requirements from the store is only tested.
+  and nothing that it forbids. Between revisions, that has to hold for both the released and the
+  latest requirements. A revision discards stock exactly when it's usable nowhere. Loading the right
+  leaflets and requirements from the store is only tested.
 - No route lets anyone but a writer change requirements, anyone but an approver release, or anyone
   but a manager count stock or change an existing device's team. None alters or removes a revision
   or a released leaflet. These proofs trust the library's store and sign-in.
