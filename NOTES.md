@@ -9,6 +9,10 @@
   since the country's requirements are still met. If the French text changes, a German and French
   leaflet can be used up in Germany. The same goes for a deleted statement, and for one that's in
   the country's own language but isn't required there. To keep a statement out, forbid it.
+- **Which stock is a distributor's own?** Taken as what meets their country's released requirements,
+  and what any revision issued to that country or listed as usable there. The second kind stays
+  listed once it's unusable, as a warning. A leaflet that suited the country, but that no revision
+  named for it, just leaves the list. So stock that isn't listed mustn't be shipped.
 - **What does a country get if it requires nothing?** Any leaflet would meet its requirements, even
   one that nobody there can read. That's taken for unfinished work, and it blocks the release.
 

@@ -72,7 +72,8 @@ is for monitoring. The rest are under `/devices/:device`, where "staff" is any r
 A revision gives each leaflet in stock an `action`: `keep` (it's in the set), `use_up` (it isn't,
 but is still right in `usable_in`) or `discard`. That list is a record of the day. For today's
 answer, read a `status`: `usable`, `on_hold` (an edit that isn't released yet rules it out) or
-`unusable`.
+`unusable`. A distributor is shown only the stock that suits their country, or that a revision once
+cleared for it. Any other is unusable there.
 
 An error is `{"error": code, "message": …}`. Requirements that can't be printed get 409 `blocked`,
 with `problems`: `no_paper`, `missing_translation`, `too_long`, `nothing_required` or

@@ -84,7 +84,12 @@ pub fn Viewer.supply(self, state: State, code: CountryCode) -> Supply {
   latest = @unseal(state.revisions.get((@reader.owner, number)) else fail not_released())
   entry = latest.leaflets.first_where(it => it.countries.has(code)) else fail not_released()
   current = @read_current(state) else panic("a release saves its requirements")
-  stock.supply(number, @released_leaflet(state, entry.id), @read_batches(state), current, code)
+  var batches = @read_batches(state)
+  if @seat.role is :distributor {
+    batches = stock.known_in(code, batches, @read_cleared(state, code), current.released)
+  }
+
+  stock.supply(number, @released_leaflet(state, entry.id), batches, current, code)
 }
 
 fn not_released() -> error.Error {
@@ -168,6 +173,17 @@ fn Viewer.read_batches(self, state: State) -> List<Batch> {
   })
 }
 
+// The ids that any revision has cleared for the country. `read` doesn't copy the revisions.
+fn Viewer.read_cleared(self, state: State, code: CountryCode) -> Set<Text> {
+  var cleared = Set<Text>()
+  for key in state.revisions.all().under(@reader.owner).keys() {
+    ids = state.revisions.read(key, stored => @unseal(stored).cleared_for(code))
+    cleared.extend(ids else panic("the walk found this row"))
+  }
+
+  cleared
+}
+
 fn Viewer.released_leaflet(self, state: State, id: Str) -> Leaflet {
   @unseal(state.leaflets.get((@reader.owner, id)) else panic("a released leaflet is never removed"))
 }
@@ -182,6 +198,6 @@ fn Viewer.rows_in<K: store.SavedKey + Key, T: Copy + Owned>(
   found
 }
 
-fn Viewer.unseal<T: Copy>(self, stored: Private<T>) -> T {
+fn Viewer.unseal<T>(self, stored: Private<T>) -> read T {
   stored.read(@reader) else panic("a row is kept under the id of the device that owns it")
 }

@@ -4,9 +4,10 @@ import tasks
 import server/access_test { Customer }
 import server/request_search
 import server/scenarios { Reply, TestClient, anonymous, as_user }
+import server/two_worlds
 import ./leaflet { Leaflet }
 import ./requirements { Requirements }
-import ./samples { european, pump, pump_with_mark_banned_in, pump_with_new_french }
+import ./samples { european, pump, pump_with, pump_with_mark_banned_in, pump_with_new_french }
 
 fn with_server(scene: fn()) { scenarios.run(main, scene) }
 
@@ -354,6 +355,85 @@ test "a distributor hears of a new ban before its leaflet is split off" with sce
     split = team.distributor.get(german)
     expect split.int_at("revision") == 2 and not split.contains("ce-mark")
     expect split.text_at("status") == "usable" and split.text_at("stock.0.status") == "unusable"
+  })
+}
+
+test "a distributor sees stock that suits their country, or that a revision cleared for it"
+    with scenarios {
+  with_server(() => {
+    team = pump_team("ann")
+    american = "{team.path}/countries/US/leaflet"
+    importer = hire(team.manager, team.path, "us", `{"role":"distributor","countries":["US"]}`)
+    team.write(pump_with("ce-mark", it => it.forbidden_in.clear()))
+    shared = team.print_first()
+    team.write(pump_with("latex", it => it.translations["en"].text = "new"))
+    expect importer.get(american).text_at("stock.0.status") == "on_hold"
+
+    // It was theirs two revisions ago, so they may still have copies.
+    (_, _) = (team.release(), team.release())
+    expect importer.get(american).json_at("stock")
+      == `[{"leaflet_id":"ID","status":"unusable"}]`.replace("ID", shared)
+
+    // Austria was never issued it. It can use it up, and is then told to stop.
+    austrian = "{team.path}/countries/AT/leaflet"
+    alpine = hire(team.manager, team.path, "at", `{"role":"distributor","countries":["AT"]}`)
+    team.write_one("countries/AT", `{"languages":["de"]}`)
+    var requirements = pump_with("latex", it => it.translations["en"].text = "new")
+    requirements.statements["latex"].required_in.add("AT")
+    team.write(requirements)
+    expect team.release().json_at("stock.0.usable_in") == `["AT","CH","DE","FR"]`
+    expect alpine.get(austrian).text_at("leaflet_id") != shared
+    expect alpine.get(austrian).text_at("stock.0.status") == "usable"
+
+    requirements.statements["ce-mark"].forbidden_in.add("AT")
+    team.write(requirements)
+    _ = team.release()
+    expect alpine.get(austrian).text_at("stock.0.status") == "unusable"
+  })
+}
+
+// ## What others can't tell
+// Each of these plays its scene with and without a secret, and compares every reply to an outsider.
+
+test "a distributor can't tell that another country's leaflet is in stock" with scenarios {
+  set_time_limit(10m)
+  two_worlds.run(with_server, worlds => {
+    team = pump_team("ann")
+    released = team.release()
+    team.count(released.text_at("leaflets.0.id"), 500)
+    american = "{team.path}/stock/{released.text_at("leaflets.1.id")}"
+    _ = worlds.secretly(
+      owner: team.manager,
+      outsiders: [team.distributor],
+      () => team.manager.put(american, `{"copies":500}`),
+    )
+  })
+}
+
+test "a distributor can't tell what another country's leaflet says" with scenarios {
+  set_time_limit(10m)
+  two_worlds.run(with_server, worlds => {
+    team = pump_team("ann")
+    _ = worlds.secretly(owner: team.manager, outsiders: [team.distributor], () => {
+      only_america = `{"translations":{"en":{"text":"Rx only","lines":1}},"required_in":["US"],"forbidden_in":["DE"]}`
+      team.writer.put("{team.path}/statements/prescription", only_america)
+    })
+
+    released = team.release()
+    for at in 0..2 { team.count(released.text_at("leaflets.{at}.id"), 500) }
+  })
+}
+
+test "another team can't tell that a device has a release or stock" with scenarios {
+  set_time_limit(10m)
+  two_worlds.run(with_server, worlds => {
+    (team, rival) = (pump_team("ann"), pump_team("bo"))
+    _ = worlds.secretly(owner: team.manager, outsiders: [rival.manager, anonymous()], () => {
+      _ = team.print_first()
+      team.plan()
+    })
+
+    _ = rival.print_first()
   })
 }
 

@@ -24,6 +24,20 @@ pub data Revision {
   stock: List<Disposition>,
 }
 
+// The ids of the leaflet that this revision gave the country, and of the stock that it listed as
+// usable there.
+pub fn Revision.cleared_for(self, code: CountryCode) -> List<Text> {
+  claim every id: Text { result.has(id) == @clears(id, code) }
+
+  issued = @leaflets.filter_map(it => if it.countries.has(code) { copy it.id } else { none })
+  issued + @stock.filter_map(it => if it.usable_in.has(code) { copy it.leaflet_id } else { none })
+}
+
+pub spec fn Revision.clears(self, id: Text, code: CountryCode) -> Bool {
+  @leaflets.any(entry => entry.id == id and entry.countries.has(code))
+    or @stock.any(listed => listed.leaflet_id == id and listed.usable_in.has(code))
+}
+
 // What would be released now. `contents` has each entry's leaflet, by id.
 pub data Proposal {
   leaflets: List<Entry>,

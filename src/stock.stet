@@ -62,6 +62,23 @@ pub fn status(leaflet: Leaflet, current: Current, code: CountryCode) -> Status {
   if leaflet.serves(current.latest, code) { :usable } else { :on_hold }
 }
 
+// The stock that a country's distributor may know of. `cleared` has the ids that any revision has
+// cleared for that country, which stay listed so that the distributor hears when to stop.
+pub fn known_in(
+  code: CountryCode,
+  take batches: List<Batch>,
+  cleared: Set<Text>,
+  released: Requirements,
+) -> List<Batch> {
+  claim identical(
+    result,
+    (old batches).filter(batch => cleared.has(batch.id) or meets(batch.leaflet, released, code)),
+  )
+
+  batches.retain(batch => cleared.has(batch.id) or batch.leaflet.serves(released, code))
+  batches
+}
+
 // All that one country's distributor is told. `status` is that of the country's released leaflet.
 pub data Supply is Json {
   revision: Int,
