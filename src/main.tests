@@ -1,13 +1,20 @@
 // These tests run the real server on a simulated network, disk and clock.
 import json
+import random
 import tasks
 import server/access_test { Customer }
 import server/request_search
-import server/scenarios { Reply, TestClient, anonymous, as_user }
+import server/scenarios { Reply, TestClient, anonymous, as_user, kill, start }
 import server/two_worlds
 import ./leaflet { Leaflet }
-import ./requirements { Requirements }
-import ./samples { european, pump, pump_with, pump_with_mark_banned_in, pump_with_new_french }
+import ./model { Model, Plan, Shelf }
+import ./requirements {
+  Country, CountryCode, Language, Name, Paper, Requirements, Statement, Translation,
+}
+import ./samples {
+  european, pump, pump_with, pump_with_mark_banned_in, pump_with_new_french, translated,
+}
+import ./stock { Supply }
 
 fn with_server(scene: fn()) { scenarios.run(main, scene) }
 
@@ -389,6 +396,237 @@ test "a distributor sees stock that suits their country, or that a revision clea
     team.write(requirements)
     _ = team.release()
     expect alpine.get(austrian).text_at("stock.0.status") == "unusable"
+  })
+}
+
+// ## Drawn histories
+// The choices are few, so that steps often undo each other and old stock comes back into use.
+
+const drawn_codes: List<CountryCode> = ["CH", "DE", "FR", "US"]
+const drawn_languages: List<Language> = ["de", "en", "fr"]
+const drawn_statements: List<Name> = ["battery", "ce-mark", "latex"]
+const drawn_papers: List<Name> = ["large", "small"]
+
+// `exporter` is a distributor for every country, and `reviewed` is the plan that the approver last
+// looked at. `drafts` has all the requirements so far that could be printed.
+type History {
+  team: Team,
+  exporter: TestClient,
+  rng: random.Rng,
+  model: Model,
+  drafts: List<Requirements> = [],
+  reviewed: Plan? = none,
+  is_review_stale: Bool = false,
+}
+
+fn History.pick<T: Copy + Owned>(edit self, choices: [T]) -> T { choices[@rng.below(choices.size)] }
+
+fn History.take_step(edit self) {
+  before = copy @model
+  if not before.is_blocked() { @drafts.push_unique(before.latest) }
+
+  // Blocked requirements are usually put right, or most histories would release nothing.
+  match @rng.below(if before.is_blocked() { 60 } else { 21 }) {
+    0 => @edit_paper()
+    1..=2 => @edit_country()
+    3..=9 => @edit_statement()
+    10..=13 => @count()
+    14 => @review()
+    15 => @approve()
+    16..=18 => {
+      @review()
+      @approve()
+    }
+    19 => {
+      kill()
+      start([])
+    }
+    else => @restore_draft()
+  }
+
+  if @model != before { @is_review_stale = true }
+}
+
+// Returns whether it was deleted.
+fn History.delete(self, part: Str, exists: Bool, is_in_use: Bool) -> Bool {
+  status = @team.writer.delete("{@team.path}/{part}").status()
+  expect status == if not exists { 404 } else if is_in_use { 409 } else { 204 }
+  status == 204
+}
+
+fn History.edit_paper(edit self) {
+  name = @pick(drawn_papers)
+  if @rng.below(4) == 0 {
+    if @delete("papers/{name}", @model.latest.papers.has(name), false) {
+      @model.latest.papers.swap_remove(name)
+    }
+  } else {
+    least = if name == "large" { 50 } else { 20 }
+    paper = Paper { capacity: least + 10 * @rng.below(4) }
+    @team.write_one("papers/{name}", json.encode(paper))
+    @model.latest.papers[name] = paper
+  }
+}
+
+fn History.edit_country(edit self) {
+  code = @pick(drawn_codes)
+  is_named =
+    @model.latest.statements.any((_, it) => it.required_in.has(code) or it.forbidden_in.has(code))
+  if @rng.below(4) == 0 or not is_named {
+    if @delete("countries/{code}", @model.latest.countries.has(code), is_named) {
+      @model.latest.countries.swap_remove(code)
+      return
+    }
+  }
+
+  var languages: List<Language> = [@pick(drawn_languages)]
+  languages.push_unique(@pick(drawn_languages))
+  @team.write_one("countries/{code}", json.encode(Country { languages }))
+  @model.latest.countries[code] = Country { languages }
+}
+
+fn History.edit_statement(edit self) {
+  (name, language) = (@pick(drawn_statements), @pick(drawn_languages))
+  code = @rng.choice(@model.latest.countries.keys()) else return
+  approved = translated(name, drawn_languages)
+  var statement = @model.latest.statements.get(name)
+    else Statement { translations: approved, required_in: Set(), forbidden_in: Set() }
+  match @rng.below(12) {
+    0..=3 => {
+      statement.forbidden_in.swap_remove(code)
+      statement.required_in.add(code)
+    }
+    4..=5 => {
+      statement.required_in.swap_remove(code)
+      statement.forbidden_in.add(code)
+    }
+    6 => {
+      statement.forbidden_in.swap_remove(code)
+      statement.required_in.swap_remove(code)
+    }
+    7 => statement.translations[language] = Translation { ..approved[language], text: "reworded" }
+    8 => statement.translations[language] = Translation { ..approved[language], lines: 9 }
+    9 => statement.translations = approved
+    10 => { statement.translations.swap_remove(language) }
+    else => {
+      exists = @model.latest.statements.has(name)
+      if @delete("statements/{name}", exists, not statement.forbidden_in.is_empty()) {
+        @model.latest.statements.swap_remove(name)
+      }
+
+      return
+    }
+  }
+
+  @team.write_one("statements/{name}", json.encode(statement))
+  @model.latest.statements[name] = statement
+}
+
+fn History.restore_draft(edit self) {
+  draft = @rng.choice(@drafts) else panic("the pump can be printed")
+  if draft == @model.latest { return }
+  @team.write(draft)
+  for name in @model.latest.statements.keys().filter(it => not draft.statements.has(it)) {
+    @team.write_one("statements/{name}", `{"translations":{},"required_in":[],"forbidden_in":[]}`)
+    _ = @delete("statements/{name}", true, false)
+  }
+
+  for code in @model.latest.countries.keys().filter(it => not draft.countries.has(it)) {
+    _ = @delete("countries/{code}", true, false)
+  }
+
+  for name in @model.latest.papers.keys().filter(it => not draft.papers.has(it)) {
+    _ = @delete("papers/{name}", true, false)
+  }
+
+  @model.latest = draft
+}
+
+fn History.count(edit self) {
+  id = @rng.choice(@model.leaflets.keys()) else return
+  copies = @pick([0, 100, 100, 500])
+  @team.count(id, copies)
+  if copies == 0 { @model.copies.swap_remove(id) } else { @model.copies[id] = copies }
+}
+
+fn History.review(edit self) {
+  if @model.is_blocked() { return }
+  @reviewed = json.decode<Plan>(@team.plan().body)
+  @is_review_stale = false
+}
+
+fn History.approve(edit self) {
+  plan = @reviewed else return
+  reply = @team.approve(json.object().put("version", plan.version).finish())
+  if @is_review_stale {
+    expect reply.text_at("error") == "stale_plan"
+  } else {
+    @model.release(plan)
+    expect reply.status() == 201 and reply.int_at("number") == @model.revisions.size
+  }
+}
+
+fn History.check_replies(self) {
+  plan = @team.plan()
+  if @model.is_blocked() {
+    expect plan.text_at("error") == "blocked"
+  } else {
+    @model.check_plan(json.decode<Plan>(plan.body))
+  }
+
+  expect json.decode<Shelf>(@team.manager.get("{@team.path}/stock").body) == @model.shelf()
+  for code in drawn_codes { @check_supply(code) }
+}
+
+fn History.check_supply(self, code: CountryCode) {
+  path = "{@team.path}/countries/{code}/leaflet"
+  if code != "DE" { expect @team.distributor.get(path).status() == 403 }
+  id = @model.issued_to(code) else {
+    expect @exporter.get(path).text_at("error") == "not_released"
+    return
+  }
+
+  expected = Supply {
+    revision: @model.revisions.size,
+    leaflet_id: id,
+    status: @model.status(id, code),
+    leaflet: @model.leaflets[id],
+    stock: @model.verdicts(code),
+  }
+
+  own = expected.stock.filter(verdict => @model.is_own(verdict.leaflet_id, code))
+  expect expected.status is not :unusable
+  expect json.decode<Supply>(@team.writer.get(path).body) == expected
+  expect json.decode<Supply>(@exporter.get(path).body) == Supply { ..expected, stock: own }
+}
+
+// Each revision still says just what its approver reviewed.
+fn History.check_revisions(self) {
+  for at, reviewed in @model.revisions {
+    saved = @team.writer.get("{@team.path}/revisions/{at + 1}")
+    expect saved.json_at("leaflets") == json.encode(reviewed.leaflets)
+    expect saved.json_at("stock") == json.encode(reviewed.stock)
+  }
+
+  for id, leaflet in @model.leaflets {
+    expect json.decode<Leaflet>(@team.writer.get("{@team.path}/leaflets/{id}").body) == leaflet
+  }
+}
+
+test "after any history, the plan, the stock and each supply follow the rules" (seed: u32)
+    with scenarios {
+  set_time_limit(2m)
+  with_server(() => {
+    team = pump_team("ann")
+    everywhere = `{"role":"distributor","countries":["CH","DE","FR","US"]}`
+    exporter = hire(team.manager, team.path, "exporter", everywhere)
+    var history = History { team, exporter, rng: random.new(seed), model: Model { latest: pump() } }
+    for _ in 0..60 {
+      history.take_step()
+      history.check_replies()
+    }
+
+    history.check_revisions()
   })
 }
 

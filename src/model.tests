@@ -1,0 +1,178 @@
+// A slow, plain model of one device, written from SPEC.md and NOTES.md. It shares the server's data
+// types but none of its logic, so don't replace these functions with calls to the real ones.
+import json { Json }
+import ./leaflet { Leaflet }
+import ./requirements { CountryCode, Language, Name, Requirements }
+import ./revision { Entry }
+import ./stock { Disposition, Status, Verdict }
+
+// The replies of the plan and stock routes.
+pub data Plan is Json {
+  version: Int,
+  is_fewest: Bool,
+  leaflets: List<Entry>,
+  stock: List<Disposition>,
+  contents: Map<Text, Leaflet>,
+}
+
+pub data Shelf is Json { stock: List<Shelved> }
+
+pub data Shelved {
+  leaflet_id: Text,
+  copies: Int,
+  usable_in: List<CountryCode>,
+  on_hold_in: List<CountryCode>,
+}
+
+pub data Model {
+  latest: Requirements,
+  released: Requirements = Requirements {},
+  revisions: List<Plan> = [],
+  leaflets: Map<Text, Leaflet> = Map(),  // all that were ever released
+  copies: Map<Text, Int> = Map(),
+}
+
+// ## The rules
+
+// Each statement that the country requires, in each of its languages.
+fn needs(requirements: Requirements, code: CountryCode) -> List<(Name, Language)> {
+  requirements.statements.keys()
+    .filter(name => requirements.statements[name].required_in.has(code))
+    .flat_map(name => requirements.countries[code].languages.map(it => (copy name, copy it)))
+}
+
+fn bans(requirements: Requirements, code: CountryCode, name: Name) -> Bool {
+  requirements.statements.get(name) is some(statement) and statement.forbidden_in.has(code)
+}
+
+fn suits(leaflet: Leaflet, requirements: Requirements, code: CountryCode) -> Bool {
+  requirements.countries.has(code)
+    and not leaflet.statements.keys().any(name => bans(requirements, code, name))
+    and needs(requirements, code).all(((name, language)) => {
+      approved = requirements.statements[name].translations.get(language)?.text
+      approved is not none and leaflet.statements.get(name)?.get(language)?.text == approved
+    })
+}
+
+fn length(leaflet: Leaflet) -> Int {
+  leaflet.statements.values().flat_map(it => it.values()).sum(it => Int(it.lines))
+}
+
+fn is_approved(leaflet: Leaflet, requirements: Requirements) -> Bool {
+  requirements.papers.get(leaflet.paper)?.capacity == leaflet.capacity
+    and length(leaflet) <= leaflet.capacity
+    and leaflet.statements.all((name, translations) => translations.all((language, printed) => {
+      requirements.statements.get(name)?.translations.get(language) == printed
+    }))
+}
+
+fn can_share(requirements: Requirements, codes: [CountryCode]) -> Bool {
+  var lines = 0
+  for (name, language) in Set.of(codes.flat_map(code => needs(requirements, code))) {
+    if codes.any(code => bans(requirements, code, name)) { return false }
+    lines += requirements.statements[name].translations.get(language)?.lines else return false
+  }
+
+  requirements.papers.any((_, paper) => paper.capacity >= lines)
+}
+
+// Tries every way of adding the waiting countries to these groups, or to new ones.
+fn fewest(requirements: Requirements, groups: [List<CountryCode>], waiting: [CountryCode]) -> Int {
+  next = waiting.first() else return groups.size
+  var best = groups.size + waiting.size
+  for at in 0..=groups.size {
+    var tried = copy groups
+    if at == groups.size { tried.push([]) }
+    tried[at].push(next)
+    if can_share(requirements, tried[at]) {
+      best = min(best, fewest(requirements, tried, waiting[1..]))
+    }
+  }
+
+  best
+}
+
+// ## What the routes should say
+
+pub fn Model.is_blocked(self) -> Bool {
+  @latest.papers.is_empty() or @latest.countries.keys().any(code => {
+    needs(@latest, code).is_empty() or not can_share(@latest, [code])
+  })
+}
+
+// Several plans may be right, so this tests the one that was given.
+pub fn Model.check_plan(self, plan: Plan) {
+  codes = @latest.countries.keys().sorted()
+  expect plan.leaflets.flat_map(entry => copy entry.countries).sorted() == codes
+  expect plan.leaflets.map(entry => copy entry.id).sorted() == plan.contents.keys().sorted()
+  for entry in plan.leaflets { @check_entry(entry, plan.contents[entry.id]) }
+
+  reprintable = @copies.keys().map(id => copy @leaflets[id]).filter(it => is_approved(it, @latest))
+  unserved = codes.filter(code => not reprintable.any(leaflet => suits(leaflet, @latest, code)))
+  new = plan.leaflets.filter(entry => entry.needs_printing)
+  expect new.flat_map(entry => copy entry.countries).sorted() == unserved
+  expect plan.is_fewest and new.size == fewest(@latest, [], unserved)
+
+  expect plan.stock.map(it => copy it.leaflet_id) == @copies.keys().sorted()
+  for Disposition { leaflet_id, copies, action, usable_in } in plan.stock {
+    expect copies == @copies[leaflet_id]
+    expect usable_in == codes.filter(code => suits(@leaflets[leaflet_id], @latest, code))
+    expect (action is :keep) == plan.contents.has(leaflet_id)
+    expect (action is :discard) == usable_in.is_empty()
+  }
+}
+
+fn Model.check_entry(self, entry: Entry, leaflet: Leaflet) {
+  Entry { id, countries, paper, capacity, lines, needs_printing, replaces } = entry
+  expect not countries.is_empty() and countries.all(code => suits(leaflet, @latest, code))
+  expect is_approved(leaflet, @latest)
+  expect paper == leaflet.paper and capacity == leaflet.capacity and lines == length(leaflet)
+  expect needs_printing == not @copies.has(id)
+  expect @leaflets.all((known_id, known) => (known_id == id) == (known == leaflet))
+
+  earlier = countries.filter_map(code => @issued_to(code)).filter(other => other != id)
+  expect replaces.sorted() == Set.of(earlier).keys().sorted()
+}
+
+// The id of the country's leaflet in the latest revision.
+pub fn Model.issued_to(self, code: CountryCode) -> Text? {
+  (try @revisions.last()).leaflets.first_where(entry => entry.countries.has(code))?.id
+}
+
+pub fn Model.status(self, id: Str, code: CountryCode) -> Status {
+  match (suits(@leaflets[id], @released, code), suits(@leaflets[id], @latest, code)) {
+    (true, true) => :usable
+    (true, false) => :on_hold
+    (false, _) => :unusable
+  }
+}
+
+pub fn Model.shelf(self) -> Shelf {
+  codes = @released.countries.keys().sorted()
+  Shelf {
+    stock: @copies.keys().sorted().map(id => Shelved {
+      leaflet_id: id,
+      copies: @copies[id],
+      usable_in: codes.filter(code => @status(id, code) is :usable),
+      on_hold_in: codes.filter(code => @status(id, code) is :on_hold),
+    }),
+  }
+}
+
+pub fn Model.verdicts(self, code: CountryCode) -> List<Verdict> {
+  @copies.keys().sorted().map(id => Verdict { leaflet_id: id, status: @status(id, code) })
+}
+
+// Whether the country's distributor may know of this stock.
+pub fn Model.is_own(self, id: Str, code: CountryCode) -> Bool {
+  suits(@leaflets[id], @released, code) or @revisions.any(revision => {
+    revision.leaflets.any(entry => entry.id == id and entry.countries.has(code))
+      or revision.stock.any(it => it.leaflet_id == id and it.usable_in.has(code))
+  })
+}
+
+pub fn Model.release(edit self, plan: Plan) {
+  @released = @latest
+  @revisions.push(plan)
+  for id, leaflet in plan.contents { @leaflets[id] = leaflet }
+}
