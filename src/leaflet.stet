@@ -113,3 +113,11 @@ pub fn Leaflet.can_be_printed(self, requirements: Requirements) -> Bool {
 
   true
 }
+
+// ## Equal leaflets
+// `==` ignores the order of a leaflet's texts, and so do the rules.
+
+pub proof fn equal_leaflets_meet_alike(a: Leaflet, b: Leaflet, requirements: Requirements) {
+  require a == b
+  claim every code: CountryCode { meets(a, requirements, code) == meets(b, requirements, code) }
+}

@@ -56,6 +56,7 @@ pub spec fn is_sound(
 
   each_is_right = every assignment in assignments {
     is_printable(assignment.leaflet, requirements)
+      and not assignment.countries.is_empty()
       and every code in assignment.countries { meets(assignment.leaflet, requirements, code) }
   }
 
@@ -78,7 +79,7 @@ fn passes_check(assignments: [Assignment], requirements: Requirements, stock: [L
 
   for assignment in assignments {
     Assignment { leaflet, countries } = assignment
-    if not leaflet.can_be_printed(requirements) { return false }
+    if countries.is_empty() or not leaflet.can_be_printed(requirements) { return false }
     if not countries.all(code => leaflet.serves(requirements, code)) { return false }
     if stock.has(leaflet) { continue }
     for stocked in stock {

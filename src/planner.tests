@@ -52,6 +52,7 @@ test "the check refuses each kind of wrong plan" {
   expect not passes_check([europe], pump(), [])
   expect not passes_check([europe, america, america], pump(), [])
   expect not passes_check([europe, Assignment { ..europe, countries: ["US"] }], pump(), [])
+  expect not passes_check([europe, america, Assignment { ..america, countries: [] }], pump(), [])
   expect not passes_check([cramped, america], pump(), [])
   expect not passes_check([europe, america], pump(), [printed(["ce-mark", "latex"], ["de"])])
 }

@@ -1,7 +1,7 @@
 // A revision is a released set of leaflets, along with what becomes of the stock.
 import json { Json }
-import ./leaflet { Leaflet }
-import ./planner
+import ./leaflet { Leaflet, is_printable, meets, total_lines }
+import ./planner { Assignment }
 import ./requirements { CountryCode, Lines, Name, Requirements }
 import ./stock { Batch, Disposition }
 
@@ -38,36 +38,168 @@ pub spec fn Revision.clears(self, id: Text, code: CountryCode) -> Bool {
     or @stock.any(listed => listed.leaflet_id == id and listed.usable_in.has(code))
 }
 
-// What would be released now. `contents` has each entry's leaflet, by id.
-pub data Proposal {
-  leaflets: List<Entry>,
-  stock: List<Disposition>,
-  contents: Map<Text, Leaflet>,
-  is_fewest: Bool,
+// ## The rules of a set
+
+pub spec fn gives_each_one(entries: [Entry], requirements: Requirements) -> Bool {
+  every code, _ in requirements.countries { entries.count(entry => entry.countries.has(code)) == 1 }
 }
 
-pub fn propose(requirements: Requirements, batches: [Batch], previous: [Entry]) -> Proposal {
-  plentiful_first = batches.sorted_by(batch => -batch.copies).map(batch => copy batch.leaflet)
-  plan = planner.plan(requirements, plentiful_first)
-  var leaflets = List<Entry>(), contents = Map<Text, Leaflet>()
-  for assignment in plan.assignments {
-    planner.Assignment { leaflet, countries } = assignment
-    id = leaflet.id()
-    if contents.has(id) { panic("two leaflets have the same id") }
-    replaced = previous.filter(it => it.id != id and it.countries.any(code => countries.has(code)))
-    contents[id] = leaflet
-    leaflets.push(Entry {
-      id,
-      countries,
-      paper: leaflet.paper,
-      capacity: leaflet.capacity,
-      lines: leaflet.lines(),
-      needs_printing: not batches.any(batch => batch.id == id),
-      replaces: replaced.map(it => copy it.id),
-    })
+// The entry describes this leaflet, which can be printed and is right for each of its countries.
+pub spec fn is_right(entry: Entry, leaflet: Leaflet, requirements: Requirements) -> Bool {
+  is_described = entry.paper == leaflet.paper
+    and entry.capacity == leaflet.capacity
+    and entry.lines == total_lines(leaflet)
+
+  is_described
+    and is_printable(leaflet, requirements)
+    and not entry.countries.is_empty()
+    and every code in entry.countries { meets(leaflet, requirements, code) }
+}
+
+// ## What would be released now
+
+// `contents` has each entry's leaflet, by id. A proposal keeps the requirements that it was checked
+// against, so that a release saves those very ones.
+pub type Proposal {
+  pub readonly requirements: Requirements,
+  pub readonly leaflets: List<Entry>,
+  pub readonly stock: List<Disposition>,
+  pub readonly contents: Map<Text, Leaflet>,
+  pub readonly is_fewest: Bool,
+}
+  claim gives_each_one(@leaflets, @requirements)
+  claim every entry in @leaflets {
+    @contents.get(entry.id) is some(leaflet) and is_right(entry, leaflet, @requirements)
   }
 
-  ids = contents.keys()
+  // The set has no other leaflets, and none twice.
+  claim @contents.keys() == @leaflets.map(entry => entry.id)
+
+pub fn propose(take requirements: Requirements, batches: [Batch], previous: [Entry]) -> Proposal {
+  claim if succeeds { identical(result.requirements, old requirements) }
+
+  // No country gets a new leaflet if one in stock is right for it and can be printed again.
+  claim if succeeds {
+    every entry in result.leaflets {
+      entry.needs_printing == not batches.any(batch => batch.id == entry.id)
+        and (not entry.needs_printing or is_unserved(entry.countries, batches, result.requirements))
+    }
+  }
+
+  // Each batch is listed once, in order.
+  claim if succeeds {
+    result.stock.size == batches.size
+      and every at, batch in batches { is_judged(result.stock[at], batch, result) }
+  }
+
+  plentiful_first = batches.sorted_by(batch => -batch.copies).map(batch => copy batch.leaflet)
+  plan = planner.plan(requirements, plentiful_first)
+  leaflets = plan.assignments.map(assignment => entry_for(assignment, batches, previous))
+  ids = leaflets.map(entry => copy entry.id)
+  contents = contents_of(ids, plan.assignments)
+
+  // A batch that's in the set is the leaflet that was checked, so it's usable somewhere.
+  prove every at, entry in leaflets {
+    every batch in batches {
+      if batch.id == entry.id {
+        (contents.get(batch.id) is some(content) and batch.leaflet == content)
+          and meets(batch.leaflet, requirements, entry.countries[0])
+      }
+    }
+  } by {
+    prove identical(contents.get(ids[at]), some(plan.assignments[at].leaflet))
+    prove batch.leaflet == plan.assignments[at].leaflet
+    leaflet.equal_leaflets_meet_alike(batch.leaflet, plan.assignments[at].leaflet, requirements)
+  }
+
   dispositions = batches.map(batch => stock.dispose(batch, requirements, ids))
-  Proposal { leaflets, stock: dispositions, contents, is_fewest: plan.is_fewest }
+  prove every batch in batches {
+    ids.has(batch.id) == leaflets.any(entry => entry.id == batch.id)
+  }
+
+  prove every at, batch in batches {
+    if leaflets.any(entry => entry.id == batch.id) {
+      not dispositions[at].usable_in.is_empty()
+        and contents.get(batch.id) is some(content)
+        and batch.leaflet == content
+    }
+  }
+
+  Proposal { requirements, leaflets, stock: dispositions, contents, is_fewest: plan.is_fewest }
+}
+
+pub spec fn is_unserved(
+  codes: [CountryCode],
+  batches: [Batch],
+  requirements: Requirements,
+) -> Bool {
+  every batch in batches {
+    not is_printable(batch.leaflet, requirements)
+      or every code in codes { not meets(batch.leaflet, requirements, code) }
+  }
+}
+
+// The batch is kept exactly when it's in the set, and discarded exactly when it's usable nowhere.
+pub spec fn is_judged(listed: Disposition, batch: Batch, proposal: Proposal) -> Bool {
+  is_in_set = proposal.leaflets.any(entry => entry.id == batch.id)
+  usable_where_right = every code: CountryCode {
+    listed.usable_in.has(code) == meets(batch.leaflet, proposal.requirements, code)
+  }
+
+  listed.leaflet_id == batch.id
+    and listed.copies == batch.copies
+    and usable_where_right
+    and (listed.action is :discard) == listed.usable_in.is_empty()
+    and (listed.action is :keep) == is_in_set
+    and (not is_in_set
+      or (proposal.contents.get(batch.id) is some(content) and batch.leaflet == content))
+}
+
+fn entry_for(assignment: Assignment, batches: [Batch], previous: [Entry]) -> Entry {
+  claim result.countries == assignment.countries
+  claim result.paper == assignment.leaflet.paper and result.capacity == assignment.leaflet.capacity
+  claim result.lines == total_lines(assignment.leaflet)
+  claim result.needs_printing == not batches.any(batch => batch.id == result.id)
+  claim every batch in batches { batch.id != result.id or batch.leaflet == assignment.leaflet }
+  claim if result.needs_printing {
+    every batch in batches { batch.leaflet != assignment.leaflet }
+  }
+
+  Assignment { leaflet, countries } = assignment
+  id = leaflet.id()
+  needs_printing = not batches.any(batch => batch.id == id)
+
+  // An id is a short hash, so it's never taken on trust.
+  if batches.any(batch => batch.id == id and batch.leaflet != leaflet) {
+    panic("two leaflets have the same id")
+  }
+
+  if needs_printing and batches.any(batch => batch.leaflet == leaflet) {
+    panic("a leaflet has two ids")
+  }
+
+  replaced = previous.filter(it => it.id != id and it.countries.any(code => countries.has(code)))
+  Entry {
+    id,
+    countries,
+    paper: leaflet.paper,
+    capacity: leaflet.capacity,
+    lines: leaflet.lines(),
+    needs_printing,
+    replaces: replaced.map(it => copy it.id),
+  }
+}
+
+fn contents_of(ids: [Text], assignments: [Assignment]) -> Map<Text, Leaflet> {
+  require ids.size == assignments.size
+  claim result.keys() == ids
+  claim every at, id in ids { identical(result.get(id), some(assignments[at].leaflet)) }
+
+  var contents = Map<Text, Leaflet>()
+  for at, id in ids {
+    if contents.has(id) { panic("two leaflets have the same id") }
+    contents[id] = assignments[at].leaflet
+  }
+
+  contents
 }

@@ -1,3 +1,5 @@
+import sim
+import tasks
 import ./samples { european, printed, pump, pump_with_mark_banned_in }
 
 fn batch(leaflet: Leaflet, copies: stock.Copies) -> Batch {
@@ -26,4 +28,11 @@ test "of two leaflets that would do, the more plentiful is kept and the other is
   expect proposal.leaflets.map(it => it.needs_printing) == [true, false]
   expect proposal.leaflets[1].id == large.id()
   expect proposal.stock.map(it => it.action) == [:use_up, :keep]
+}
+
+test "stock under the wrong id stops the proposal, so it's never kept or printed by mistake" {
+  sim.allow_panics(1)
+  impostor = Batch { id: european().id(), leaflet: printed(["latex"], ["de"]), copies: 1 }
+  wrong = each(impostor, Batch { ..batch(european(), 1), id: "other" })
+  expect tasks.isolated(() => propose(pump(), [wrong], [])) fails tasks.StopReport { .. }
 }

@@ -29,6 +29,7 @@ pub fn dispose(batch: Batch, requirements: Requirements, ids_in_set: [Text]) -> 
   }
 
   claim (result.action is :discard) == result.usable_in.is_empty()
+  claim (result.action is :keep) == (ids_in_set.has(batch.id) and not result.usable_in.is_empty())
 
   usable_in = requirements.countries.keys().filter(code => batch.leaflet.serves(requirements, code))
   action = action_for(not usable_in.is_empty(), ids_in_set.has(batch.id))

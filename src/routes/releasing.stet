@@ -53,7 +53,8 @@ fn show_plan(caller: SignedIn<Text>, request: Request, device: Str) -> Response 
   database.read(request, state => {
     match work_out(state, access.viewer_for(state, caller, device, :see_everything)) {
       :blocked(problems) => blocked_response(problems)
-      :ready(Proposal { leaflets, stock, contents, is_fewest }) => {
+      :ready(proposal) => {
+        Proposal { leaflets, stock, contents, is_fewest, .. } = proposal
         version = state.version(device)
         http.json_of(200, PlanReply { version, is_fewest, leaflets, stock, contents })
       }
