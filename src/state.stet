@@ -93,6 +93,7 @@ pub State is saved_state.Stored {
     note_changes(after.countries, before.countries, edit changed)
     note_changes(after.statements, before.statements, edit changed)
     note_changes(after.revisions, before.revisions, edit changed)
+    note_changes(after.leaflets, before.leaflets, edit changed)
     note_changes(after.holdings, before.holdings, edit changed)
     for device in changed { after.versions.put(device, before.version(device) + 1) }
   }
@@ -109,7 +110,7 @@ pub State is saved_state.Stored {
       leaflets,
       released,
       holdings,
-      versions: _,
+      versions,
     } = after
 
     team_by_manager = seats.all_changes(before.seats, ((device, _), _, _) => {
@@ -152,6 +153,17 @@ pub State is saved_state.Stored {
     is_released = holdings.all_changes(before.holdings, (key, _, _) => leaflets.has(key))
     tx.guard_rule("only a released leaflet can be in stock", is_released)
 
+    // Together, these two mean that a version never stands for two different plans.
+    never_falls = versions.all_changes(before.versions, (device, _, _) => {
+      after.version(device) >= before.version(device)
+    })
+
+    kept_order = tx.keeps_rule("a version never falls", never_falls)
+    proved require kept_order
+
+    is_noted = versions_follow_inputs(before, after)
+    tx.guard_rule("a change to a plan's inputs raises its version", is_noted)
+
     guard_quotas(before, after, edit tx)
   }
 }
@@ -176,6 +188,28 @@ fn changed_by<K: store.SavedKey, V: Copy + Owned + Equal>(
   tx: Tx,
 ) -> Bool {
   after.all_changes(before, ((device, _), _, _) => state_before.has_role(device, tx.user_id, role))
+}
+
+// This lists the tables again on purpose, to catch one that `add_to_change` leaves out.
+fn versions_follow_inputs(before: State, after: State) -> Bool {
+  raises_version(after.papers, before.papers, before, after)
+    and raises_version(after.countries, before.countries, before, after)
+    and raises_version(after.statements, before.statements, before, after)
+    and raises_version(after.revisions, before.revisions, before, after)
+    and raises_version(after.leaflets, before.leaflets, before, after)
+    and raises_version(after.holdings, before.holdings, before, after)
+}
+
+// Whether the change raises the version of each device whose rows it changes.
+fn raises_version<K: store.SavedKey, V: Copy + Owned + Equal>(
+  after: store.Table<(Text, K), V>,
+  before: store.Table<(Text, K), V>,
+  state_before: State,
+  state_after: State,
+) -> Bool {
+  after.all_changes(before, ((device, _), _, _) => {
+    state_after.version(device) > state_before.version(device)
+  })
 }
 
 fn guard_quotas(before: State, after: State, edit tx: Tx) {

@@ -6,6 +6,7 @@ fn staffed() -> State {
   var state = State {}
   state.devices.insert("pump", Private("pump", Device { name: "Pump", created_by: "manager" }))
   for role in Role.all { state.put_seat("pump", role.name, Seat { role }) }
+  state.versions.put("pump", 7)
   state.revisions.insert(("pump", 1), revision_by("ann"))
   state.leaflets.insert(("pump", "first"), leaflet_on("small"))
   for number in 0..501 {
@@ -108,4 +109,31 @@ test "only a manager counts stock, of up to 500 released leaflets" {
       for number in 0..total { state.holdings.put(("pump", "{number}"), holding) }
     })
   }
+}
+
+test "nobody takes a version back" {
+  expect who_may(state => state.versions.put("pump", 6)) == ""
+  expect who_may(state => state.versions.remove("pump")) == ""
+}
+
+type Input = paper | country | statement | revision | leaflet | holding
+
+test "a change to any of a plan's inputs has to raise its own device's version" {
+  before = staffed()
+  var after = copy before
+  statement = Statement { translations: Map(), required_in: Set(), forbidden_in: Set() }
+  match each(Input.all) {
+    :paper => after.papers.put(("pump", "a5"), Private("pump", Paper { capacity: 10 }))
+    :country => after.countries.put(("pump", "DE"), Private("pump", Country { languages: ["de"] }))
+    :statement => after.statements.put(("pump", "new"), Private("pump", statement))
+    :revision => after.revisions.put(("pump", 2), revision_by("bo"))
+    :leaflet => after.leaflets.remove(("pump", "first"))
+    :holding =>
+      after.holdings.put(("pump", "first"), Private("pump", Holding { copies: 1, weight: 0 }))
+  }
+
+  after.versions.put("valve", 8)
+  expect not versions_follow_inputs(before, after)
+  after.versions.put("pump", 8)
+  expect versions_follow_inputs(before, after)
 }

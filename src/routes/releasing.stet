@@ -41,6 +41,20 @@ fn work_out(state: State, viewer: Viewer) -> Outcome {
   :ready(proposal)
 }
 
+// A plan is made from these tables alone. `State.rules` has each of them raise the version, so a
+// table that's added here has to be added there.
+pub proof fn the_version_covers_the_plan(a: State, b: State, viewer: Viewer) {
+  require identical(a.papers, b.papers)
+    and identical(a.countries, b.countries)
+    and identical(a.statements, b.statements)
+    and identical(a.revisions, b.revisions)
+    and identical(a.leaflets, b.leaflets)
+    and identical(a.holdings, b.holdings)
+  claim if work_out(a, viewer) returns first and work_out(b, viewer) returns second {
+    identical(first, second)
+  }
+}
+
 data PlanReply is Json {
   version: Int,
   is_fewest: Bool,
