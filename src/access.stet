@@ -72,9 +72,7 @@ pub fn Viewer.membership(self, state: State) -> Membership {
 }
 
 // Returns 0 before the first release.
-pub fn Viewer.latest_number(self, state: State) -> Int {
-  state.revisions.count_under(@reader.owner)
-}
+pub fn Viewer.latest_number(self, state: State) -> Int { state.latest_number(@reader.owner) }
 
 pub fn Viewer.supply(self, state: State, code: CountryCode) -> Supply {
   claim if succeeds and @seat.role is :distributor { @seat.countries.has(code) }

@@ -20,8 +20,12 @@ import ./routes/writing
 import ./state { database }
 
 // A device's rows can only be read for a member of its team. That takes this claim and those on the
-// two functions that it names.
-claim never uses private_rows.read_as except [access.viewer_for, access.editor_for]
+// first two functions that it names. The rules read rows too, but send nothing from them.
+claim never uses private_rows.read_as except [
+  access.viewer_for,
+  access.editor_for,
+  state.State.rules,
+]
 
 fn add_routes(edit router: http.Router<Text>) {
   accounts.add_routes(edit router)

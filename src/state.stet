@@ -59,6 +59,9 @@ pub const database = saved_state.Database<State>.new()
 // This goes up with every change to anything that the device's plan is made from.
 pub fn State.version(self, device: Str) -> Int { @versions.get(device) else 0 }
 
+// Returns 0 before the first release.
+pub fn State.latest_number(self, device: Str) -> Int { @revisions.count_under(device) }
+
 // ## Teams
 
 pub fn State.seat(self, device: Str, member: Str) -> Seat? { @seats.get((device, member)) }
@@ -146,6 +149,27 @@ pub State is saved_state.Stored {
     kept_history = tx.keeps_rule("what's released never changes", is_fixed)
     proved require kept_history
 
+    is_next = revisions.all_changes(before.revisions, ((device, number), _, _) => {
+      number == before.latest_number(device) + 1
+    })
+
+    kept_numbers = tx.keeps_rule("revisions are numbered in order", is_next)
+    proved require kept_numbers
+
+    comes_with_revision = released.all_changes(before.released, (device, _, _) => {
+      after.latest_number(device) > before.latest_number(device)
+    })
+
+    kept_released = tx.keeps_rule("only a revision changes what's released", comes_with_revision)
+    proved require kept_released
+
+    // A plan is made before its change, so only this shows that it was made from what's saved now.
+    is_up_to_date = revisions.all_changes(before.revisions, ((device, _), _, _) => {
+      after.has_released_latest(private_rows.read_as(device))
+    })
+
+    tx.guard_rule("a revision releases the writers' latest requirements", is_up_to_date)
+
     stock_by_manager = changed_by(:manager, holdings, before.holdings, before, tx)
     kept_stock = tx.keeps_rule("only a manager counts stock", stock_by_manager)
     proved require kept_stock
@@ -188,6 +212,25 @@ fn changed_by<K: store.SavedKey, V: Copy + Owned + Equal>(
   tx: Tx,
 ) -> Bool {
   after.all_changes(before, ((device, _), _, _) => state_before.has_role(device, tx.user_id, role))
+}
+
+fn State.has_released_latest(self, reader: Reader) -> Bool {
+  stored = @released.get(reader.owner) else return false
+  released = stored.read(reader) else return false
+  is_copy_of(released.papers, @papers, reader)
+    and is_copy_of(released.countries, @countries, reader)
+    and is_copy_of(released.statements, @statements, reader)
+}
+
+// Whether the map has each of the reader's rows, and nothing else.
+fn is_copy_of<K: store.SavedKey + Key, T: Copy + Owned + Equal>(
+  map: Map<K, T>,
+  rows: store.Table<(Text, K), Private<T>>,
+  reader: Reader,
+) -> Bool {
+  map.size == rows.count_under(reader.owner) and map.all((key, value) => {
+    rows.read((reader.owner, key), stored => stored.read(reader) == value) == true
+  })
 }
 
 // This lists the tables again on purpose, to catch one that `add_to_change` leaves out.

@@ -1,13 +1,16 @@
 // These tests break each rule on purpose. The routes never break most of them, so nothing else
 // would notice if one were weakened.
+import ./samples { pump, pump_with_new_french }
 
-// The device "pump" has one member in each role, whose id is that role's name, and one revision.
+// The device "pump" has one member in each role, whose id is that role's name, and one revision of
+// no requirements.
 fn staffed() -> State {
   var state = State {}
   state.devices.insert("pump", Private("pump", Device { name: "Pump", created_by: "manager" }))
   for role in Role.all { state.put_seat("pump", role.name, Seat { role }) }
   state.versions.put("pump", 7)
   state.revisions.insert(("pump", 1), revision_by("ann"))
+  state.released.insert("pump", Private("pump", Requirements {}))
   state.leaflets.insert(("pump", "first"), leaflet_on("small"))
   for number in 0..501 {
     state.leaflets.insert(("pump", "{number}"), leaflet_on("small"))
@@ -25,8 +28,9 @@ fn leaflet_on(paper: Name) -> Private<Leaflet> {
 }
 
 // Lists everyone whom the rules let make this edit.
-fn who_may(change: fn(edit State)) -> Text {
-  before = staffed()
+fn who_may(change: fn(edit State)) -> Text { who_may_from(staffed(), change) }
+
+fn who_may_from(before: State, change: fn(edit State)) -> Text {
   var after = copy before
   change(edit after)
   allowed = ["manager", "writer", "approver", "distributor", "outsider"].filter(member => {
@@ -83,15 +87,49 @@ test "only a writer changes the requirements, up to each quota" {
 
 fn code_number(n: Int) -> CountryCode { "{Char('A' + u8(n / 26))}{Char('A' + u8(n % 26))}" }
 
-test "only an approver releases" {
-  expect who_may(state => state.leaflets.put(("pump", "new"), leaflet_on("large"))) == "approver"
-  expect who_may(state => state.released.put("pump", Private("pump", Requirements {})))
-    == "approver"
-  for (last, allowed) in [(2, "approver"), (10_000, "approver"), (10_001, "")] {
-    expect allowed == who_may(state => {
-      for number in 2..=last { state.revisions.put(("pump", number), revision_by("bo")) }
-    })
+fn release(edit state: State, number: Int, requirements: Requirements) {
+  state.revisions.put(("pump", number), revision_by("bo"))
+  state.released.put("pump", Private("pump", requirements))
+}
+
+// The writers have saved the sample requirements, which aren't released yet.
+fn drafted() -> State {
+  var state = staffed()
+  Requirements { papers, countries, statements } = pump()
+  for name, paper in papers { state.papers.put(("pump", name), Private("pump", paper)) }
+  for code, country in countries {
+    state.countries.put(("pump", code), Private("pump", country))
   }
+
+  for name, it in statements { state.statements.put(("pump", name), Private("pump", it)) }
+  state
+}
+
+test "only an approver releases, up to the quota" {
+  expect who_may(state => state.leaflets.put(("pump", "new"), leaflet_on("large"))) == "approver"
+  for (last, allowed) in [(2, "approver"), (10_000, "approver"), (10_001, "")] {
+    var before = drafted()
+    for number in 2..last { before.revisions.put(("pump", number), revision_by("bo")) }
+    expect who_may_from(before, state => release(edit state, last, pump())) == allowed
+  }
+}
+
+test "a revision takes the next number" {
+  expect who_may_from(drafted(), state => release(edit state, each(0, 3), pump())) == ""
+}
+
+test "the released requirements change only with a revision" {
+  expect who_may_from(drafted(), state => state.released.put("pump", Private("pump", pump()))) == ""
+  expect who_may(state => state.released.remove("pump")) == ""
+}
+
+test "a revision releases the writers' requirements, and no others" {
+  expect who_may_from(drafted(), state => state.revisions.put(("pump", 2), revision_by("bo"))) == ""
+
+  var with_austria = pump()
+  with_austria.countries["AT"] = Country { languages: ["de"] }
+  other = each(with_austria, pump_with_new_french(), Requirements { ..pump(), papers: Map() })
+  expect who_may_from(drafted(), state => release(edit state, 2, other)) == ""
 }
 
 test "nobody changes what has been released" {

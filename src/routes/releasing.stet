@@ -96,7 +96,7 @@ fn release(caller: SignedIn<Text>, request: Request, device: Str, approval: Appr
   })
 
   database.write(request, caller, (state, tx) => {
-    viewer = access.editor_for(state, tx, device, :release)
+    access.permit(state, tx, device, :release)
     if approval.version != planned_version or state.version(device) != planned_version {
       fail error.conflict("The plan has changed. Review it again.", code: "stale_plan")
     }
@@ -105,11 +105,11 @@ fn release(caller: SignedIn<Text>, request: Request, device: Str, approval: Appr
       :blocked(problems) => blocked_response(problems)
       :ready(proposal) => {
         approver = tx.members.get(tx.user_id)?.name else panic("the caller is a member")
-        Proposal { leaflets, stock, contents, .. } = proposal
+        Proposal { requirements, leaflets, stock, contents, .. } = proposal
         released = Revision { approver, released_at: tx.now, leaflets, stock }
-        number = viewer.latest_number(state) + 1
+        number = state.latest_number(device) + 1
         state.revisions.insert((device, number), Private(device, released))
-        state.released.put(device, Private(device, viewer.requirements(state)))
+        state.released.put(device, Private(device, requirements))
         save_leaflets(edit state, device, contents)
         Created(reply_for(number, released)).respond()
       }
