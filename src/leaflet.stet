@@ -121,3 +121,44 @@ pub proof fn equal_leaflets_meet_alike(a: Leaflet, b: Leaflet, requirements: Req
   require a == b
   claim every code: CountryCode { meets(a, requirements, code) == meets(b, requirements, code) }
 }
+
+pub proof fn equal_leaflets_print_alike(a: Leaflet, b: Leaflet, requirements: Requirements) {
+  require a == b
+  claim total_lines(a) == total_lines(b)
+  claim if is_printable(b, requirements) { is_printable(a, requirements) }
+
+  prove every name, translations in a.statements {
+    b.statements.get(name) is some(others) and lines_of(translations) == lines_of(others)
+  } by {
+    equal_texts_have_equal_lines(translations, b.statements[name])
+  }
+
+  equal_sums(a.statements, b.statements, translations => lines_of(translations))
+}
+
+spec fn lines_of(translations: Map<Language, Translation>) -> Int {
+  translations.values().sum(each => each.lines)
+}
+
+proof fn equal_texts_have_equal_lines(
+  a: Map<Language, Translation>,
+  b: Map<Language, Translation>,
+) {
+  require a == b
+  claim lines_of(a) == lines_of(b)
+
+  equal_sums(a, b, each => each.lines)
+}
+
+proof fn equal_sums<K: Key + Copy, V: Copy>(a: Map<K, V>, b: Map<K, V>, amount: fn(V) -> Int) {
+  require every key, value in a { b.get(key) is some(other) and amount(value) == amount(other) }
+  require every key, _ in b { a.has(key) }
+  claim a.values().sum(amount) == b.values().sum(amount)
+
+  prove is_permutation(a.keys(), b.keys())
+  prove a.values().sum(amount) == a.keys().sum(key => amount(a[key]))
+  prove b.values().sum(amount) == b.keys().sum(key => amount(b[key]))
+
+  permutation_sum(a.keys(), b.keys(), key => amount(a[key]))
+  sum_same(b.keys(), key => amount(a[key]), key => amount(b[key]))
+}

@@ -56,6 +56,19 @@ pub spec fn is_right(entry: Entry, leaflet: Leaflet, requirements: Requirements)
     and every code in entry.countries { meets(leaflet, requirements, code) }
 }
 
+pub proof fn equal_leaflet_is_right(
+  entry: Entry,
+  a: Leaflet,
+  b: Leaflet,
+  requirements: Requirements,
+) {
+  require a == b and is_right(entry, b, requirements)
+  claim is_right(entry, a, requirements)
+
+  leaflet.equal_leaflets_meet_alike(a, b, requirements)
+  leaflet.equal_leaflets_print_alike(a, b, requirements)
+}
+
 // ## What would be released now
 
 // `contents` has each entry's leaflet, by id. A proposal keeps the requirements that it was checked

@@ -1,10 +1,12 @@
 // The stored data, and the rules that every change to it has to follow.
+part releases
+
 import server/private_rows { Private, Reader }
 import server/saved_state { Tx }
 import server/store
 import ./leaflet { Leaflet }
 import ./requirements { Country, CountryCode, Name, Paper, Requirements, Statement }
-import ./revision { Revision }
+import ./revision { Proposal, Revision, equal_leaflet_is_right, gives_each_one, is_right }
 import ./stock { Copies }
 
 pub type DeviceName = Text
@@ -189,6 +191,11 @@ pub State is saved_state.Stored {
     tx.guard_rule("a change to a plan's inputs raises its version", is_noted)
 
     guard_quotas(before, after, edit tx)
+
+    // Testing this would hold up every writer for seconds, so it's only proved.
+    if not tx.skips_proof {
+      proved require if before.is_valid() { after.is_valid() }
+    }
   }
 }
 

@@ -2,7 +2,6 @@
 import error
 import json { Json }
 import server/http { Created, Reply, Request, Response, SignedIn }
-import server/private_rows { Private }
 import server/verbs { Verbs }
 import ../access { Viewer }
 import ../leaflet { Leaflet }
@@ -105,27 +104,11 @@ fn release(caller: SignedIn<Text>, request: Request, device: Str, approval: Appr
       :blocked(problems) => blocked_response(problems)
       :ready(proposal) => {
         approver = tx.members.get(tx.user_id)?.name else panic("the caller is a member")
-        Proposal { requirements, leaflets, stock, contents, .. } = proposal
-        released = Revision { approver, released_at: tx.now, leaflets, stock }
-        number = state.latest_number(device) + 1
-        state.revisions.insert((device, number), Private(device, released))
-        state.released.put(device, Private(device, requirements))
-        save_leaflets(edit state, device, contents)
-        Created(reply_for(number, released)).respond()
+        released = state.release(device, proposal, approver, tx.now)
+        Created(reply_for(state.latest_number(device), released)).respond()
       }
     }
   })
-}
-
-fn save_leaflets(edit state: State, device: Str, contents: Map<Text, Leaflet>) {
-  for id, leaflet in contents {
-    row = Private(device, leaflet)
-    if state.leaflets.get((device, id)) is some(earlier) {
-      if earlier != row { panic("two leaflets have the same id") }
-    } else {
-      state.leaflets.insert((device, id), row)
-    }
-  }
 }
 
 // ## What has been released
