@@ -8,7 +8,7 @@ import server/store
 import ./leaflet { Leaflet }
 import ./requirements { CountryCode, Requirements }
 import ./revision { Revision }
-import ./state { Holding, Role, Seat, State }
+import ./state { Holding, Role, Seat, State, contents_of, is_loaded }
 import ./stock { Batch, Current, Supply }
 
 pub type Action =
@@ -33,9 +33,12 @@ table may(role: Role, action: Action) -> Bool {
 // A member of one device's team.
 pub check Viewer { reader: Reader, seat: Seat }
 
+pub spec fn Viewer.device(self) -> Str { @reader.owner }
+
 // An outsider gets 404, as if the device didn't exist. A member with the wrong role gets 403.
 pub fn viewer_for(state: State, caller: SignedIn<Text>, device: Str, action: Action) -> Viewer {
   claim if succeeds { state.seat(result.reader.owner, caller.id) == result.seat }
+  claim if succeeds { result.device() == device }
 
   seat = seat_for(state, caller.id, device, action)
   Viewer { reader: private_rows.read_as(device), seat }
@@ -44,6 +47,7 @@ pub fn viewer_for(state: State, caller: SignedIn<Text>, device: Str, action: Act
 // The same, inside a change.
 pub fn editor_for(state: State, tx: Tx, device: Str, action: Action) -> Viewer {
   claim if succeeds { state.seat(result.reader.owner, tx.user_id) == result.seat }
+  claim if succeeds { result.device() == device }
 
   seat = seat_for(state, tx.user_id, device, action)
   Viewer { reader: private_rows.read_as(device), seat }
@@ -105,6 +109,7 @@ pub fn Viewer.team(self, state: State) -> List<(Text, Seat)> {
 
 pub fn Viewer.requirements(self, state: State) -> Requirements {
   claim if succeeds { @seat.role is not :distributor }
+  claim if succeeds { state.has_latest(@device(), result) }
 
   @refuse_distributor()
   @read_requirements(state)
@@ -112,6 +117,7 @@ pub fn Viewer.requirements(self, state: State) -> Requirements {
 
 pub fn Viewer.revision(self, state: State, number: Int) -> Revision? {
   claim if succeeds { @seat.role is not :distributor }
+  claim if succeeds { identical(result, state.saved_revision(@device(), number)) }
 
   @refuse_distributor()
   @unseal(try state.revisions.get((@reader.owner, number)))
@@ -119,6 +125,7 @@ pub fn Viewer.revision(self, state: State, number: Int) -> Revision? {
 
 pub fn Viewer.leaflet(self, state: State, id: Str) -> Leaflet? {
   claim if succeeds { @seat.role is not :distributor }
+  claim if succeeds { identical(result, state.saved_leaflet(@device(), id)) }
 
   @refuse_distributor()
   @unseal(try state.leaflets.get((@reader.owner, id)))
@@ -133,6 +140,7 @@ pub fn Viewer.holdings(self, state: State) -> Map<Text, Holding> {
 
 pub fn Viewer.batches(self, state: State) -> List<Batch> {
   claim if succeeds { @seat.role is not :distributor }
+  claim if succeeds { state.has_stock(@device(), result) }
 
   @refuse_distributor()
   @read_batches(state)
@@ -141,6 +149,7 @@ pub fn Viewer.batches(self, state: State) -> List<Batch> {
 // Returns none before the first release.
 pub fn Viewer.current(self, state: State) -> Current? {
   claim if succeeds { @seat.role is not :distributor }
+  claim if succeeds { state.has_current(@device(), result) }
 
   @refuse_distributor()
   @read_current(state)
@@ -153,6 +162,8 @@ fn Viewer.refuse_distributor(self) {
 // ## Reading rows
 
 fn Viewer.read_requirements(self, state: State) -> Requirements {
+  claim state.has_latest(@reader.owner, result)
+
   Requirements {
     papers: @rows_in(state.papers),
     countries: @rows_in(state.countries),
@@ -161,11 +172,15 @@ fn Viewer.read_requirements(self, state: State) -> Requirements {
 }
 
 fn Viewer.read_current(self, state: State) -> Current? {
+  claim state.has_current(@reader.owner, result)
+
   released = @unseal(try state.released.get(@reader.owner))
   Current { released, latest: @read_requirements(state) }
 }
 
 fn Viewer.read_batches(self, state: State) -> List<Batch> {
+  claim state.has_stock(@reader.owner, result)
+
   @rows_in(state.holdings).map((id, holding) => {
     Batch { id, leaflet: @released_leaflet(state, id), copies: holding.copies }
   })
@@ -173,10 +188,25 @@ fn Viewer.read_batches(self, state: State) -> List<Batch> {
 
 // The ids that any revision has cleared for the country. `read` doesn't copy the revisions.
 fn Viewer.read_cleared(self, state: State, code: CountryCode) -> Set<Text> {
+  claim every id: Text { result.has(id) == state.has_cleared(@reader.owner, id, code) }
+
   var cleared = Set<Text>()
-  for key in state.revisions.all().under(@reader.owner).keys() {
+  keys = state.revisions.all().under(@reader.owner).keys()
+  for at, key in keys {
+    invariant every id in cleared { state.has_cleared(@reader.owner, id, code) }
+    invariant every done in keys[..at] {
+      state.saved_revision(@reader.owner, done.1) is some(revision) and every id: Text {
+        if revision.clears(id, code) { cleared.has(id) }
+      }
+    }
+
+    prove key.0 == @reader.owner
     ids = state.revisions.read(key, stored => @unseal(stored).cleared_for(code))
     cleared.extend(ids else panic("the walk found this row"))
+  }
+
+  prove every number: Int {
+    if state.saved_revision(@reader.owner, number) is not none { keys.has((@reader.owner, number)) }
   }
 
   cleared
@@ -191,8 +221,19 @@ fn Viewer.rows_in<K: store.SavedKey + Key, T: Copy + Owned>(
   self,
   rows: store.Table<(Text, K), Private<T>>,
 ) -> Map<K, T> {
+  claim is_loaded(result, rows, @reader.owner)
+
   var found = Map<K, T>()
-  for row in rows.all().under(@reader.owner) { found[row.key().1] = @unseal(row.value()) }
+  for row in rows.all().under(@reader.owner) {
+    invariant every key: K {
+      if _rest.rows_left().get((@reader.owner, key)) is none {
+        identical(found.get(key), contents_of(rows.row((@reader.owner, key)), @reader.owner))
+      }
+    }
+
+    found[row.key().1] = @unseal(row.value())
+  }
+
   found
 }
 

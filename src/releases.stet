@@ -22,6 +22,54 @@ pub spec fn State.saved_release(self, device: Str) -> Requirements? {
   contents_of(@released.row(device), device)
 }
 
+// Whether these are the requirements as the writers have them now.
+pub spec fn State.has_latest(self, device: Str, latest: Requirements) -> Bool {
+  is_loaded(latest.papers, @papers, device)
+    and is_loaded(latest.countries, @countries, device)
+    and is_loaded(latest.statements, @statements, device)
+}
+
+pub spec fn State.has_current(self, device: Str, current: Current?) -> Bool {
+  identical(current?.released, @saved_release(device))
+    and if current is some(both) { @has_latest(device, both.latest) }
+}
+
+// The map has each of the device's rows, by the second part of its key, and nothing else.
+pub spec fn is_loaded<K: store.SavedKey + Key, T: Copy + Owned>(
+  map: Map<K, T>,
+  rows: store.Table<(Text, K), Private<T>>,
+  device: Str,
+) -> Bool {
+  every key: K {
+    identical(map.get(key), contents_of(rows.row((device, key)), device))
+  }
+}
+
+pub spec fn State.is_in_stock(self, device: Str, batch: Batch) -> Bool {
+  contents_of(@holdings.row((device, batch.id)), device)?.copies == batch.copies
+    and identical(@saved_leaflet(device, batch.id), some(batch.leaflet))
+}
+
+// Each batch is in stock as it says, and each leaflet that's in stock has one batch.
+pub spec fn State.has_stock(self, device: Str, batches: [Batch]) -> Bool {
+  has_each = every id: Text {
+    if contents_of(@holdings.row((device, id)), device) is not none {
+      batches.any(batch => batch.id == id)
+    }
+  }
+
+  has_each
+    and batches.all_distinct(batch => batch.id)
+    and every batch in batches { @is_in_stock(device, batch) }
+}
+
+// Whether any revision issued this leaflet to the country, or listed it as usable there.
+pub spec fn State.has_cleared(self, device: Str, id: Text, code: CountryCode) -> Bool {
+  any number: Int {
+    @saved_revision(device, number) is some(revision) and revision.clears(id, code)
+  }
+}
+
 // ## Valid states
 
 // `State.rules` has every route prove that it keeps this true.

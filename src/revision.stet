@@ -90,20 +90,7 @@ pub type Proposal {
 
 pub fn propose(take requirements: Requirements, batches: [Batch], previous: [Entry]) -> Proposal {
   claim if succeeds { identical(result.requirements, old requirements) }
-
-  // No country gets a new leaflet if one in stock is right for it and can be printed again.
-  claim if succeeds {
-    every entry in result.leaflets {
-      entry.needs_printing == not batches.any(batch => batch.id == entry.id)
-        and (not entry.needs_printing or is_unserved(entry.countries, batches, result.requirements))
-    }
-  }
-
-  // Each batch is listed once, in order.
-  claim if succeeds {
-    result.stock.size == batches.size
-      and every at, batch in batches { is_judged(result.stock[at], batch, result) }
-  }
+  claim if succeeds { accounts_for(result, batches) }
 
   plentiful_first = batches.sorted_by(batch => -batch.copies).map(batch => copy batch.leaflet)
   plan = planner.plan(requirements, plentiful_first)
@@ -141,11 +128,20 @@ pub fn propose(take requirements: Requirements, batches: [Batch], previous: [Ent
   Proposal { requirements, leaflets, stock: dispositions, contents, is_fewest: plan.is_fewest }
 }
 
-pub spec fn is_unserved(
-  codes: [CountryCode],
-  batches: [Batch],
-  requirements: Requirements,
-) -> Bool {
+// Each batch is listed once, in order. No country gets a new leaflet if one in stock is right for
+// it and can be printed again.
+pub spec fn accounts_for(proposal: Proposal, batches: [Batch]) -> Bool {
+  stock_comes_first = every entry in proposal.leaflets {
+    entry.needs_printing == not batches.any(batch => batch.id == entry.id)
+      and (not entry.needs_printing or is_unserved(entry.countries, batches, proposal.requirements))
+  }
+
+  stock_comes_first
+    and proposal.stock.size == batches.size
+    and every at, batch in batches { is_judged(proposal.stock[at], batch, proposal) }
+}
+
+spec fn is_unserved(codes: [CountryCode], batches: [Batch], requirements: Requirements) -> Bool {
   every batch in batches {
     not is_printable(batch.leaflet, requirements)
       or every code in codes { not meets(batch.leaflet, requirements, code) }
@@ -153,7 +149,7 @@ pub spec fn is_unserved(
 }
 
 // The batch is kept exactly when it's in the set, and discarded exactly when it's usable nowhere.
-pub spec fn is_judged(listed: Disposition, batch: Batch, proposal: Proposal) -> Bool {
+spec fn is_judged(listed: Disposition, batch: Batch, proposal: Proposal) -> Bool {
   is_in_set = proposal.leaflets.any(entry => entry.id == batch.id)
   usable_where_right = every code: CountryCode {
     listed.usable_in.has(code) == meets(batch.leaflet, proposal.requirements, code)

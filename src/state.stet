@@ -7,7 +7,7 @@ import server/store
 import ./leaflet { Leaflet }
 import ./requirements { Country, CountryCode, Name, Paper, Requirements, Statement }
 import ./revision { Proposal, Revision, equal_leaflet_is_right, gives_each_one, is_right }
-import ./stock { Copies }
+import ./stock { Batch, Copies, Current }
 
 pub type DeviceName = Text
   where not it.is_blank() and it.char_count() <= 200, "must have 1 to 200 characters"

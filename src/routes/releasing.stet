@@ -28,6 +28,14 @@ pub fn add_routes(edit router: http.Router<Text>) {
 type Outcome = ready(Proposal) | blocked(List<Problem>)
 
 fn work_out(state: State, viewer: Viewer) -> Outcome {
+  // The proposal is for the writers' latest requirements, and judges all that's in stock.
+  claim if succeeds and result is :ready(proposal) {
+    state.has_latest(viewer.device(), proposal.requirements)
+      and viewer.batches(state) returns batches
+      and state.has_stock(viewer.device(), batches)
+      and revision.accounts_for(proposal, batches)
+  }
+
   previous = viewer.revision(state, viewer.latest_number(state))?.leaflets else []
   proposal = revision.propose(
     viewer.requirements(state),

@@ -4,9 +4,9 @@ import json { Json }
 import server/http { Request, Response, SignedIn }
 import server/private_rows { Private }
 import server/verbs { Verbs }
-import ../access
+import ../access { Viewer }
 import ../requirements { CountryCode }
-import ../state { database, Holding }
+import ../state { database, Holding, State }
 import ../stock { Batch, Copies, Current }
 
 pub fn add_routes(edit router: http.Router<Text>) {
@@ -56,12 +56,25 @@ data StockReply is Json { stock: List<BatchReply> }
 
 fn list(caller: SignedIn<Text>, request: Request, device: Str) -> StockReply {
   database.read(request, state => {
-    viewer = access.viewer_for(state, caller, device, :see_everything)
-
-    // Only a released leaflet can be in stock.
-    current = viewer.current(state) else return StockReply { stock: [] }
-    StockReply { stock: viewer.batches(state).map(batch => reply_for(batch, current)) }
+    StockReply { stock: shelf(state, access.viewer_for(state, caller, device, :see_everything)) }
   })
+}
+
+fn shelf(state: State, viewer: Viewer) -> List<BatchReply> {
+  claim if succeeds {
+    every reply in result {
+      state.saved_leaflet(viewer.device(), reply.leaflet_id) is some(leaflet)
+        and viewer.current(state) returns some(current)
+        and state.has_current(viewer.device(), current)
+        and every code: CountryCode {
+          reply.usable_in.has(code) == stock.is_usable(leaflet, current, code)
+        }
+    }
+  }
+
+  // Only a released leaflet can be in stock.
+  current = viewer.current(state) else return []
+  viewer.batches(state).map(batch => reply_for(batch, current))
 }
 
 fn reply_for(batch: Batch, current: Current) -> BatchReply {
