@@ -5,7 +5,7 @@ import server/http { SignedIn }
 import server/private_rows { Private, Reader }
 import server/saved_state { Tx }
 import server/store
-import ./leaflet { Leaflet }
+import ./leaflet { Leaflet, meets, total_lines }
 import ./requirements { CountryCode, Requirements }
 import ./revision { Revision }
 import ./state { Holding, Role, Seat, State, contents_of, is_loaded }
@@ -81,17 +81,71 @@ pub fn Viewer.latest_number(self, state: State) -> Int { state.latest_number(@re
 pub fn Viewer.supply(self, state: State, code: CountryCode) -> Supply {
   claim if succeeds and @seat.role is :distributor { @seat.countries.has(code) }
 
+  // The leaflet is the one that the latest revision gave the country, and is right for it.
+  claim if succeeds {
+    state.has_issued(@device(), result.leaflet_id, result.leaflet, code)
+  }
+
+  claim if succeeds and state.is_valid() {
+    state.saved_release(@device()) is some(released)
+      and meets(result.leaflet, released, code)
+      and total_lines(result.leaflet) <= result.leaflet.capacity
+  }
+
+  // Nobody who may ask for a released country's leaflet is refused.
+  claim if state.is_valid() and state.has_released(@device(), code) {
+    succeeds == (@seat.role is not :distributor or @seat.countries.has(code))
+  }
+
+  // The reply is made from just these, and privacy.stet says how little of them shows in it.
+  claim if succeeds {
+    @read_current(state) is some(current)
+      and identical(
+        result,
+        stock.supply(
+          @latest_number(state),
+          result.leaflet_id,
+          result.leaflet,
+          @visible_batches(state, code, current.released),
+          current,
+          code,
+        ),
+      )
+  }
+
   if not @seat.countries.has(code) { @refuse_distributor() }
   number = @latest_number(state)
   latest = @unseal(state.revisions.get((@reader.owner, number)) else fail not_released())
-  entry = latest.leaflets.first_where(it => it.countries.has(code)) else fail not_released()
-  current = @read_current(state) else panic("a release saves its requirements")
-  var batches = @read_batches(state)
-  if @seat.role is :distributor {
-    batches = stock.known_in(code, batches, @read_cleared(state, code), current.released)
+  prove if state.is_valid() { state.has_right_release(@device()) }
+  prove identical(state.saved_revision(@device(), state.revision_count(@device())), some(latest))
+  prove if state.is_valid() and state.has_released(@device(), code) {
+    latest.leaflets.count(entry => entry.countries.has(code)) == 1
   }
 
-  stock.supply(number, @released_leaflet(state, entry.id), batches, current, code)
+  entry = latest.leaflets.first_where(it => it.countries.has(code)) else fail not_released()
+  current = @read_current(state) else panic("a release saves its requirements")
+  batches = @visible_batches(state, code, current.released)
+  stock.supply(number, entry.id, @released_leaflet(state, entry.id), batches, current, code)
+}
+
+fn Viewer.visible_batches(
+  self,
+  state: State,
+  code: CountryCode,
+  released: Requirements,
+) -> List<Batch> {
+  claim every batch in result { state.is_in_stock(@device(), batch) }
+
+  // A distributor is shown all of their country's own stock, and no other.
+  claim if @seat.role is :distributor {
+    identical(result, @read_batches(state).filter(batch => {
+      state.has_cleared(@device(), batch.id, code) or meets(batch.leaflet, released, code)
+    }))
+  }
+
+  batches = @read_batches(state)
+  if @seat.role is not :distributor { return batches }
+  stock.known_in(code, batches, @read_cleared(state, code), released)
 }
 
 fn not_released() -> error.Error {

@@ -63,6 +63,25 @@ pub spec fn State.has_stock(self, device: Str, batches: [Batch]) -> Bool {
     and every batch in batches { @is_in_stock(device, batch) }
 }
 
+pub spec fn State.has_released(self, device: Str, code: CountryCode) -> Bool {
+  @revision_count(device) > 0
+    and @saved_release(device) is some(released)
+    and released.countries.has(code)
+}
+
+// Whether the latest revision gave the country this leaflet, under this id.
+pub spec fn State.has_issued(
+  self,
+  device: Str,
+  id: Str,
+  leaflet: Leaflet,
+  code: CountryCode,
+) -> Bool {
+  latest = @saved_revision(device, @revision_count(device)) else return false
+  latest.leaflets.any(entry => entry.id == id and entry.countries.has(code))
+    and identical(@saved_leaflet(device, id), some(leaflet))
+}
+
 // Whether any revision issued this leaflet to the country, or listed it as usable there.
 pub spec fn State.has_cleared(self, device: Str, id: Text, code: CountryCode) -> Bool {
   any number: Int {

@@ -93,11 +93,13 @@ pub data Verdict { leaflet_id: Text, status: Status }
 
 pub fn supply(
   revision: Int,
+  leaflet_id: Str,
   leaflet: Leaflet,
   batches: [Batch],
   current: Current,
   code: CountryCode,
 ) -> Supply {
+  claim result.revision == revision and result.leaflet_id == leaflet_id
   claim identical(result.leaflet, leaflet)
   claim (result.status is :usable) == is_usable(leaflet, current, code)
   claim result.stock.size == batches.size
@@ -108,7 +110,7 @@ pub fn supply(
 
   Supply {
     revision,
-    leaflet_id: leaflet.id(),
+    leaflet_id,
     status: status(leaflet, current, code),
     leaflet,
     stock: batches.map(batch => Verdict {
