@@ -4,11 +4,12 @@ import exec
 import json { Json }
 import settings
 import unix
-import web
+import web { Client }
 
 data Login is Json { name: Text, password: Text }
 data Joined is Json { token: Text }
 data Device is Json { id: Text }
+data Approval is Json { version: Int }
 
 // Starts the server, and waits until it says that it's ready.
 fn start() -> exec.Child {
@@ -19,17 +20,97 @@ fn start() -> exec.Child {
   server
 }
 
+fn sign_up(url: Url, name: Str) -> Client {
+  var client = Client { site: web.site(url) }
+  login = Login { name, password: "a long password" }
+  client.auth =
+    web.bearer_from_secret(client.post_json<Joined>("/join", json.encode(login)).token, url)
+  client
+}
+
+fn put(client: Client, path: Url, body: Str) {
+  _ = client.request(path, web.Request { method: "PUT", body: :bytes("application/json", body) })
+}
+
+fn get(client: Client, path: Url) -> json.Doc { json.parse(client.get(path).body) }
+
+fn confirm(what: Str, found: Str, wanted: Str) {
+  if found != wanted { panic("{what} is {found}, and should be {wanted}") }
+}
+
+fn write_latex(writer: Client, device: Str, french: Str) {
+  statement = `{"required_in":["DE","FR"],"forbidden_in":[],"translations":{"de":{"text":"Enthält Latex.","lines":1},"fr":{"text":"FRENCH","lines":1}}}`
+  put(writer, "/devices/{device}/statements/latex", statement.replace("FRENCH", french))
+}
+
+fn release(approver: Client, device: Str) -> json.Doc {
+  approval = approver.get_json<Approval>("/devices/{device}/plan")
+  reply =
+    approver.post("/devices/{device}/revisions", :bytes("application/json", json.encode(approval)))
+  json.parse(reply.body)
+}
+
+fn french_in(supply: json.Doc) -> Text {
+  supply.at("leaflet").at("statements").at("latex").at("fr").at("text").text()
+}
+
+// The replies that come from each kind of saved row.
+fn read_back(staff: Client, distributor: Client, device: Str) -> Text {
+  parts = ["requirements", "plan", "revisions", "stock", "team"]
+  replies = parts.map(part => get(staff, "/devices/{device}/{part}").root().json())
+  (replies + [get(distributor, "/devices/{device}/countries/FR/leaflet").root().json()]).join("\n")
+}
+
 fn main() {
   url = settings.url("URL") else panic("URL isn't set")
-  var api = web.Client { site: web.site(url) }, server = start()
-  login = Login { name: "ann", password: "a long password" }
-  token = api.post_json<Joined>("/join", json.encode(login)).token
-  api.auth = web.bearer_from_secret(copy token, url)
+  var server = start()
+  (manager, writer) = (sign_up(url, "mia"), sign_up(url, "will"))
+  (approver, distributor) = (sign_up(url, "ada"), sign_up(url, "fay"))
 
-  // The session is really on the disk.
+  // The sessions are really on the disk.
   _ = exec.stop(server, :kill, 0s)
   server = start()
-  _ = api.post_json<Device>("/devices", `{"name":"Pump"}`)
+  device = manager.post_json<Device>("/devices", `{"name":"Pump"}`).id
+  put(manager, "/devices/{device}/team/will", `{"role":"writer"}`)
+  put(manager, "/devices/{device}/team/ada", `{"role":"approver"}`)
+  put(manager, "/devices/{device}/team/fay", `{"role":"distributor","countries":["FR"]}`)
+  put(writer, "/devices/{device}/papers/a5", `{"capacity":40}`)
+  put(writer, "/devices/{device}/countries/DE", `{"languages":["de"]}`)
+  put(writer, "/devices/{device}/countries/FR", `{"languages":["fr"]}`)
+  write_latex(writer, device, "Contient du latex.")
+
+  // A leaflet is released and printed, and then the French changes.
+  first = release(approver, device)
+  id = first.at("leaflets").item(0).at("id").text()
+  put(manager, "/devices/{device}/stock/{id}", `{"copies":5000}`)
+  write_latex(writer, device, "Contient du latex naturel.")
+
+  before = read_back(manager, distributor, device)
+  _ = exec.stop(server, :kill, 0s)
+  server = start()
+  confirm("what's read after a kill", read_back(manager, distributor, device), before)
+
+  held = get(distributor, "/devices/{device}/countries/FR/leaflet")
+  confirm("the first leaflet's id", held.at("leaflet_id").text(), id)
+  confirm("its status", held.at("status").text(), "on_hold")
+  confirm("its French", french_in(held), "Contient du latex.")
+
+  // The next revision builds on what was read from the disk.
+  second = release(approver, device)
+  confirm("what's replaced", second.at("leaflets").item(0).at("replaces").item(0).text(), id)
+  confirm("the stock's fate", second.at("stock").item(0).at("action").text(), "use_up")
+  confirm("where it's usable", second.at("stock").item(0).at("usable_in").json(), `["DE"]`)
+
+  _ = exec.stop(server, :kill, 0s)
+  server = start()
+  reissued = get(distributor, "/devices/{device}/countries/FR/leaflet")
+  confirm("the new French", french_in(reissued), "Contient du latex naturel.")
+  confirm("the new leaflet's status", reissued.at("status").text(), "usable")
+  confirm("the old stock's status", reissued.at("stock").item(0).at("status").text(), "unusable")
+  for number, sent in [first, second] {
+    saved = get(manager, "/devices/{device}/revisions/{number + 1}")
+    confirm("a saved revision", saved.root().json(), sent.root().json())
+  }
 
   // On Windows, :term is a kill.
   stopped = exec.stop(server, :term, 10s)
