@@ -45,6 +45,8 @@ def new_device(capacity, languages_of):
     device = "/devices/" + call("manager", "POST", "/devices", {"name": "Pump"}, 201)["id"]
     for role in ["writer", "approver"]:
         call("manager", "PUT", f"{device}/team/{role}", {"role": role}, 204)
+    seat = {"role": "distributor", "countries": CODES}
+    call("manager", "PUT", f"{device}/team/distributor", seat, 204)
     call("writer", "PUT", f"{device}/papers/sheet", {"capacity": capacity}, 204)
     for at, code in enumerate(CODES):
         call("writer", "PUT", f"{device}/countries/{code}", {"languages": languages_of(at)}, 204)
@@ -83,6 +85,9 @@ def read_everything(device):
     supply = call("manager", "GET", f"{device}/countries/AA/leaflet")
     assert supply["status"] == "usable"
     assert call("manager", "GET", f"{device}/leaflets/{supply['leaflet_id']}") == supply["leaflet"]
+    own = call("distributor", "GET", f"{device}/countries/AA/leaflet")
+    usable = [verdict for verdict in supply["stock"] if verdict["status"] == "usable"]
+    assert own == {**supply, "stock": usable}
 
 
 def most_text():
@@ -117,6 +122,18 @@ def most_leaflets():
     assert problems == [{"problem": "set_too_large"}]
 
 
+def most_revisions():
+    """A distributor's reply looks through every revision."""
+    device = new_device(1_000, lambda _: ["en"])
+    write(device, "common", ["en"], "x", CODES)
+    stock(device, release(device))
+    for _ in range(9_999):
+        release(device)
+    version = call("approver", "GET", f"{device}/plan")["version"]
+    call("approver", "POST", f"{device}/revisions", {"version": version}, 409)
+    read_everything(device)
+
+
 def hardest_packing():
     """The search runs out of effort, and still gives the same answer each time."""
     rng = random.Random(1)
@@ -136,10 +153,10 @@ server = subprocess.Popen(
 )
 try:
     server.stdout.readline()
-    for name in ["manager", "writer", "approver"]:
+    for name in ["manager", "writer", "approver", "distributor"]:
         login = {"name": name, "password": "a long password"}
         tokens[name] = call(None, "POST", "/join", login)["token"]
-    for case in [hardest_packing, most_leaflets, most_text]:
+    for case in [hardest_packing, most_leaflets, most_text, most_revisions]:
         slowest.clear()
         case()
         print(case.__name__, "- slowest seconds:", slowest, flush=True)
