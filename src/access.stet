@@ -93,8 +93,11 @@ pub fn Viewer.supply(self, state: State, code: CountryCode) -> Supply {
   }
 
   // Nobody who may ask for a released country's leaflet is refused.
-  claim if state.is_valid() and state.has_released(@device(), code) {
-    succeeds == (@seat.role is not :distributor or @seat.countries.has(code))
+  claim if state.is_valid() and state.has_released(@device(), code) { succeeds == @may_ask(code) }
+
+  // A refusal is always one of these two, so it names nothing.
+  claim if fails refusal {
+    identical(refusal, if @may_ask(code) { not_released() } else { not_allowed() })
   }
 
   // The reply is made from just these, and privacy.stet says how little of them shows in it.
@@ -126,6 +129,10 @@ pub fn Viewer.supply(self, state: State, code: CountryCode) -> Supply {
   current = @read_current(state) else panic("a release saves its requirements")
   batches = @visible_batches(state, code, current.released)
   stock.supply(number, entry.id, @released_leaflet(state, entry.id), batches, current, code)
+}
+
+spec fn Viewer.may_ask(self, code: CountryCode) -> Bool {
+  @seat.role is not :distributor or @seat.countries.has(code)
 }
 
 fn Viewer.visible_batches(

@@ -2,6 +2,7 @@
 import error
 import json { Json }
 import server/http { Created, Reply, Request, Response, SignedIn }
+import server/saved_state { Tx }
 import server/verbs { Verbs }
 import ../access { Viewer }
 import ../leaflet { Leaflet }
@@ -104,19 +105,42 @@ fn release(caller: SignedIn<Text>, request: Request, device: Str, approval: Appr
 
   database.write(request, caller, (state, tx) => {
     access.permit(state, tx, device, :release)
-    if approval.version != planned_version or state.version(device) != planned_version {
-      fail error.conflict("The plan has changed. Review it again.", code: "stale_plan")
-    }
-
-    match outcome {
-      :blocked(problems) => blocked_response(problems)
-      :ready(proposal) => {
-        approver = tx.members.get(tx.user_id)?.name else panic("the caller is a member")
-        released = state.release(device, proposal, approver, tx.now)
-        Created(reply_for(state.latest_number(device), released)).respond()
-      }
-    }
+    approve(edit state, tx, device, approval, planned_version, outcome)
   })
+}
+
+fn approve(
+  edit state: State,
+  tx: Tx,
+  device: Str,
+  approval: Approval,
+  planned_version: Int,
+  outcome: Outcome,
+) -> Response {
+  // A plan is released exactly when it's ready, and is of both the reviewed and the saved version.
+  claim if approval.version == planned_version == (old state).version(device)
+      and outcome is :ready(proposal) {
+    succeeds
+      and state.revision_count(device) == (old state).revision_count(device) + 1
+      and state.saved_revision(device, state.revision_count(device)) is some(saved)
+      and saved.leaflets == proposal.leaflets
+      and saved.stock == proposal.stock
+  } else {
+    identical(state, old state)
+  }
+
+  if approval.version != planned_version or state.version(device) != planned_version {
+    fail error.conflict("The plan has changed. Review it again.", code: "stale_plan")
+  }
+
+  match outcome {
+    :blocked(problems) => blocked_response(problems)
+    :ready(proposal) => {
+      approver = tx.members.get(tx.user_id)?.name else panic("the caller is a member")
+      released = state.release(device, proposal, approver, tx.now)
+      Created(reply_for(state.latest_number(device), released)).respond()
+    }
+  }
 }
 
 // ## What has been released
