@@ -39,6 +39,7 @@ pub spec fn Viewer.device(self) -> Str { @reader.owner }
 pub fn viewer_for(state: State, caller: SignedIn<Text>, device: Str, action: Action) -> Viewer {
   claim if succeeds { state.seat(result.reader.owner, caller.id) == result.seat }
   claim if succeeds { result.device() == device }
+  claim if action is :see_device { succeeds == (state.seat(device, caller.id) is not none) }
 
   seat = seat_for(state, caller.id, device, action)
   Viewer { reader: private_rows.read_as(device), seat }
