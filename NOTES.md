@@ -26,7 +26,11 @@
 5. A release gives every country exactly one leaflet, and never a new one if a leaflet in stock is
    right for it and can be printed again.
 6. Only an approver releases a set, it's the set that they reviewed, and it never changes afterward.
-7. Nobody outside a device's team sees it, and a distributor sees only their own countries' leaflets.
+7. Nobody outside a device's team sees it, and a distributor sees only their own countries' leaflets,
+   even by id.
+8. The released requirements are the ones that the latest revision was planned from, and each of
+   its entries leads to a saved leaflet that meets them.
+9. A version never stands for two different plans.
 
 ## Other rules
 
@@ -49,6 +53,8 @@
 - A country can't be deleted while a statement names it, nor a statement while a country forbids it.
 - Only a leaflet that was released here can be in stock. A revision changes no count, so discarded
   stock is listed until a manager sets it to 0.
+- Revisions are numbered for the whole device, so a distributor can tell that one was released even
+  if their own leaflet didn't change. A shared leaflet shows them its other countries' text too.
 - Anyone can sign up, under a name with no @, and accounts aren't deleted. A manager can seat any
   account. A member has one role for each device, and a device always has a manager.
 - A member can create 1,000 devices. A device can have 1,000 members, 100 papers, 250 countries of up

@@ -81,31 +81,65 @@ with `problems`: `no_paper`, `missing_translation`, `too_long`, `nothing_require
 
 ## How sure it is
 
+The proofs trust the library's store and sign-in. They cover calls that return, so they don't rule
+out a 500. Those about a reply stop at the function that makes it: that a handler passes on the
+right device, country and caller, and sends the result as JSON, is only tested.
+
 **Proved**
 
-- Given a leaflet and the requirements, the leaflet is declared usable in a country exactly when it
-  has all of that country's required statements, in all of its languages and the approved wording,
-  and nothing that it forbids. Between revisions, that has to hold for both the released and the
-  latest requirements. A revision discards stock exactly when it's usable nowhere. Loading the right
-  leaflets and requirements from the store is only tested.
-- No route lets anyone but a writer change requirements, anyone but an approver release, or anyone
-  but a manager count stock or change an existing device's team. None alters or removes a revision
-  or a released leaflet. These proofs trust the library's store and sign-in.
-- A device's requirements, revisions, leaflets and stock are only read for a member of its team, and
-  a distributor who asks for another country's leaflet is refused.
+- *Stock.* A leaflet that the stock or distributor route lists is declared usable in a country
+  exactly when it has all of that country's required statements, in all of its languages and the
+  approved wording, and nothing that it forbids, under both the device's released and its latest
+  requirements. That those routes show staff all of the stock is only tested.
+- *The plan* is made from the device's latest requirements and all of its stock. It lists each
+  leaflet in stock once, with just the countries that it's right for, and discards it exactly when
+  there are none.
+- *Releases.* An approval saves the plan that was worked out for it, and only if that plan, the
+  approval and the device all have the same version. A plan is made only from papers, countries,
+  statements, stock, revisions and released leaflets. No route lowers a version.
+- *Saved data.* Revisions are numbered in order, and the released requirements change only with one.
+  After any route, the latest revision gives each released country exactly one saved leaflet, which
+  meets the released requirements and fits its paper. That rests on the check of each plan, below.
+  It isn't tested again as the data is saved or loaded, so it says nothing of data that was saved
+  before this proof, or by another program.
+- *Distributors.* A released country's distributor isn't refused, and gets that leaflet. They're
+  shown all the stock that suits their country or was once cleared for it, and no other. Apart from
+  that leaflet, the revision's number and which of that stock is left, the reply depends only on
+  their own country's requirements. Asking for another country gets one fixed refusal. The order of
+  the stock and the time that a reply takes aren't covered.
+- *Roles.* No route lets anyone but a writer change requirements, anyone but an approver release, or
+  anyone but a manager count stock or change an existing device's team. None alters or removes a
+  revision or a released leaflet.
+- A device's requirements, revisions, leaflets and stock are only read for a member of its team, or
+  by the rules that check a change.
 
-**Checked on every call,** by a check that's proved to mean this. A plan that failed it would get
-500, and couldn't be released.
+**Checked on every plan,** by checks that are proved to mean this of the set that's shown and
+released. A plan that failed one would get 500, and couldn't be released.
 
-- Each country has exactly one leaflet, which has all that it requires and nothing that it forbids.
-- Each leaflet fits an available paper, and has only approved wording and lengths.
+- Each country has exactly one entry. Its id leads to a leaflet that has all that the country
+  requires and nothing that it forbids.
+- Each leaflet fits an available paper, has only approved wording and lengths, and is described
+  rightly by its entry's `paper`, `capacity` and `lines`.
 - No country gets a new leaflet if one in stock meets its requirements and could be printed again.
+- Stock is marked `keep` exactly when that very leaflet is in the set, and an entry `needs_printing`
+  exactly when it isn't in stock.
+
+**Checked at every change,** which is otherwise refused.
+
+- A change to anything that a plan is made from raises the device's version.
+- A revision releases exactly the requirements that the writers have at that moment.
+- Only a released leaflet is in stock, a device has a manager, and the quotas on numbers of rows.
 
 **Only tested**
 
+- Drawn histories of edits, counts, releases and restarts get the plan, stock and distributor
+  replies that a plain model expects. That includes `replaces`, `on_hold_in`, and when a plan is
+  blocked or stale.
 - A plan is found whenever no problem is listed, and has the fewest new leaflets when it says
   `is_fewest`. The search is compared with trying every grouping of up to eight countries.
 - What's released is what was reviewed, even with edits at the same time, and survives crashes and
-  disk faults. A distributor gets that release's leaflet.
-- The rest of the HTTP behavior, and the quotas. `slow/largest.py tmp/main` fills devices with
-  countries, text and stock. The slowest request there takes about 7 seconds.
+  disk faults. `test/run.stet` releases on the built program, kills it and reads everything back.
+- No route tells a distributor of another country's stock or text, or tells another team of a
+  release. Those tests play one scene with and without the secret, and compare the replies.
+- The rest of the HTTP behavior, and the quotas on text. `slow/largest.py tmp/main` fills devices
+  with countries, text, stock and revisions. The slowest request there takes about 10 seconds.
