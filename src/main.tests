@@ -399,6 +399,32 @@ test "a distributor sees stock that suits their country, or that a revision clea
   })
 }
 
+test "a distributor is told to stop using stock that was counted between revisions" with scenarios {
+  with_server(() => {
+    team = pump_team("ann")
+    id = team.release().text_at("leaflets.0.id")
+
+    // Austria joins as the leaflet is reissued, and only then are the old copies counted.
+    austrian = "{team.path}/countries/AT/leaflet"
+    alpine = hire(team.manager, team.path, "at", `{"role":"distributor","countries":["AT"]}`)
+    var requirements = pump_with_new_french()
+    requirements.countries["AT"] = Country { languages: ["de"] }
+    requirements.statements["latex"].required_in.add("AT")
+    team.write(requirements)
+    _ = team.release()
+    team.count(id, 500)
+    expect alpine.get(austrian).text_at("stock.0.status") == "usable"
+
+    requirements.statements["ce-mark"].forbidden_in.add("AT")
+    team.write(requirements)
+    for _ in 0..2 {
+      _ = team.release()
+      expect alpine.get(austrian).json_at("stock")
+        == `[{"leaflet_id":"ID","status":"unusable"}]`.replace("ID", id)
+    }
+  })
+}
+
 // ## Drawn histories
 // The choices are few, so that steps often undo each other and old stock comes back into use.
 
