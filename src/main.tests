@@ -434,7 +434,8 @@ const drawn_statements: List<Name> = ["battery", "ce-mark", "latex"]
 const drawn_papers: List<Name> = ["large", "small"]
 
 // `exporter` is a distributor for every country, and `reviewed` is the plan that the approver last
-// looked at. `drafts` has all the requirements so far that could be printed.
+// looked at. `drafts` has all the requirements so far that could be printed. `shown` has the stock
+// that the exporter has seen listed for each country, until it runs out.
 type History {
   team: Team,
   exporter: TestClient,
@@ -443,6 +444,7 @@ type History {
   drafts: List<Requirements> = [],
   reviewed: Plan? = none,
   is_review_stale: Bool = false,
+  shown: Set<(CountryCode, Text)> = Set(),
 }
 
 fn History.pick<T: Copy + Owned>(edit self, choices: [T]) -> T { choices[@rng.below(choices.size)] }
@@ -626,6 +628,17 @@ fn History.check_supply(self, code: CountryCode) {
   expect json.decode<Supply>(@exporter.get(path).body) == Supply { ..expected, stock: own }
 }
 
+// A distributor may be shipping whatever they've been shown, so it can't just leave their list.
+fn History.check_nothing_vanishes(edit self) {
+  @shown.retain(((_, id)) => @model.copies.has(id))
+  for code, _ in @model.released.countries {
+    supply = json.decode<Supply>(@exporter.get("{@team.path}/countries/{code}/leaflet").body)
+    listed = supply.stock.map(verdict => copy verdict.leaflet_id)
+    expect @shown.all(((shown_in, id)) => shown_in != code or listed.has(id))
+    for id in listed { @shown.add((code, id)) }
+  }
+}
+
 // Each revision still says just what its approver reviewed.
 fn History.check_revisions(self) {
   for at, reviewed in @model.revisions {
@@ -650,6 +663,7 @@ test "after any history, the plan, the stock and each supply follow the rules" (
     for _ in 0..60 {
       history.take_step()
       history.check_replies()
+      history.check_nothing_vanishes()
     }
 
     history.check_revisions()
