@@ -10,9 +10,8 @@
   leaflet can be used up in Germany. The same goes for a deleted statement, and for one that's in
   the country's own language but isn't required there. To keep a statement out, forbid it.
 - **Which stock is a distributor's own?** Taken as what meets their country's released requirements,
-  and what any revision issued to that country or listed as usable there. The second kind stays
-  listed once it's unusable, as a warning. A leaflet that suited the country, but that no revision
-  named for it, just leaves the list. So stock that isn't listed mustn't be shipped.
+  what any revision issued to that country, and what was in stock and right for it just before or
+  just after any release. It stays listed once it's unusable, as a warning.
 - **What does a country get if it requires nothing?** Any leaflet would meet its requirements, even
   one that nobody there can read. That's taken for unfinished work, and it blocks the release.
 
@@ -31,6 +30,8 @@
 8. The released requirements are the ones that the latest revision was planned from, and each of
    its entries leads to a saved leaflet that meets them.
 9. A version never stands for two different plans.
+10. Stock that a distributor has been shown stays on their list until its count is 0, for as long as
+    their country is in the set.
 
 ## Other rules
 

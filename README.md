@@ -70,10 +70,10 @@ is for monitoring. The rest are under `/devices/:device`, where "staff" is any r
 | `GET /countries/:code/leaflet` | its distributor, staff | The released leaflet, and the `status` of it and of the stock there |
 
 A revision gives each leaflet in stock an `action`: `keep` (it's in the set), `use_up` (it isn't,
-but is still right in `usable_in`) or `discard`. That list is a record of the day. For today's
-answer, read a `status`: `usable`, `on_hold` (an edit that isn't released yet rules it out) or
-`unusable`. A distributor is shown only the stock that suits their country, or that a revision once
-cleared for it. Any other is unusable there.
+but is still right in `usable_in`) or `discard`. `withdrawn_in` has the countries where it stops
+being right. That list is a record of the day. For today's answer, read a `status`: `usable`,
+`on_hold` (an edit that isn't released yet rules it out) or `unusable`. A distributor is shown only
+the stock that suits their country, or once did. Any other is unusable there.
 
 An error is `{"error": code, "message": …}`. Requirements that can't be printed get 409 `blocked`,
 with `problems`: `no_paper`, `missing_translation`, `too_long`, `nothing_required` or
@@ -93,20 +93,20 @@ right device, country and caller, and sends the result as JSON, is only tested.
   requirements. That those routes show staff all of the stock is only tested.
 - *The plan* is made from the device's latest requirements and all of its stock. It lists each
   leaflet in stock once, with just the countries that it's right for, and discards it exactly when
-  there are none.
+  there are none. It also records each country that the leaflet is about to stop being right for.
 - *Releases.* An approval saves the plan that was worked out for it, and only if that plan, the
   approval and the device all have the same version. A plan is made only from papers, countries,
-  statements, stock, revisions and released leaflets. No route lowers a version.
+  statements, stock and what's been released. No route lowers a version.
 - *Saved data.* Revisions are numbered in order, and the released requirements change only with one.
   After any route, the latest revision gives each released country exactly one saved leaflet, which
   meets the released requirements and fits its paper. That rests on the check of each plan, below.
   It isn't tested again as the data is saved or loaded, so it says nothing of data that was saved
   before this proof, or by another program.
 - *Distributors.* A released country's distributor isn't refused, and gets that leaflet. They're
-  shown all the stock that suits their country or was once cleared for it, and no other. Apart from
-  that leaflet, the revision's number and which of that stock is left, the reply depends only on
-  their own country's requirements. Asking for another country gets one fixed refusal. The order of
-  the stock and the time that a reply takes aren't covered.
+  shown all the stock that suits their country, or that a revision issued, allowed or withdrew
+  there, and no other. Apart from that leaflet, the revision's number and which of that stock is
+  left, the reply depends only on their own country's requirements. Asking for another country gets
+  one fixed refusal. The order of the stock and the time that a reply takes aren't covered.
 - *Roles.* No route lets anyone but a writer change requirements, anyone but an approver release, or
   anyone but a manager count stock or change an existing device's team. None alters or removes a
   revision or a released leaflet.
@@ -134,7 +134,7 @@ released. A plan that failed one would get 500, and couldn't be released.
 
 - Drawn histories of edits, counts, releases and restarts get the plan, stock and distributor
   replies that a plain model expects. That includes `replaces`, `on_hold_in`, and when a plan is
-  blocked or stale.
+  blocked or stale. In those histories, no stock leaves a distributor's list while copies are left.
 - A plan is found whenever no problem is listed, and has the fewest new leaflets when it says
   `is_fewest`. The search is compared with trying every grouping of up to eight countries.
 - What's released is what was reviewed, even with edits at the same time, and survives crashes and

@@ -147,13 +147,13 @@ fn Viewer.visible_batches(
   // A distributor is shown all of their country's own stock, and no other.
   claim if @seat.role is :distributor {
     identical(result, @read_batches(state).filter(batch => {
-      state.has_cleared(@device(), batch.id, code) or meets(batch.leaflet, released, code)
+      state.has_named(@device(), batch.id, code) or meets(batch.leaflet, released, code)
     }))
   }
 
   batches = @read_batches(state)
   if @seat.role is not :distributor { return batches }
-  stock.known_in(code, batches, @read_cleared(state, code), released)
+  stock.known_in(code, batches, @read_named(state, code), released)
 }
 
 fn not_released() -> error.Error {
@@ -175,6 +175,17 @@ pub fn Viewer.requirements(self, state: State) -> Requirements {
 
   @refuse_distributor()
   @read_requirements(state)
+}
+
+// These are empty before the first release.
+pub fn Viewer.released(self, state: State) -> Requirements {
+  claim if succeeds { @seat.role is not :distributor }
+  claim if succeeds {
+    identical(result, state.saved_release(@device()) else Requirements {})
+  }
+
+  @refuse_distributor()
+  @unseal(state.released.get(@reader.owner) else return Requirements {})
 }
 
 pub fn Viewer.revision(self, state: State, number: Int) -> Revision? {
@@ -248,30 +259,30 @@ fn Viewer.read_batches(self, state: State) -> List<Batch> {
   })
 }
 
-// The ids that any revision has cleared for the country. `read` doesn't copy the revisions.
-fn Viewer.read_cleared(self, state: State, code: CountryCode) -> Set<Text> {
-  claim every id: Text { result.has(id) == state.has_cleared(@reader.owner, id, code) }
+// The ids that any revision has named for the country. `read` doesn't copy the revisions.
+fn Viewer.read_named(self, state: State, code: CountryCode) -> Set<Text> {
+  claim every id: Text { result.has(id) == state.has_named(@reader.owner, id, code) }
 
-  var cleared = Set<Text>()
+  var named = Set<Text>()
   keys = state.revisions.all().under(@reader.owner).keys()
   for at, key in keys {
-    invariant every id in cleared { state.has_cleared(@reader.owner, id, code) }
+    invariant every id in named { state.has_named(@reader.owner, id, code) }
     invariant every done in keys[..at] {
       state.saved_revision(@reader.owner, done.1) is some(revision) and every id: Text {
-        if revision.clears(id, code) { cleared.has(id) }
+        if revision.names(id, code) { named.has(id) }
       }
     }
 
     prove key.0 == @reader.owner
-    ids = state.revisions.read(key, stored => @unseal(stored).cleared_for(code))
-    cleared.extend(ids else panic("the walk found this row"))
+    ids = state.revisions.read(key, stored => @unseal(stored).named_for(code))
+    named.extend(ids else panic("the walk found this row"))
   }
 
   prove every number: Int {
     if state.saved_revision(@reader.owner, number) is not none { keys.has((@reader.owner, number)) }
   }
 
-  cleared
+  named
 }
 
 fn Viewer.released_leaflet(self, state: State, id: Str) -> Leaflet {

@@ -365,7 +365,7 @@ test "a distributor hears of a new ban before its leaflet is split off" with sce
   })
 }
 
-test "a distributor sees stock that suits their country, or that a revision cleared for it"
+test "a distributor sees stock that suits their country, or that a revision named for it"
     with scenarios {
   with_server(() => {
     team = pump_team("ann")

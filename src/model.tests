@@ -30,6 +30,7 @@ pub data Model {
   revisions: List<Plan> = [],
   leaflets: Map<Text, Leaflet> = Map(),  // all that were ever released
   copies: Map<Text, Int> = Map(),
+  once_suited: Set<(Text, CountryCode)> = Set(),  // stock, as each revision found it
 }
 
 // ## The rules
@@ -114,9 +115,13 @@ pub fn Model.check_plan(self, plan: Plan) {
   expect plan.is_fewest and new.size == fewest(@latest, [], unserved)
 
   expect plan.stock.map(it => copy it.leaflet_id) == @copies.keys().sorted()
-  for Disposition { leaflet_id, copies, action, usable_in } in plan.stock {
+  for Disposition { leaflet_id, copies, action, usable_in, withdrawn_in } in plan.stock {
     expect copies == @copies[leaflet_id]
     expect usable_in == codes.filter(code => suits(@leaflets[leaflet_id], @latest, code))
+    expect withdrawn_in == @released.countries.keys().sorted().filter(code => {
+      suits(@leaflets[leaflet_id], @released, code) and not usable_in.has(code)
+    })
+
     expect (action is :keep) == plan.contents.has(leaflet_id)
     expect (action is :discard) == usable_in.is_empty()
   }
@@ -165,13 +170,21 @@ pub fn Model.verdicts(self, code: CountryCode) -> List<Verdict> {
 
 // Whether the country's distributor may know of this stock.
 pub fn Model.is_own(self, id: Str, code: CountryCode) -> Bool {
-  suits(@leaflets[id], @released, code) or @revisions.any(revision => {
-    revision.leaflets.any(entry => entry.id == id and entry.countries.has(code))
-      or revision.stock.any(it => it.leaflet_id == id and it.usable_in.has(code))
-  })
+  suits(@leaflets[id], @released, code)
+    or @once_suited.has((copy id, code))
+    or @revisions.any(revision => {
+      revision.leaflets.any(entry => entry.id == id and entry.countries.has(code))
+        or revision.stock.any(it => it.leaflet_id == id and it.usable_in.has(code))
+    })
 }
 
 pub fn Model.release(edit self, plan: Plan) {
+  for id, _ in @copies {
+    for code, _ in @released.countries {
+      if suits(@leaflets[id], @released, code) { @once_suited.add((id, code)) }
+    }
+  }
+
   @released = @latest
   @revisions.push(plan)
   for id, leaflet in plan.contents { @leaflets[id] = leaflet }

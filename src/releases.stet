@@ -82,10 +82,11 @@ pub spec fn State.has_issued(
     and identical(@saved_leaflet(device, id), some(leaflet))
 }
 
-// Whether any revision issued this leaflet to the country, or listed it as usable there.
-pub spec fn State.has_cleared(self, device: Str, id: Text, code: CountryCode) -> Bool {
+// Whether any revision issued this leaflet to the country, listed it as usable there or
+// withdrew it there.
+pub spec fn State.has_named(self, device: Str, id: Text, code: CountryCode) -> Bool {
   any number: Int {
-    @saved_revision(device, number) is some(revision) and revision.clears(id, code)
+    @saved_revision(device, number) is some(revision) and revision.names(id, code)
   }
 }
 

@@ -25,17 +25,17 @@ pub data Revision {
 }
 
 // The ids of the leaflet that this revision gave the country, and of the stock that it listed as
-// usable there.
-pub fn Revision.cleared_for(self, code: CountryCode) -> List<Text> {
-  claim every id: Text { result.has(id) == @clears(id, code) }
+// usable there or withdrew there.
+pub fn Revision.named_for(self, code: CountryCode) -> List<Text> {
+  claim every id: Text { result.has(id) == @names(id, code) }
 
   issued = @leaflets.filter_map(it => if it.countries.has(code) { copy it.id } else { none })
-  issued + @stock.filter_map(it => if it.usable_in.has(code) { copy it.leaflet_id } else { none })
+  issued + @stock.filter_map(it => if it.concerns(code) { copy it.leaflet_id } else { none })
 }
 
-pub spec fn Revision.clears(self, id: Text, code: CountryCode) -> Bool {
+pub spec fn Revision.names(self, id: Text, code: CountryCode) -> Bool {
   @leaflets.any(entry => entry.id == id and entry.countries.has(code))
-    or @stock.any(listed => listed.leaflet_id == id and listed.usable_in.has(code))
+    or @stock.any(listed => listed.leaflet_id == id and listed.concerns(code))
 }
 
 // ## The rules of a set
@@ -88,9 +88,16 @@ pub type Proposal {
   // The set has no other leaflets, and none twice.
   claim @contents.keys() == @leaflets.map(entry => entry.id)
 
-pub fn propose(take requirements: Requirements, batches: [Batch], previous: [Entry]) -> Proposal {
+// `previous` and `released` are the latest revision's entries and requirements.
+pub fn propose(
+  take requirements: Requirements,
+  batches: [Batch],
+  previous: [Entry],
+  released: Requirements,
+) -> Proposal {
   claim if succeeds { identical(result.requirements, old requirements) }
   claim if succeeds { accounts_for(result, batches) }
+  claim if succeeds { forgets_none(result, batches, released) }
 
   plentiful_first = batches.sorted_by(batch => -batch.copies).map(batch => copy batch.leaflet)
   plan = planner.plan(requirements, plentiful_first)
@@ -112,7 +119,7 @@ pub fn propose(take requirements: Requirements, batches: [Batch], previous: [Ent
     leaflet.equal_leaflets_meet_alike(batch.leaflet, plan.assignments[at].leaflet, requirements)
   }
 
-  dispositions = batches.map(batch => stock.dispose(batch, requirements, ids))
+  dispositions = batches.map(batch => stock.dispose(batch, requirements, released, ids))
   prove every batch in batches {
     ids.has(batch.id) == leaflets.any(entry => entry.id == batch.id)
   }
@@ -139,6 +146,18 @@ pub spec fn accounts_for(proposal: Proposal, batches: [Batch]) -> Bool {
   stock_comes_first
     and proposal.stock.size == batches.size
     and every at, batch in batches { is_judged(proposal.stock[at], batch, proposal) }
+}
+
+// A batch is named for just the countries that it suited until now, or will suit from now on. So
+// one that a distributor has been shown can't drop off their list when this is released.
+pub spec fn forgets_none(proposal: Proposal, batches: [Batch], released: Requirements) -> Bool {
+  proposal.stock.size == batches.size and every at, batch in batches {
+    every code: CountryCode {
+      proposal.stock[at].concerns(code)
+        == (meets(batch.leaflet, released, code)
+          or meets(batch.leaflet, proposal.requirements, code))
+    }
+  }
 }
 
 spec fn is_unserved(codes: [CountryCode], batches: [Batch], requirements: Requirements) -> Bool {

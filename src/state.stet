@@ -248,6 +248,9 @@ fn versions_follow_inputs(before: State, after: State) -> Bool {
     and raises_version(after.revisions, before.revisions, before, after)
     and raises_version(after.leaflets, before.leaflets, before, after)
     and raises_version(after.holdings, before.holdings, before, after)
+    and after.released.all_changes(before.released, (device, _, _) => {
+      after.version(device) > before.version(device)
+    })
 }
 
 // Whether the change raises the version of each device whose rows it changes.

@@ -154,7 +154,7 @@ test "nobody takes a version back" {
   expect who_may(state => state.versions.remove("pump")) == ""
 }
 
-type Input = paper | country | statement | revision | leaflet | holding
+type Input = paper | country | statement | revision | leaflet | released | holding
 
 test "a change to any of a plan's inputs has to raise its own device's version" {
   before = staffed()
@@ -166,6 +166,7 @@ test "a change to any of a plan's inputs has to raise its own device's version" 
     :statement => after.statements.put(("pump", "new"), Private("pump", statement))
     :revision => after.revisions.put(("pump", 2), revision_by("bo"))
     :leaflet => after.leaflets.remove(("pump", "first"))
+    :released => after.released.put("pump", Private("pump", pump()))
     :holding =>
       after.holdings.put(("pump", "first"), Private("pump", Holding { copies: 1, weight: 0 }))
   }

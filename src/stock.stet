@@ -15,25 +15,46 @@ pub data Batch { id: Text, leaflet: Leaflet, copies: Copies }
 // somewhere.
 pub type Action = keep | use_up | discard
 
+// `withdrawn_in` has the countries where the leaflet was right until this revision. It's none in a
+// revision that was saved without it.
 pub data Disposition is Json {
   leaflet_id: Text,
   copies: Copies,
   action: Action,
   usable_in: List<CountryCode>,
+  withdrawn_in: List<CountryCode>? = none,
 }
 
-pub fn dispose(batch: Batch, requirements: Requirements, ids_in_set: [Text]) -> Disposition {
+pub fn Disposition.concerns(self, code: CountryCode) -> Bool {
+  @usable_in.has(code) or (@withdrawn_in is some(codes) and codes.has(code))
+}
+
+// `requirements` are about to take the place of `released`.
+pub fn dispose(
+  batch: Batch,
+  requirements: Requirements,
+  released: Requirements,
+  ids_in_set: [Text],
+) -> Disposition {
   claim result.leaflet_id == batch.id and result.copies == batch.copies
   claim every code: CountryCode {
     result.usable_in.has(code) == meets(batch.leaflet, requirements, code)
+  }
+
+  claim result.withdrawn_in is some(withdrawn) and every code: CountryCode {
+    withdrawn.has(code)
+      == (meets(batch.leaflet, released, code) and not meets(batch.leaflet, requirements, code))
   }
 
   claim (result.action is :discard) == result.usable_in.is_empty()
   claim (result.action is :keep) == (ids_in_set.has(batch.id) and not result.usable_in.is_empty())
 
   usable_in = requirements.countries.keys().filter(code => batch.leaflet.serves(requirements, code))
+  withdrawn_in = released.countries.keys()
+    .filter(code => not usable_in.has(code) and batch.leaflet.serves(released, code))
+
   action = action_for(not usable_in.is_empty(), ids_in_set.has(batch.id))
-  Disposition { leaflet_id: batch.id, copies: batch.copies, action, usable_in }
+  Disposition { leaflet_id: batch.id, copies: batch.copies, action, usable_in, withdrawn_in }
 }
 
 table action_for(is_usable: Bool, is_in_set: Bool) -> Action {
@@ -63,20 +84,20 @@ pub fn status(leaflet: Leaflet, current: Current, code: CountryCode) -> Status {
   if leaflet.serves(current.latest, code) { :usable } else { :on_hold }
 }
 
-// The stock that a country's distributor may know of. `cleared` has the ids that any revision has
-// cleared for that country, which stay listed so that the distributor hears when to stop.
+// The stock that a country's distributor may know of. `named` has the ids that any revision has
+// named for that country, which stay listed so that the distributor hears when to stop.
 pub fn known_in(
   code: CountryCode,
   take batches: List<Batch>,
-  cleared: Set<Text>,
+  named: Set<Text>,
   released: Requirements,
 ) -> List<Batch> {
   claim identical(
     result,
-    (old batches).filter(batch => cleared.has(batch.id) or meets(batch.leaflet, released, code)),
+    (old batches).filter(batch => named.has(batch.id) or meets(batch.leaflet, released, code)),
   )
 
-  batches.retain(batch => cleared.has(batch.id) or batch.leaflet.serves(released, code))
+  batches.retain(batch => named.has(batch.id) or batch.leaflet.serves(released, code))
   batches
 }
 

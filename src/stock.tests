@@ -1,7 +1,7 @@
 import ./samples { european, printed, pump, pump_with_mark_banned_in, pump_with_new_french }
 
 fn judged(leaflet: Leaflet, requirements: Requirements, ids_in_set: [Text]) -> Text {
-  disposition = dispose(Batch { id: "old", leaflet, copies: 500 }, requirements, ids_in_set)
+  disposition = dispose(Batch { id: "old", leaflet, copies: 500 }, requirements, pump(), ids_in_set)
   "{disposition.action.name}: {disposition.usable_in.join(" ")}"
 }
 

@@ -8,6 +8,7 @@ import ../access { Viewer }
 import ../leaflet { Leaflet }
 import ../planner { Blocked }
 import ../problems { Problem }
+import ../requirements { Requirements }
 import ../revision { Entry, Proposal, Revision }
 import ../state { database, State }
 import ../stock { Disposition }
@@ -35,6 +36,11 @@ fn work_out(state: State, viewer: Viewer) -> Outcome {
       and viewer.batches(state) returns batches
       and state.has_stock(viewer.device(), batches)
       and revision.accounts_for(proposal, batches)
+      and revision.forgets_none(
+        proposal,
+        batches,
+        state.saved_release(viewer.device()) else Requirements {},
+      )
   }
 
   previous = viewer.revision(state, viewer.latest_number(state))?.leaflets else []
@@ -42,6 +48,7 @@ fn work_out(state: State, viewer: Viewer) -> Outcome {
     viewer.requirements(state),
     viewer.batches(state),
     previous,
+    viewer.released(state),
   ) catch Blocked(blocked) {
     return :blocked(blocked.problems)
   }
@@ -57,6 +64,7 @@ pub proof fn the_version_covers_the_plan(a: State, b: State, viewer: Viewer) {
     and identical(a.statements, b.statements)
     and identical(a.revisions, b.revisions)
     and identical(a.leaflets, b.leaflets)
+    and identical(a.released, b.released)
     and identical(a.holdings, b.holdings)
   claim if work_out(a, viewer) returns first and work_out(b, viewer) returns second {
     identical(first, second)
