@@ -1,7 +1,7 @@
 #!/usr/bin/env python3
 """Takes devices that are at the quotas through every route of the built server.
 
-Usage: slow/largest.py PROGRAM
+Usage: slow/largest.py PROGRAM [CASE...]
 """
 import itertools
 import json
@@ -39,6 +39,11 @@ def call(member, method, path, body=None, status=200):
     slowest[route] = max(slowest.get(route, 0), round(time.monotonic() - started, 2))
     assert response.status == status, (method, path, response.status, text[:300])
     return json.loads(text) if text else None
+
+
+def join(name):
+    login = {"name": name, "password": "a long password"}
+    tokens[name] = call(None, "POST", "/join", login)["token"]
 
 
 def new_device(capacity, languages_of):
@@ -134,6 +139,24 @@ def most_revisions():
     read_everything(device)
 
 
+def most_seats():
+    """Strangers put a member on 8,000 teams, and the member can still list every device."""
+    join("sought")
+    every_code = ["".join(pair) for pair in itertools.product(string.ascii_uppercase, repeat=2)]
+    seat, seated = {"role": "distributor", "countries": every_code}, []
+    for stranger in [f"stranger-{number}" for number in range(8)]:
+        join(stranger)
+        for _ in range(1_000):
+            seated.append(call(stranger, "POST", "/devices", {"name": "Pump"}, 201)["id"])
+            call(stranger, "PUT", f"/devices/{seated[-1]}/team/sought", seat, 204)
+    listed, cursor = [], ""
+    while cursor is not None:
+        page = call("sought", "GET", f"/devices?from={cursor}")
+        listed += [device["id"] for device in page["devices"]]
+        cursor = page.get("next")
+    assert listed == sorted(seated)
+
+
 def hardest_packing():
     """The search runs out of effort, and still gives the same answer each time."""
     rng = random.Random(1)
@@ -154,9 +177,9 @@ server = subprocess.Popen(
 try:
     server.stdout.readline()
     for name in ["manager", "writer", "approver", "distributor"]:
-        login = {"name": name, "password": "a long password"}
-        tokens[name] = call(None, "POST", "/join", login)["token"]
-    for case in [hardest_packing, most_leaflets, most_text, most_revisions]:
+        join(name)
+    cases = [hardest_packing, most_leaflets, most_text, most_revisions, most_seats]
+    for case in [globals()[name] for name in sys.argv[2:]] or cases:
         slowest.clear()
         case()
         print(case.__name__, "- slowest seconds:", slowest, flush=True)
