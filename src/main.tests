@@ -97,6 +97,35 @@ test "two managers who remove each other at once leave one" with scenarios {
   })
 }
 
+// No quota limits how many teams other people put a member on.
+test "a member's devices are each listed once, in replies of at most 1 MB" (seed: u32)
+    with scenarios {
+  set_time_limit(2m)
+  with_server(() => {
+    (member, stranger) = (sign_up("ann"), sign_up("bo"))
+    codes = List.filled_by(676, n => "{Char('A' + u8(n / 26))}{Char('A' + u8(n % 26))}")
+    var rng = random.new(seed), seated = List<Text>()
+    for _ in 0..rng.below(500) {
+      id = stranger.post("/devices", `{"name":"Pump"}`).text_at("id")
+      countries = codes.first_items(1 + rng.below(4_000))
+      seat = json.object().put("role", "distributor").put("countries", countries).finish()
+      expect stranger.put("/devices/{id}/team/ann", seat).status() == 204
+      seated.push(id)
+    }
+
+    var listed = List<Text>(), cursor = ""
+    loop {
+      body = member.get("/devices?from={cursor}").body
+      expect body.size <= 1_000_000
+      page = json.parse(body)
+      for device in page.at("devices").items() { listed.push(device.at("id").text()) }
+      cursor = page.at("next").opt_text() else break
+    }
+
+    expect listed == seated.sorted()
+  })
+}
+
 // ## Requirements
 
 fn Team.write(self, wanted: Requirements) {
