@@ -51,8 +51,9 @@ call $dirk GET $pump/countries/DE/leaflet
 ## Routes
 
 `POST /join` and `POST /login` take a `name` and a `password`, and return a bearer `token`, which
-`POST /logout` ends. `POST /devices` takes a `name`, and `GET /devices` lists yours. `GET /healthz`
-is for monitoring. The rest are under `/devices/:device`, where "staff" is any role but distributor.
+`POST /logout` ends. `POST /devices` takes a `name`, and `GET /devices` lists yours, up to 1,000 at
+a time. If a list has a `next`, pass it as `?from=` to get more. `GET /healthz` is for monitoring.
+The rest are under `/devices/:device`, where "staff" is any role but distributor.
 
 | Route | Who | Body or reply |
 |-|-|-|
@@ -63,7 +64,7 @@ is for monitoring. The rest are under `/devices/:device`, where "staff" is any r
 | `GET /team`, `GET /requirements` | staff | What those routes saved |
 | `GET /plan` | staff | The proposed `leaflets`, their `contents`, what becomes of the `stock`, and a `version` |
 | `POST /revisions` | approver | That `version`. It gets 409 `stale_plan` if the requirements, stock or revisions have changed |
-| `GET /revisions`, `/revisions/:number` | staff | Newest first, 20 at a time. Pass `next` as `?from=` |
+| `GET /revisions`, `/revisions/:number` | staff | Newest first, up to 20 at a time |
 | `GET /leaflets/:id` | staff | The text of any leaflet that was ever released |
 | `PUT /stock/:id` | manager | The `copies` of that leaflet that are left, or 0 |
 | `GET /stock` | staff | Where each leaflet in stock is usable or on hold today |

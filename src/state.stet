@@ -73,8 +73,17 @@ pub fn State.team(self, reader: Reader) -> List<(Text, Seat)> {
   @seats.all().under(reader.owner).to_list().map((((_, member), seat)) => (copy member, copy seat))
 }
 
-pub fn State.devices_of(self, member: Str) -> List<Text> {
-  @seats.all_with_key(it => it.member, member).keys().map(key => copy key.0)
+// One page of what `describe` makes of the ids of the member's devices. Any manager can seat them,
+// so there's no limit on how many they have.
+pub fn State.devices_of<T: Owned, E>(
+  self,
+  member: Str,
+  cursor: Str,
+  describe: fn(Text) -> T fails E,
+) -> store.Page<T> {
+  @seats
+    .all_with_key(it => it.member, member)
+    .page(cursor, 1_000, ((device, _), _) => some(describe(device)), max_bytes: 1_000_000)
 }
 
 pub fn State.put_seat(edit self, device: Str, member: Str, take seat: Seat) {

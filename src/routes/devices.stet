@@ -18,7 +18,8 @@ pub fn add_routes(edit router: http.Router<Text>) {
 
 data NewDevice is Json { name: DeviceName }
 data DeviceReply is Json { id: Text, name: Text, role: Role, countries: List<CountryCode> = [] }
-data DevicesReply is Json { devices: List<DeviceReply> }
+data DevicesReply is Json { devices: List<DeviceReply>, next: Text? }
+data Wanted is http.Query { from: Text = "" }
 
 fn create(caller: SignedIn<Text>, request: Request, new: NewDevice) -> Response {
   database.write(request, caller, (state, tx) => {
@@ -29,9 +30,9 @@ fn create(caller: SignedIn<Text>, request: Request, new: NewDevice) -> Response 
   })
 }
 
-fn list(caller: SignedIn<Text>, request: Request) -> DevicesReply {
+fn list(caller: SignedIn<Text>, request: Request, wanted: Wanted) -> DevicesReply {
   database.read(request, state => {
-    devices = state.devices_of(caller.id).map(id => {
+    page = state.devices_of(caller.id, wanted.from, id => {
       own = access.viewer_for(state, caller, id, :see_device).membership(state)
       DeviceReply {
         id,
@@ -41,7 +42,7 @@ fn list(caller: SignedIn<Text>, request: Request) -> DevicesReply {
       }
     })
 
-    DevicesReply { devices }
+    DevicesReply { devices: page.items, next: page.next }
   })
 }
 
