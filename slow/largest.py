@@ -23,7 +23,7 @@ with socket.create_server(("127.0.0.1", 0)) as probe:
 URL = f"http://127.0.0.1:{PORT}"
 
 
-def call(member, method, path, body=None, status=200):
+def call(member, method, path, body=None, status=200, or_status=None):
     headers = {"content-type": "application/json"}
     if member:
         headers["authorization"] = f"Bearer {tokens[member]}"
@@ -37,7 +37,7 @@ def call(member, method, path, body=None, status=200):
     text = response.read()
     route = " ".join([method] + path.split("/")[3::2])
     slowest[route] = max(slowest.get(route, 0), round(time.monotonic() - started, 2))
-    assert response.status == status, (method, path, response.status, text[:300])
+    assert response.status in (status, or_status), (method, path, response.status, text[:300])
     return json.loads(text) if text else None
 
 
@@ -139,6 +139,37 @@ def most_revisions():
     read_everything(device)
 
 
+def release_until_refused(device, least, most):
+    """Each release reissues the set. The device has to stay readable once it's refused."""
+    for number in range(most):
+        resize_paper(device, 50_000 + number)
+        approval = {"version": call("approver", "GET", f"{device}/plan")["version"]}
+        refusal = 409 if number >= least else None
+        reply = call("approver", "POST", f"{device}/revisions", approval, 201, refusal)
+        if "error" in reply:
+            assert "1 GB" in reply["message"], reply
+            return read_everything(device)
+    raise AssertionError(f"{most} releases were saved, which is well over 1 GB")
+
+
+def most_history():
+    """Tiny requests each save megabytes for good: first as leaflets, and then as lists of stock."""
+    device = new_device(1_000, lambda _: ["en"])
+    for number in range(8):
+        write(device, number, ["en"], "x" * 990_000, CODES)
+    write(device, "own", ["en"], "x", CODES[:1], CODES[1:])
+    release_until_refused(device, 60, 70)
+
+    device = new_device(1_000, lambda _: ["en"])
+    write(device, "common", ["en"], "x", CODES)
+    leaflets = []
+    for number in range(500):
+        resize_paper(device, 1_000 + number)
+        leaflets += release(device)
+    stock(device, leaflets)
+    release_until_refused(device, 150, 250)
+
+
 def most_seats():
     """Strangers put a member on 8,000 teams, and the member can still list every device."""
     join("sought")
@@ -178,7 +209,7 @@ try:
     server.stdout.readline()
     for name in ["manager", "writer", "approver", "distributor"]:
         join(name)
-    cases = [hardest_packing, most_leaflets, most_text, most_revisions, most_seats]
+    cases = [hardest_packing, most_leaflets, most_text, most_revisions, most_history, most_seats]
     for case in [globals()[name] for name in sys.argv[2:]] or cases:
         slowest.clear()
         case()
