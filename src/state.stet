@@ -49,6 +49,7 @@ pub type State {
   pub revisions: store.Table<(Text, Int), Private<Revision>> = store.Table(),
   pub leaflets: store.Table<(Text, Text), Private<Leaflet>> = store.Table(),
   pub released: store.Table<Text, Private<Requirements>> = store.Table(),
+  history_bytes: store.Table<Text, Int> = store.Table(),  // what the revisions and leaflets weigh
 
   pub holdings: store.Table<(Text, Text), Private<Holding>> = store.Table(),  // by leaflet
   versions: store.Table<Text, Int> = store.Table(),
@@ -123,6 +124,7 @@ pub State is saved_state.Stored {
       revisions,
       leaflets,
       released,
+      history_bytes: _,
       holdings,
       versions,
     } = after

@@ -1,5 +1,7 @@
 // These tests break each rule on purpose. The routes never break most of them, so nothing else
 // would notice if one were weakened.
+import json
+import random
 import ./samples { pump, pump_with_new_french }
 
 // The device "pump" has one member in each role, whose id is that role's name, and one revision of
@@ -111,6 +113,48 @@ test "only an approver releases, up to the quota" {
     var before = drafted()
     for number in 2..last { before.revisions.put(("pump", number), revision_by("bo")) }
     expect who_may_from(before, state => release(edit state, last, pump())) == allowed
+  }
+}
+
+// The size as JSON of the device's revisions and leaflets.
+fn size_of_history(state: State) -> Int {
+  reader = private_rows.read_as("pump")
+  revisions = state.revisions.all().values().sum(stored => {
+    released = stored.read(reader) else panic("it's the pump's")
+    json.encode(released.leaflets).size + json.encode(released.stock).size
+  })
+
+  revisions + state.leaflets.all().values().sum(stored => {
+    json.encode(stored.read(reader) else panic("it's the pump's")).size
+  })
+}
+
+// Some releases reissue long leaflets, and others only list the stock again.
+test "releases are refused before they outgrow the room that's left, but not long before" (
+  seed: u32,
+) {
+  var rng = random.new(seed), state = drafted(), requirements = pump(), batches = List<Batch>()
+  (room, first_size) = (rng.below(200_000), size_of_history(state))
+  state.history_bytes.put("pump", 1_000_000_000 - room)
+  reissues = rng.below(20)
+  loop {
+    if state.latest_number("pump") <= reissues {
+      requirements.statements["latex"].translations["en"].text = "x".repeat(1 + rng.below(20_000))
+      state.statements.put(("pump", "latex"), Private("pump", requirements.statements["latex"]))
+    }
+
+    proposal = revision.propose(requirements, batches, [], requirements)
+    var after = copy state
+    _ = after.release("pump", proposal, "ann", Moment.epoch())
+    used = size_of_history(after) - first_size
+    if who_may_from(state, it => it = copy after) == "" {
+      expect used > room / 5
+      return
+    }
+
+    expect used <= room
+    state = after
+    for id, leaflet in proposal.contents { batches.push_unique(Batch { id, leaflet, copies: 1 }) }
   }
 }
 
