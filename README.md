@@ -129,7 +129,8 @@ released. A plan that failed one would get 500, and couldn't be released.
 
 - A change to anything that a plan is made from raises the device's version.
 - A revision releases exactly the requirements that the writers have at that moment.
-- Only a released leaflet is in stock, a device has a manager, and the quotas on numbers of rows.
+- Only a released leaflet is in stock, a device has a manager, and the quotas on numbers of rows
+  and on the total size of releases. Adding up that size is only tested.
 
 **Only tested**
 
@@ -143,4 +144,4 @@ released. A plan that failed one would get 500, and couldn't be released.
 - No route tells a distributor of another country's stock or text, or tells another team of a
   release. Those tests play one scene with and without the secret, and compare the replies.
 - The rest of the HTTP behavior, and the quotas on text. `slow/largest.py tmp/main` fills devices
-  with countries, text, stock and revisions. The slowest request there takes about 10 seconds.
+  with countries, text, stock and releases. The slowest request there takes about 10 seconds.

@@ -128,6 +128,12 @@ pub fn State.release(
   Proposal { requirements, leaflets, stock, contents, .. } = proposal
   number = @latest_number(device) + 1
   revision = Revision { approver, released_at: now, leaflets, stock }
+  unsaved =
+    contents.filter_map((id, it) => if @leaflets.has((device, id)) { none } else { it.weight() })
+  @history_bytes.put(
+    device,
+    (@history_bytes.get(device) else 0) + revision.weight() + unsaved.sum(),
+  )
   @revisions.insert((device, number), Private(device, revision))
   @released.put(device, Private(device, requirements))
   save_leaflets(edit @leaflets, device, contents)

@@ -24,6 +24,13 @@ pub data Revision {
   stock: List<Disposition>,
 }
 
+// Roughly how many bytes this takes to store, apart from its leaflets' texts.
+pub fn Revision.weight(self) -> Int {
+  names = @leaflets.sum(entry => entry.countries.size + entry.replaces.size)
+    + @stock.sum(listed => listed.usable_in.size + (listed.withdrawn_in?.size else 0))
+  200 * (@leaflets.size + @stock.size) + 40 * names
+}
+
 // The ids of the leaflet that this revision gave the country, and of the stock that it listed as
 // usable there or withdrew there.
 pub fn Revision.named_for(self, code: CountryCode) -> List<Text> {

@@ -295,6 +295,13 @@ fn guard_quotas(before: State, after: State, edit tx: Tx) {
   few_revisions = stays_within(after.revisions, before.revisions, 10_000)
   tx.guard_rule("revision quota", few_revisions, message: "A device can have 10,000 revisions.")
 
+  // What's released is kept for good, and one small request can add megabytes to it.
+  short_history = after.history_bytes.all_changes(before.history_bytes, (_, _, bytes) => {
+    bytes is some(total) and total <= 1_000_000_000
+  })
+
+  tx.guard_rule("history quota", short_history, message: "A device's releases can take 1 GB.")
+
   few_holdings = stays_within(after.holdings, before.holdings, 500)
   tx.guard_rule("stock quota", few_holdings, message: "A device can have stock of 500 leaflets.")
 }
