@@ -2,16 +2,30 @@
 
 ## Open questions
 
+- **Should a ban go by a statement's wording, and not just its name?** Taken as by name. So if `ce`
+  is deleted and written again as `ce-mark`, and the US then forbids `ce-mark`, old stock with the
+  very same words is still usable there. To stop it, write `ce` again, with no translations, and
+  forbid that too. Matching on wording would catch this, but not a copy that differs by a letter.
+- **Should anyone be able to sign up, and to seat any account?** Taken as yes. So a stranger who makes
+  enough devices can fill the server's memory, and then nobody can save. They can also put a
+  distributor on a look-alike device with false leaflets, which only its id tells apart, and only a
+  manager can take a member off a team. Until sign-up is by invitation, keep strangers from
+  reaching the service.
+- **Is 1 GB of releases enough for a device?** Nothing that's released is removed, so a device that
+  reaches that, or 10,000 revisions, can't release again until the quota is raised.
 - **Are a country's "current requirements" the released ones, or the writers' latest?** Stock is
   declared usable only where it meets both. Where it meets just the released ones it's *on hold*:
   don't ship it, but don't destroy it over an edit that no approver has seen.
 - **Does old wording spoil stock for a country that doesn't require that wording?** Taken as no,
   since the country's requirements are still met. If the French text changes, a German and French
   leaflet can be used up in Germany. The same goes for a deleted statement, and for one that's in
-  the country's own language but isn't required there. To keep a statement out, forbid it.
+  the country's own language but isn't required there. So deleting a false claim leaves the stock
+  that makes it usable. To keep a statement out, forbid it.
 - **Which stock is a distributor's own?** Taken as what meets their country's released requirements,
   what any revision issued to that country, and what was in stock and right for it just before or
-  just after any release. It stays listed once it's unusable, as a warning.
+  just after any release. It stays listed once it's unusable, as a warning. There's no warning once
+  its count is 0, so a count has to include the copies that distributors hold. A country that's
+  dropped from the set just gets 404 `not_released`. So stock that isn't listed mustn't be shipped.
 - **What does a country get if it requires nothing?** Any leaflet would meet its requirements, even
   one that nobody there can read. That's taken for unfinished work, and it blocks the release.
 
@@ -38,8 +52,6 @@
 - A country is two capital letters. Languages (up to 35 bytes), and the names of statements and
   papers (up to 64), are lower-case letters, digits and hyphens. Another spelling gets 400 in a body,
   and 404 in a path.
-- A statement is known by its name. The same text under another name is another statement, so a ban
-  on one doesn't reach stock that has the other.
 - A leaflet's length is the sum of its translations' lines, with nothing added for headings.
 - A new leaflet has each statement only in the languages of its countries that require it, and goes
   on the smallest paper that holds it. Ties go to the first name.

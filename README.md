@@ -84,7 +84,8 @@ with `problems`: `no_paper`, `missing_translation`, `too_long`, `nothing_require
 
 The proofs trust the library's store and sign-in. They cover calls that return, so they don't rule
 out a 500. Those about a reply stop at the function that makes it: that a handler passes on the
-right device, country and caller, and sends the result as JSON, is only tested.
+right device, country and caller, and sends the result as JSON, is only tested. "Forbids" goes by a
+statement's name, so nothing here stops the same words from being printed under another name.
 
 **Proved**
 
@@ -95,8 +96,8 @@ right device, country and caller, and sends the result as JSON, is only tested.
 - *The plan* is made from the device's latest requirements and all of its stock. It lists each
   leaflet in stock once, with just the countries that it's right for, and discards it exactly when
   there are none. It also records each country that the leaflet is about to stop being right for.
-- *Releases.* An approval saves the plan that was worked out for it, and only if that plan, the
-  approval and the device all have the same version. A plan is made only from papers, countries,
+- *Releases.* An approval can only save the plan that was worked out for it, and only if that plan,
+  the approval and the device all have the same version. A plan is made only from papers, countries,
   statements, stock and what's been released. No route lowers a version.
 - *Saved data.* Revisions are numbered in order, and the released requirements change only with one.
   After any route, the latest revision gives each released country exactly one saved leaflet, which
@@ -144,4 +145,4 @@ released. A plan that failed one would get 500, and couldn't be released.
 - No route tells a distributor of another country's stock or text, or tells another team of a
   release. Those tests play one scene with and without the secret, and compare the replies.
 - The rest of the HTTP behavior, and the quotas on text. `slow/largest.py tmp/main` fills devices
-  with countries, text, stock and releases. The slowest request there takes about 10 seconds.
+  with countries, text, stock and releases. The slowest request there takes about 15 seconds.
