@@ -12,7 +12,8 @@ import ./requirements {
   Country, CountryCode, Language, Name, Paper, Requirements, Statement, Translation,
 }
 import ./samples {
-  european, pump, pump_with, pump_with_mark_banned_in, pump_with_new_french, translated,
+  european, for_children, inhaler, pump, pump_with, pump_with_mark_banned_in, pump_with_new_french,
+  saying, translated,
 }
 import ./stock { Supply }
 
@@ -450,6 +451,103 @@ test "a distributor is told to stop using stock that was counted between revisio
       _ = team.release()
       expect alpine.get(austrian).json_at("stock")
         == `[{"leaflet_id":"ID","status":"unusable"}]`.replace("ID", id)
+    }
+  })
+}
+
+// ## Forbidden wording
+
+fn inhaler_team() -> Team {
+  team = new_team("ann")
+  team.write(inhaler())
+  team
+}
+
+fn Team.write_statement(self, name: Name, statement: Statement) {
+  @write_one("statements/{name}", json.encode(statement))
+}
+
+// Each planned leaflet's countries and lines.
+fn Team.outline(self) -> Text {
+  plan = json.decode<Plan>(@plan().body)
+  expect plan.is_fewest
+  plan.leaflets.map(entry => "{entry.countries.join("+")} {entry.lines}").join(", ")
+}
+
+test "stock is withdrawn when its words are forbidden under a new name" with scenarios {
+  with_server(() => {
+    team = inhaler_team()
+    Team { path, manager, writer, .. } = team
+    importer = hire(manager, path, "us", `{"role":"distributor","countries":["US"]}`)
+    expect team.outline() == "IE+US 2"
+    id = team.release().text_at("leaflets.0.id")
+    team.count(id, 5_000)
+
+    expect writer.delete("{path}/statements/kids").status() == 204
+    team.write_statement("paediatric", saying(for_children, ["IE"], ["US"]))
+    expect manager.get("{path}/stock").json_at("stock.0.usable_in") == "[]"
+    expect manager.get("{path}/stock").json_at("stock.0.on_hold_in") == `["IE","US"]`
+
+    expect team.outline() == "IE 2, US 1"
+    second = team.release()
+    for at in 0..2 {
+      expect second.json_at("leaflets.{at}.needs_printing") == "true"
+    }
+
+    expect second.text_at("stock.0.action") == "discard"
+    expect second.json_at("stock.0.withdrawn_in") == `["IE","US"]`
+    expect importer.get("{path}/countries/US/leaflet").json_at("stock")
+      == `[{"leaflet_id":"ID","status":"unusable"}]`.replace("ID", id)
+  })
+}
+
+test "forbidden words split a leaflet whatever their length, but only if they're exact"
+    with scenarios {
+  with_server(() => {
+    team = inhaler_team()
+    var paediatric = saying(for_children, [], ["US"])
+    paediatric.translations["en"].lines = 3
+    team.write_statement("paediatric", paediatric)
+    expect team.outline() == "IE 2, US 1"
+
+    for near in ["Safe for children", "safe for children.", "Safe for children. ", "children."] {
+      paediatric.translations["en"].text = near
+      team.write_statement("paediatric", paediatric)
+      expect team.outline() == "IE+US 2"
+    }
+  })
+}
+
+test "forbidden words split a leaflet in any language, but only if they'd be printed"
+    with scenarios {
+  with_server(() => {
+    team = inhaler_team()
+    team.write_one("countries/DE", `{"languages":["de"]}`)
+    var mark = saying("CE 0123", ["DE"], [])
+    mark.translations["de"] = Translation { text: "CE 0123", lines: 1 }
+    mark.translations.swap_remove("en")
+    team.write_statement("mark", mark)
+    team.write_statement("ce", saying("CE 0123", [], ["US"]))
+    expect team.outline() is "DE 1, IE+US 2" | "DE+IE 3, US 1"
+
+    mark.translations["de"].text = "CE-Zeichen 0123"
+    mark.translations["en"] = Translation { text: "CE 0123", lines: 1 }
+    team.write_statement("mark", mark)
+    expect team.outline() == "DE+IE+US 3"
+  })
+}
+
+test "a country that needs words that it forbids blocks the plan and the release" with scenarios {
+  with_server(() => {
+    team = inhaler_team()
+    approval = json.object().put("version", team.plan().int_at("version") + 3).finish()
+    team.write_statement("kids", saying(for_children, ["IE", "US"], []))
+    team.write_statement("paediatric", saying(for_children, [], ["US"]))
+    team.write_statement("under-12", saying(for_children, [], ["US"]))
+    for reply in [team.plan(), team.approve(approval)] {
+      expect reply.status() == 409 and reply.text_at("error") == "blocked"
+      expect reply.json_at("problems")
+        == `[{"problem":"forbidden_wording","country":"US","statement":"kids","language":"en"}]`
     }
   })
 }

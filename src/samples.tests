@@ -1,7 +1,7 @@
 // Requirements and leaflets that several modules' tests start from.
 import ./leaflet { Leaflet }
 import ./requirements {
-  Country, CountryCode, Language, Name, Paper, Requirements, Statement, Translation,
+  Country, CountryCode, Language, Name, Paper, Requirements, Statement, Translation, Wording,
 }
 
 // Every text takes ten lines. Germany, France and Switzerland can share a leaflet of 40 lines, and
@@ -66,4 +66,24 @@ pub fn pump_with_mark_banned_in(code: CountryCode) -> Requirements {
     mark.required_in.swap_remove(code)
     mark.forbidden_in.add(code)
   })
+}
+
+// A statement that has one line of English.
+pub fn saying(text: Wording, required_in: [CountryCode], forbidden_in: [CountryCode]) -> Statement {
+  var translations = Map<Language, Translation>()
+  translations["en"] = Translation { text, lines: 1 }
+  Statement { translations, required_in: codes(required_in), forbidden_in: codes(forbidden_in) }
+}
+
+pub const for_children: Wording = "Safe for children."
+
+// Ireland and the United States can share a leaflet, though only Ireland requires "kids".
+pub fn inhaler() -> Requirements {
+  var requirements = Requirements {}
+  requirements.papers["a5"] = Paper { capacity: 40 }
+  requirements.countries["IE"] = Country { languages: ["en"] }
+  requirements.countries["US"] = Country { languages: ["en"] }
+  requirements.statements["intro"] = saying("Read this first.", ["IE", "US"], [])
+  requirements.statements["kids"] = saying(for_children, ["IE"], [])
+  requirements
 }
