@@ -646,7 +646,7 @@ fn History.edit_statement(edit self) {
   approved = translated(name, drawn_languages)
   var statement = @model.latest.statements.get(name)
     else Statement { translations: approved, required_in: Set(), forbidden_in: Set() }
-  match @rng.below(12) {
+  match @rng.below(17) {
     0..=3 => {
       statement.forbidden_in.swap_remove(code)
       statement.required_in.add(code)
@@ -663,6 +663,12 @@ fn History.edit_statement(edit self) {
     8 => statement.translations[language] = Translation { ..approved[language], lines: 9 }
     9 => statement.translations = approved
     10 => { statement.translations.swap_remove(language) }
+    11..=15 => {
+      // It takes the words of any statement in any language, and a country may then forbid it.
+      text = translated(@pick(drawn_statements), [@pick(drawn_languages)]).values()[0].text
+      statement.translations[language] = Translation { ..approved[language], text }
+      if not statement.required_in.has(code) { statement.forbidden_in.add(code) }
+    }
     else => {
       exists = @model.latest.statements.has(name)
       if @delete("statements/{name}", exists, not statement.forbidden_in.is_empty()) {

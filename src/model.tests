@@ -46,9 +46,19 @@ fn bans(requirements: Requirements, code: CountryCode, name: Name) -> Bool {
   requirements.statements.get(name) is some(statement) and statement.forbidden_in.has(code)
 }
 
+// Every translation of every statement that the country forbids.
+fn banned_texts(requirements: Requirements, code: CountryCode) -> List<Text> {
+  requirements.statements.values()
+    .filter(statement => statement.forbidden_in.has(code))
+    .flat_map(statement => statement.translations.values().map(it => Text(it.text)))
+}
+
 fn suits(leaflet: Leaflet, requirements: Requirements, code: CountryCode) -> Bool {
   requirements.countries.has(code)
     and not leaflet.statements.keys().any(name => bans(requirements, code, name))
+    and not leaflet.statements.values()
+      .flat_map(it => it.values())
+      .any(printed => { banned_texts(requirements, code).has(printed.text) })
     and needs(requirements, code).all(((name, language)) => {
       approved = requirements.statements[name].translations.get(language)?.text
       approved is not none and leaflet.statements.get(name)?.get(language)?.text == approved
@@ -71,7 +81,9 @@ fn can_share(requirements: Requirements, codes: [CountryCode]) -> Bool {
   var lines = 0
   for (name, language) in Set.of(codes.flat_map(code => needs(requirements, code))) {
     if codes.any(code => bans(requirements, code, name)) { return false }
-    lines += requirements.statements[name].translations.get(language)?.lines else return false
+    printed = requirements.statements[name].translations.get(language) else return false
+    if codes.any(code => banned_texts(requirements, code).has(printed.text)) { return false }
+    lines += printed.lines
   }
 
   requirements.papers.any((_, paper) => paper.capacity >= lines)

@@ -156,6 +156,22 @@ pub proof fn a_banned_statement_is_never_shipped(
   claim status(leaflet, current, code) is not :usable
 }
 
+// A regulator reads the words, and never sees a name.
+pub proof fn banned_words_are_never_shipped(
+  leaflet: Leaflet,
+  current: Current,
+  code: CountryCode,
+  banned_as: (Name, Language),
+  printed_as: (Name, Language),
+) {
+  require leaflet.statements.get(printed_as.0) is some(translations)
+    and translations.get(printed_as.1) is some(printed)
+    and current.latest.statements.get(banned_as.0) is some(statement)
+    and statement.forbidden_in.has(code)
+    and statement.translations.get(banned_as.1)?.text == printed.text
+  claim status(leaflet, current, code) is not :usable
+}
+
 pub proof fn a_patient_can_read_each_warning(
   leaflet: Leaflet,
   current: Current,
