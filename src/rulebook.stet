@@ -1,0 +1,99 @@
+// Looks up which countries forbid a text. A plan asks that of every text in stock for every
+// country, which is far too often to search the statements each time.
+import bitset { BitSet }
+import ./requirements { CountryCode, Requirements, Statement, Wording }
+
+// The text is a translation, into any language, of a statement that the country forbids.
+pub spec fn forbids_wording(requirements: Requirements, code: CountryCode, text: Wording) -> Bool {
+  any _, statement in requirements.statements { is_banned_by(statement, code, text) }
+}
+
+spec fn is_banned_by(statement: Statement, code: CountryCode, text: Wording) -> Bool {
+  statement.forbidden_in.has(code)
+    and any _, translation in statement.translations { translation.text == text }
+}
+
+type Bans = Map<Wording, Countries>
+
+spec fn has_ban(bans: Bans, code: CountryCode, text: Wording) -> Bool {
+  bans.get(text) is some(countries) and countries.has(code)
+}
+
+// Requirements, along with an index of the wording that they forbid.
+pub type Rulebook { pub readonly requirements: read Requirements, bans: Bans }
+  claim every text: Wording, code: CountryCode {
+    has_ban(@bans, code, text) == forbids_wording(@requirements, code, text)
+  }
+
+pub fn Rulebook.new(requirements: Requirements) -> Rulebook {
+  claim identical(result.requirements, requirements)
+
+  var bans: Bans = Map()
+  for _, statement in requirements.statements {
+    invariant every text: Wording, code: CountryCode {
+      has_ban(bans, code, text) == any name, done in requirements.statements {
+        not _rest.has(name) and is_banned_by(done, code, text)
+      }
+    }
+
+    add_bans(edit bans, statement)
+  }
+
+  Rulebook { requirements, bans }
+}
+
+fn add_bans(edit bans: Bans, statement: Statement) {
+  claim every text: Wording, code: CountryCode {
+    has_ban(bans, code, text)
+      == (has_ban(old bans, code, text) or is_banned_by(statement, code, text))
+  }
+
+  if statement.forbidden_in.is_empty() { return }
+  forbidding = Countries.of(statement.forbidden_in)
+  for _, translation in statement.translations {
+    invariant every text: Wording, code: CountryCode {
+      has_ban(bans, code, text)
+        == (has_ban(old bans, code, text)
+          or (forbidding.has(code) and any language, done in statement.translations {
+            not _rest.has(language) and done.text == text
+          }))
+    }
+
+    bans.get_or_insert(translation.text, Countries()).add_all(forbidding)
+  }
+}
+
+pub fn Rulebook.forbidding(self, text: Wording) -> Countries {
+  claim every code: CountryCode {
+    result.has(code) == forbids_wording(@requirements, code, text)
+  }
+
+  @bans.get(text) else Countries()
+}
+
+// A set with one bit for each code, since 80,000 texts may each be forbidden in 250 countries.
+pub type Countries { bits: BitSet }
+
+pub fn Countries.new() -> Countries {
+  claim every code: CountryCode { not result.has(code) }
+
+  Countries { bits: BitSet.new() }
+}
+
+fn Countries.of(codes: Set<CountryCode>) -> Countries {
+  claim every code: CountryCode { result.has(code) == codes.has(code) }
+
+  var bits = BitSet.new()
+  for code in codes { bits.add(bit_for(code)) }
+  Countries { bits }
+}
+
+pub fn Countries.has(self, code: CountryCode) -> Bool { @bits.has(bit_for(code)) }
+
+pub fn Countries.add_all(edit self, other: Countries) {
+  claim every code: CountryCode { @has(code) == ((old self).has(code) or other.has(code)) }
+
+  @bits.add_all(other.bits)
+}
+
+fn bit_for(code: CountryCode) -> Size { 26 * Int(code[0] - 'A') + Int(code[1] - 'A') }
