@@ -2,10 +2,6 @@
 
 ## Open questions
 
-- **Should a ban go by a statement's wording, and not just its name?** Taken as by name. So if `ce`
-  is deleted and written again as `ce-mark`, and the US then forbids `ce-mark`, old stock with the
-  very same words is still usable there. To stop it, write `ce` again, with no translations, and
-  forbid that too. Matching on wording would catch this, but not a copy that differs by a letter.
 - **Should anyone be able to sign up, and to seat any account?** Taken as yes. So a stranger who makes
   enough devices can fill the server's memory, and then nobody can save. They can also put a
   distributor on a look-alike device with false leaflets, which only its id tells apart, and only a
@@ -33,7 +29,8 @@
 
 1. My country's leaflet has every statement that we require, in each of our languages, in the
    approved wording.
-2. My country's leaflet has nothing that we forbid, in any language.
+2. My country is never given, or told that it may ship, a leaflet with a statement that we forbid,
+   or with its exact wording, under any name or in any language.
 3. No leaflet has more lines than its paper holds.
 4. I'm never told that stock is usable in a country whose current requirements it doesn't meet.
 5. A release gives every country exactly one leaflet, and never a new one if a leaflet in stock is
@@ -52,6 +49,11 @@
 - A country is two capital letters. Languages (up to 35 bytes), and the names of statements and
   papers (up to 64), are lower-case letters, digits and hyphens. Another spelling gets 400 in a body,
   and 404 in a path.
+- The released and the latest requirements each ban the wording that they have, so rewording a
+  forbidden statement frees its old words once that's released. What a country requires goes by name
+  and wording together.
+- A country may be saved needing a text that it forbids. That blocks the plan, with one
+  `forbidden_wording` for each `country`, required `statement` and `language`.
 - A leaflet's length is the sum of its translations' lines, with nothing added for headings.
 - A new leaflet has each statement only in the languages of its countries that require it, and goes
   on the smallest paper that holds it. Ties go to the first name.

@@ -8,6 +8,10 @@ keeps to a leaflet in stock if one will do, and the rest share as few new ones a
 approver releases the plan as a revision, which lists the stock to keep, use up or discard.
 Distributors fetch their own country's leaflet.
 
+A country that forbids a statement forbids its name, and also each of its translations, under any
+name and in any language. Only a whole text that's the same character for character is caught,
+whatever its `lines`. A near copy isn't, and nor is a text that only contains the words.
+
 ## Running it
 
     stet build
@@ -77,15 +81,16 @@ being right. That list is a record of the day. For today's answer, read a `statu
 the stock that suits their country, or once did. Any other is unusable there.
 
 An error is `{"error": code, "message": …}`. Requirements that can't be printed get 409 `blocked`,
-with `problems`: `no_paper`, `missing_translation`, `too_long`, `nothing_required` or
-`set_too_large`. [NOTES.md](NOTES.md) has the spelling of names, the quotas and the finer rules.
+with `problems`: `no_paper`, `missing_translation`, `forbidden_wording`, `too_long`,
+`nothing_required` or `set_too_large`. [NOTES.md](NOTES.md) has the spelling of names, the quotas
+and the finer rules.
 
 ## How sure it is
 
 The proofs trust the library's store and sign-in. They cover calls that return, so they don't rule
 out a 500. Those about a reply stop at the function that makes it: that a handler passes on the
-right device, country and caller, and sends the result as JSON, is only tested. "Forbids" goes by a
-statement's name, so nothing here stops the same words from being printed under another name.
+right device, country and caller, and sends the result as JSON, is only tested. "Forbids" covers both
+a statement's name and its exact wording.
 
 **Proved**
 

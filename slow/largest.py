@@ -108,6 +108,24 @@ def most_text():
     read_everything(device)
 
 
+def most_bans():
+    """Five countries need 37,000 different texts, which the others forbid under other names."""
+    languages = [f"l{number}" for number in range(150)]
+    device = new_device(100_000, lambda at: languages[at % 5 :: 5])
+    write(device, "common", languages, "x", CODES)
+    for number in range(249):
+        texts = {it: {"text": f"{number}{it[1:]:>3}", "lines": 1} for it in languages}
+        for name, required, forbidden in [("own", CODES[:5], []), ("copy", [], CODES[5:])]:
+            body = {"translations": texts, "required_in": required, "forbidden_in": forbidden}
+            call("writer", "PUT", f"{device}/statements/{name}-{number}", body, 204)
+    for number in range(12):
+        resize_paper(device, 99_000 + number)
+        leaflets = release(device)
+        assert [leaflet["countries"] for leaflet in leaflets] == [CODES[:5], CODES[5:]]
+        stock(device, leaflets[:1])
+    read_everything(device)
+
+
 def most_leaflets():
     """No two countries can share, so two revisions fill the stock."""
     device = new_device(1_000, lambda _: ["en"])
@@ -195,7 +213,7 @@ def hardest_packing():
     device = new_device(400, lambda _: rng.sample(languages, rng.randint(1, 3)))
     for number in range(100):
         codes = rng.sample(CODES, 200)
-        write(device, number, languages, "x" * 200, codes[1:], codes[:1])
+        write(device, number, languages, f"{number:x<200}", codes[1:], codes[:1])
     assert len(release(device)) < 150
     assert not call("approver", "GET", f"{device}/plan")["is_fewest"]
 
@@ -209,7 +227,8 @@ try:
     server.stdout.readline()
     for name in ["manager", "writer", "approver", "distributor"]:
         join(name)
-    cases = [hardest_packing, most_leaflets, most_text, most_revisions, most_history, most_seats]
+    cases = [hardest_packing, most_leaflets, most_text, most_bans]
+    cases += [most_revisions, most_history, most_seats]
     for case in [globals()[name] for name in sys.argv[2:]] or cases:
         slowest.clear()
         case()

@@ -7,6 +7,7 @@ import sha256
 import ./requirements {
   CountryCode, Language, Lines, Name, Requirements, Statement, Translation, weight_of,
 }
+import ./rulebook { Countries, Rulebook, forbids_any }
 
 // A leaflet has its own copy of each text, since printed paper doesn't follow later edits.
 pub data Leaflet is Json {
@@ -25,8 +26,21 @@ pub fn Leaflet.weight(self) -> Int {
 // ## Where a leaflet may be used
 
 // The leaflet has all of the country's required statements in all of its required languages, and
-// nothing that it forbids.
+// nothing that it forbids, either by name or by wording.
 pub spec fn meets(leaflet: Leaflet, requirements: Requirements, code: CountryCode) -> Bool {
+  meets_by_name(leaflet, requirements, code)
+    and not has_forbidden_wording(leaflet, requirements, code)
+}
+
+spec fn has_forbidden_wording(
+  leaflet: Leaflet,
+  requirements: Requirements,
+  code: CountryCode,
+) -> Bool {
+  any _, translations in leaflet.statements { forbids_any(requirements, code, translations) }
+}
+
+spec fn meets_by_name(leaflet: Leaflet, requirements: Requirements, code: CountryCode) -> Bool {
   country = requirements.countries.get(code) else return false
   has_all_required = every name, statement in requirements.statements {
     if statement.required_in.has(code) {
@@ -46,8 +60,43 @@ pub spec fn meets(leaflet: Leaflet, requirements: Requirements, code: CountryCod
   has_all_required and has_nothing_forbidden
 }
 
-pub fn Leaflet.serves(self, requirements: Requirements, code: CountryCode) -> Bool {
-  claim result == meets(self, requirements, code)
+pub fn Leaflet.serves(self, rulebook: Rulebook, code: CountryCode) -> Bool {
+  claim result == meets(self, rulebook.requirements, code)
+
+  @serves_by_name(rulebook.requirements, code) and not @barred_in(rulebook).has(code)
+}
+
+// Those of these countries that it serves. This reads its wording once for all of them.
+pub fn Leaflet.served_among(self, rulebook: Rulebook, codes: [CountryCode]) -> List<CountryCode> {
+  claim every code: CountryCode {
+    result.has(code) == (codes.has(code) and meets(self, rulebook.requirements, code))
+  }
+
+  barred = @barred_in(rulebook)
+  codes.filter(code => not barred.has(code) and @serves_by_name(rulebook.requirements, code))
+}
+
+fn Leaflet.barred_in(self, rulebook: Rulebook) -> Countries {
+  claim every code: CountryCode {
+    result.has(code) == has_forbidden_wording(self, rulebook.requirements, code)
+  }
+
+  var barred = Countries()
+  for _, translations in @statements {
+    invariant every code: CountryCode {
+      barred.has(code) == any name, done in @statements {
+        not _rest.has(name) and forbids_any(rulebook.requirements, code, done)
+      }
+    }
+
+    barred.add_all(rulebook.forbidding_any(translations))
+  }
+
+  barred
+}
+
+fn Leaflet.serves_by_name(self, requirements: Requirements, code: CountryCode) -> Bool {
+  claim result == meets_by_name(self, requirements, code)
 
   country = requirements.countries.get(code) else return false
   for name, statement in requirements.statements {
@@ -120,6 +169,10 @@ pub fn Leaflet.can_be_printed(self, requirements: Requirements) -> Bool {
 pub proof fn equal_leaflets_meet_alike(a: Leaflet, b: Leaflet, requirements: Requirements) {
   require a == b
   claim every code: CountryCode { meets(a, requirements, code) == meets(b, requirements, code) }
+
+  prove every code: CountryCode {
+    has_forbidden_wording(a, requirements, code) == has_forbidden_wording(b, requirements, code)
+  }
 }
 
 pub proof fn equal_leaflets_print_alike(a: Leaflet, b: Leaflet, requirements: Requirements) {

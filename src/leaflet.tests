@@ -2,7 +2,10 @@ import ./requirements { Paper }
 import ./samples { european, printed, pump, pump_with, pump_with_new_french }
 
 fn served(leaflet: Leaflet, requirements: Requirements) -> Text {
-  requirements.countries.keys().filter(code => leaflet.serves(requirements, code)).join(" ")
+  (rulebook, codes) = (Rulebook(requirements), requirements.countries.keys())
+  found = leaflet.served_among(rulebook, codes)
+  expect found == codes.filter(code => leaflet.serves(rulebook, code))
+  found.join(" ")
 }
 
 test "a country needs each required statement in each of its languages" {
@@ -13,9 +16,32 @@ test "a country needs each required statement in each of its languages" {
 
 test "a forbidden statement is forbidden in every language" {
   var leaflet = printed(["latex"], ["en"])
-  expect leaflet.serves(pump(), "US")
+  expect leaflet.serves(Rulebook(pump()), "US")
   leaflet.statements["ce-mark"] = samples.translated("ce-mark", ["de"])
-  expect not leaflet.serves(pump(), "US")
+  expect not leaflet.serves(Rulebook(pump()), "US")
+}
+
+test "forbidden wording is forbidden under any name, in any language and at any length" {
+  var leaflet = european()
+  var requirements = pump()
+  requirements.statements["other"] = samples.saying("latex in fr", [], ["DE"])
+  expect served(leaflet, requirements) == "CH FR"
+
+  leaflet.statements["latex"]["fr"].text = "latex in fr!"
+  expect served(leaflet, requirements) == "DE"
+}
+
+test "a name stays forbidden whatever its wording" {
+  var leaflet = printed(["ce-mark", "latex"], ["en"])
+  expect served(leaflet, pump()) == ""
+  leaflet.statements.swap_remove("ce-mark")
+  expect served(leaflet, pump()) == "US"
+}
+
+test "a required statement doesn't count under another name" {
+  var leaflet = printed([], [])
+  leaflet.statements["rubber"] = samples.translated("latex", ["en"])
+  expect served(leaflet, pump()) == ""
 }
 
 test "new wording matters only to the countries that need it" {
@@ -27,7 +53,9 @@ test "a translation that's no longer approved doesn't count" {
   expect served(european(), withdrawn) == "FR"
 }
 
-test "nothing serves a country that isn't listed" { expect not european().serves(pump(), "AT") }
+test "nothing serves a country that isn't listed" {
+  expect not european().serves(Rulebook(pump()), "AT")
+}
 
 test "a leaflet may fill its paper, but not overflow it" {
   capacity: Lines = each(39, 40)

@@ -4,6 +4,7 @@ import ./leaflet { Leaflet, is_printable, meets }
 import ./packing { Puzzle }
 import ./problems { Problem }
 import ./requirements { CountryCode, Language, Name, Requirements, Statement, Translation }
+import ./rulebook { Countries, Rulebook }
 
 pub data Assignment { leaflet: Leaflet, countries: List<CountryCode> }
 
@@ -19,14 +20,15 @@ const max_set_bytes = 16_000_000
 pub fn plan(requirements: Requirements, stock: [Leaflet], max_bytes: Int = max_set_bytes) -> Plan {
   claim if succeeds { is_sound(result.assignments, requirements, stock) }
 
-  found = problems.find(requirements)
+  rulebook = Rulebook(requirements)
+  found = problems.find(rulebook)
   if not found.is_empty() { fail Blocked { problems: found } }
 
-  var assignments = assign_stock(requirements, stock)
+  var assignments = assign_stock(rulebook, stock)
   unserved = requirements.countries.keys()
     .filter(code => not assignments.any(stocked => stocked.countries.has(code)))
 
-  packed = packing.pack(puzzle_for(requirements, unserved))
+  packed = packing.pack(puzzle_for(rulebook, unserved))
   var bytes = assignments.sum(stocked => stocked.leaflet.weight())
   for group in packed.groups {
     if bytes > max_bytes { break }
@@ -38,7 +40,7 @@ pub fn plan(requirements: Requirements, stock: [Leaflet], max_bytes: Int = max_s
 
   if bytes > max_bytes { fail Blocked { problems: [:set_too_large] } }
   assignments.sort_by(assignment => assignment.countries[..])
-  if not passes_check(assignments, requirements, stock) { panic("the plan breaks a rule") }
+  if not passes_check(assignments, rulebook, stock) { panic("the plan breaks a rule") }
   Plan { assignments, is_fewest: packed.is_fewest }
 }
 
@@ -70,9 +72,10 @@ pub spec fn is_sound(
   each_has_one and each_is_right and stock_comes_first
 }
 
-fn passes_check(assignments: [Assignment], requirements: Requirements, stock: [Leaflet]) -> Bool {
-  claim result == is_sound(assignments, requirements, stock)
+fn passes_check(assignments: [Assignment], rulebook: Rulebook, stock: [Leaflet]) -> Bool {
+  claim result == is_sound(assignments, rulebook.requirements, stock)
 
+  requirements = rulebook.requirements
   for code, _ in requirements.countries {
     if assignments.count(assignment => assignment.countries.has(code)) != 1 { return false }
   }
@@ -80,26 +83,36 @@ fn passes_check(assignments: [Assignment], requirements: Requirements, stock: [L
   for assignment in assignments {
     Assignment { leaflet, countries } = assignment
     if countries.is_empty() or not leaflet.can_be_printed(requirements) { return false }
-    if not countries.all(code => leaflet.serves(requirements, code)) { return false }
-    if stock.has(leaflet) { continue }
-    for stocked in stock {
-      serves_one = countries.any(code => stocked.serves(requirements, code))
-      if serves_one and stocked.can_be_printed(requirements) { return false }
-    }
+    served = leaflet.served_among(rulebook, countries)
+    if not countries.all(code => served.has(code)) { return false }
   }
 
-  true
+  new = assignments.filter(assignment => not stock.has(assignment.leaflet))
+  not stock.any(stocked => could_stand_in(stocked, rulebook, new))
+}
+
+// Whether the leaflet could be printed again for a country of one of these assignments.
+fn could_stand_in(stocked: Leaflet, rulebook: Rulebook, new: [Assignment]) -> Bool {
+  claim result
+    == (is_printable(stocked, rulebook.requirements) and any assignment in new {
+      any code in assignment.countries { meets(stocked, rulebook.requirements, code) }
+    })
+
+  if not stocked.can_be_printed(rulebook.requirements) { return false }
+  codes = new.flat_map(assignment => copy assignment.countries)
+  not stocked.served_among(rulebook, codes).is_empty()
 }
 
 // ## Leaflets in stock
 
 // Repeatedly takes the leaflet that serves the most countries that have none yet. Stock that can't
 // be printed again is left out of the set, though it may still be used up.
-fn assign_stock(requirements: Requirements, stock: [Leaflet]) -> List<Assignment> {
+fn assign_stock(rulebook: Rulebook, stock: [Leaflet]) -> List<Assignment> {
+  requirements = rulebook.requirements
   codes = requirements.countries.keys()
   var assignments = List<Assignment>()
   var candidates = stock.filter(leaflet => leaflet.can_be_printed(requirements)).map(leaflet => {
-    Assignment { leaflet, countries: codes.filter(code => leaflet.serves(requirements, code)) }
+    Assignment { leaflet, countries: leaflet.served_among(rulebook, codes) }
   })
 
   loop {
@@ -117,15 +130,19 @@ fn assign_stock(requirements: Requirements, stock: [Leaflet]) -> List<Assignment
 // ## New leaflets
 
 // Numbers these countries and the passages that they need.
-fn puzzle_for(requirements: Requirements, codes: [CountryCode]) -> Puzzle {
+fn puzzle_for(rulebook: Rulebook, codes: [CountryCode]) -> Puzzle {
+  requirements = rulebook.requirements
   var lengths = List<Int>(), needs = List.filled(codes.size, List<Size>())
   var clashes = List.filled(codes.size, Set<Size>())
+  var objectors = List.filled(codes.size, Countries())  // who forbids a text that each one needs
   for _, statement in requirements.statements {
     requiring = positions(codes, statement.required_in)
     for language, translation in statement.translations {
+      objecting = rulebook.forbidding(translation.text)
       for country in requiring {
         if requirements.needs_language(codes[country], language) {
           needs[country].push(lengths.size)
+          objectors[country].add_all(objecting)
         }
       }
 
@@ -135,6 +152,14 @@ fn puzzle_for(requirements: Requirements, codes: [CountryCode]) -> Puzzle {
     for forbidding in positions(codes, statement.forbidden_in) {
       clashes[forbidding].extend(requiring)
       for country in requiring { clashes[country].add(forbidding) }
+    }
+  }
+
+  for country, code in codes {
+    for other, other_code in codes {
+      if objectors[country].has(other_code) or objectors[other].has(code) {
+        clashes[country].add(other)
+      }
     }
   }
 

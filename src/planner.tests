@@ -48,13 +48,15 @@ test "the check refuses each kind of wrong plan" {
   europe = Assignment { leaflet: european(), countries: ["CH", "DE", "FR"] }
   america = Assignment { leaflet: printed(["latex"], ["en"]), countries: ["US"] }
   cramped = Assignment { ..europe, leaflet: Leaflet { ..european(), paper: "small", capacity: 20 } }
-  expect passes_check([europe, america], pump(), [])
-  expect not passes_check([europe], pump(), [])
-  expect not passes_check([europe, america, america], pump(), [])
-  expect not passes_check([europe, Assignment { ..europe, countries: ["US"] }], pump(), [])
-  expect not passes_check([europe, america, Assignment { ..america, countries: [] }], pump(), [])
-  expect not passes_check([cramped, america], pump(), [])
-  expect not passes_check([europe, america], pump(), [printed(["ce-mark", "latex"], ["de"])])
+  requirements = pump()
+  rulebook = Rulebook(requirements)
+  expect passes_check([europe, america], rulebook, [])
+  expect not passes_check([europe], rulebook, [])
+  expect not passes_check([europe, america, america], rulebook, [])
+  expect not passes_check([europe, Assignment { ..europe, countries: ["US"] }], rulebook, [])
+  expect not passes_check([europe, america, Assignment { ..america, countries: [] }], rulebook, [])
+  expect not passes_check([cramped, america], rulebook, [])
+  expect not passes_check([europe, america], rulebook, [printed(["ce-mark", "latex"], ["de"])])
 }
 
 // Each country fits the large paper by itself, so these can always be planned.

@@ -1,7 +1,8 @@
 // Proves what a distributor's reply can't depend on. `Viewer.supply` is proved to make that reply
 // as it's made here. Nothing calls this code.
 import ./leaflet { Leaflet, meets }
-import ./requirements { CountryCode, Requirements }
+import ./requirements { CountryCode, Requirements, Wording }
+import ./rulebook { forbids_wording }
 import ./stock { Batch, Current }
 
 // Two devices look the same to a country's distributor if they agree on the revision's number, that
@@ -45,9 +46,12 @@ pub spec fn ask_the_same(a: Requirements, b: Requirements, code: CountryCode) ->
   a.countries.get(code) == b.countries.get(code)
     and asks_no_more(a, b, code)
     and asks_no_more(b, a, code)
+    and every text: Wording {
+      forbids_wording(a, code, text) == forbids_wording(b, code, text)
+    }
 }
 
-// Whatever `a` forbids in the country, or requires in its languages, `b` does too.
+// Whatever `a` forbids in the country by name, or requires in its languages, `b` does too.
 spec fn asks_no_more(a: Requirements, b: Requirements, code: CountryCode) -> Bool {
   country = a.countries.get(code) else return true
   every name, statement in a.statements {

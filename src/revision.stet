@@ -3,6 +3,7 @@ import json { Json }
 import ./leaflet { Leaflet, is_printable, meets, total_lines }
 import ./planner { Assignment }
 import ./requirements { CountryCode, Lines, Name, Requirements }
+import ./rulebook { Rulebook }
 import ./stock { Batch, Disposition }
 
 // One leaflet of a set. `replaces` has the other leaflets that its countries had in the revision
@@ -126,7 +127,8 @@ pub fn propose(
     leaflet.equal_leaflets_meet_alike(batch.leaflet, plan.assignments[at].leaflet, requirements)
   }
 
-  dispositions = batches.map(batch => stock.dispose(batch, requirements, released, ids))
+  (next, last) = (Rulebook(requirements), Rulebook(released))
+  dispositions = batches.map(batch => stock.dispose(batch, next, last, ids))
   prove every batch in batches {
     ids.has(batch.id) == leaflets.any(entry => entry.id == batch.id)
   }

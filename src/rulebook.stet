@@ -1,11 +1,19 @@
 // Looks up which countries forbid a text. A plan asks that of every text in stock for every
 // country, which is far too often to search the statements each time.
 import bitset { BitSet }
-import ./requirements { CountryCode, Requirements, Statement, Wording }
+import ./requirements { CountryCode, Language, Requirements, Statement, Translation, Wording }
 
 // The text is a translation, into any language, of a statement that the country forbids.
 pub spec fn forbids_wording(requirements: Requirements, code: CountryCode, text: Wording) -> Bool {
   any _, statement in requirements.statements { is_banned_by(statement, code, text) }
+}
+
+pub spec fn forbids_any(
+  requirements: Requirements,
+  code: CountryCode,
+  translations: Map<Language, Translation>,
+) -> Bool {
+  any _, translation in translations { forbids_wording(requirements, code, translation.text) }
 }
 
 spec fn is_banned_by(statement: Statement, code: CountryCode, text: Wording) -> Bool {
@@ -69,6 +77,25 @@ pub fn Rulebook.forbidding(self, text: Wording) -> Countries {
   }
 
   @bans.get(text) else Countries()
+}
+
+pub fn Rulebook.forbidding_any(self, translations: Map<Language, Translation>) -> Countries {
+  claim every code: CountryCode {
+    result.has(code) == forbids_any(@requirements, code, translations)
+  }
+
+  var found = Countries()
+  for _, translation in translations {
+    invariant every code: CountryCode {
+      found.has(code) == any language, done in translations {
+        not _rest.has(language) and forbids_wording(@requirements, code, done.text)
+      }
+    }
+
+    found.add_all(@forbidding(translation.text))
+  }
+
+  found
 }
 
 // A set with one bit for each code, since 80,000 texts may each be forbidden in 250 countries.

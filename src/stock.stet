@@ -2,6 +2,7 @@
 import json { Json }
 import ./leaflet { Leaflet, meets }
 import ./requirements { CountryCode, Language, Name, Requirements }
+import ./rulebook { Rulebook }
 
 pub const max_copies = 1_000_000_000
 pub type Copies = Int where 1 <= it <= max_copies
@@ -29,29 +30,30 @@ pub fn Disposition.concerns(self, code: CountryCode) -> Bool {
   @usable_in.has(code) or (@withdrawn_in is some(codes) and codes.has(code))
 }
 
-// `requirements` are about to take the place of `released`.
+// `latest` is about to take the place of `released`.
 pub fn dispose(
   batch: Batch,
-  requirements: Requirements,
-  released: Requirements,
+  latest: Rulebook,
+  released: Rulebook,
   ids_in_set: [Text],
 ) -> Disposition {
   claim result.leaflet_id == batch.id and result.copies == batch.copies
   claim every code: CountryCode {
-    result.usable_in.has(code) == meets(batch.leaflet, requirements, code)
+    result.usable_in.has(code) == meets(batch.leaflet, latest.requirements, code)
   }
 
   claim result.withdrawn_in is some(withdrawn) and every code: CountryCode {
     withdrawn.has(code)
-      == (meets(batch.leaflet, released, code) and not meets(batch.leaflet, requirements, code))
+      == (meets(batch.leaflet, released.requirements, code)
+        and not meets(batch.leaflet, latest.requirements, code))
   }
 
   claim (result.action is :discard) == result.usable_in.is_empty()
   claim (result.action is :keep) == (ids_in_set.has(batch.id) and not result.usable_in.is_empty())
 
-  usable_in = requirements.countries.keys().filter(code => batch.leaflet.serves(requirements, code))
-  withdrawn_in = released.countries.keys()
-    .filter(code => not usable_in.has(code) and batch.leaflet.serves(released, code))
+  usable_in = batch.leaflet.served_among(latest, latest.requirements.countries.keys())
+  others = released.requirements.countries.keys().filter(code => not usable_in.has(code))
+  withdrawn_in = batch.leaflet.served_among(released, others)
 
   action = action_for(not usable_in.is_empty(), ids_in_set.has(batch.id))
   Disposition { leaflet_id: batch.id, copies: batch.copies, action, usable_in, withdrawn_in }
@@ -74,14 +76,15 @@ pub spec fn is_usable(leaflet: Leaflet, current: Current, code: CountryCode) -> 
   meets(leaflet, current.released, code) and meets(leaflet, current.latest, code)
 }
 
-pub fn status(leaflet: Leaflet, current: Current, code: CountryCode) -> Status {
-  claim (result is :usable) == is_usable(leaflet, current, code)
+fn status(leaflet: Leaflet, released: Rulebook, latest: Rulebook, code: CountryCode) -> Status {
+  claim (result is :usable)
+    == (meets(leaflet, released.requirements, code) and meets(leaflet, latest.requirements, code))
 
   // An edit that no approver has seen can't condemn a leaflet.
-  claim (result is :unusable) == not meets(leaflet, current.released, code)
+  claim (result is :unusable) == not meets(leaflet, released.requirements, code)
 
-  if not leaflet.serves(current.released, code) { return :unusable }
-  if leaflet.serves(current.latest, code) { :usable } else { :on_hold }
+  if not leaflet.serves(released, code) { return :unusable }
+  if leaflet.serves(latest, code) { :usable } else { :on_hold }
 }
 
 // The stock that a country's distributor may know of. `named` has the ids that any revision has
@@ -97,7 +100,8 @@ pub fn known_in(
     (old batches).filter(batch => named.has(batch.id) or meets(batch.leaflet, released, code)),
   )
 
-  batches.retain(batch => named.has(batch.id) or batch.leaflet.serves(released, code))
+  rulebook = Rulebook(released)
+  batches.retain(batch => named.has(batch.id) or batch.leaflet.serves(rulebook, code))
   batches
 }
 
@@ -129,14 +133,15 @@ pub fn supply(
       and (result.stock[at].status is :usable) == is_usable(batch.leaflet, current, code)
   }
 
+  (released, latest) = (Rulebook(current.released), Rulebook(current.latest))
   Supply {
     revision,
     leaflet_id,
-    status: status(leaflet, current, code),
+    status: status(leaflet, released, latest, code),
     leaflet,
     stock: batches.map(batch => Verdict {
       leaflet_id: batch.id,
-      status: status(batch.leaflet, current, code),
+      status: status(batch.leaflet, released, latest, code),
     }),
   }
 }
@@ -146,42 +151,46 @@ pub fn supply(
 
 pub proof fn a_banned_statement_is_never_shipped(
   leaflet: Leaflet,
-  current: Current,
+  released: Rulebook,
+  latest: Rulebook,
   code: CountryCode,
   name: Name,
 ) {
-  require current.latest.statements.get(name) is some(statement)
+  require latest.requirements.statements.get(name) is some(statement)
     and statement.forbidden_in.has(code)
   require leaflet.statements.has(name)
-  claim status(leaflet, current, code) is not :usable
+  claim status(leaflet, released, latest, code) is not :usable
 }
 
 // A regulator reads the words, and never sees a name.
 pub proof fn banned_words_are_never_shipped(
   leaflet: Leaflet,
-  current: Current,
+  released: Rulebook,
+  latest: Rulebook,
   code: CountryCode,
   banned_as: (Name, Language),
   printed_as: (Name, Language),
 ) {
   require leaflet.statements.get(printed_as.0) is some(translations)
     and translations.get(printed_as.1) is some(printed)
-    and current.latest.statements.get(banned_as.0) is some(statement)
+    and latest.requirements.statements.get(banned_as.0) is some(statement)
     and statement.forbidden_in.has(code)
     and statement.translations.get(banned_as.1)?.text == printed.text
-  claim status(leaflet, current, code) is not :usable
+  claim status(leaflet, released, latest, code) is not :usable
 }
 
 pub proof fn a_patient_can_read_each_warning(
   leaflet: Leaflet,
-  current: Current,
+  released: Rulebook,
+  latest: Rulebook,
   code: CountryCode,
   name: Name,
   language: Language,
 ) {
-  require current.latest.needs_language(code, language)
-  require status(leaflet, current, code) is :usable
-  claim if current.latest.statements.get(name) is some(warning) and warning.required_in.has(code) {
+  require latest.requirements.needs_language(code, language)
+  require status(leaflet, released, latest, code) is :usable
+  claim if latest.requirements.statements.get(name) is some(warning)
+      and warning.required_in.has(code) {
     leaflet.statements.get(name) is some(translations)
       and translations.get(language) is some(printed)
       and warning.translations.get(language)?.text == printed.text

@@ -5,7 +5,9 @@ import server/http { Request, Response, SignedIn }
 import server/private_rows { Private }
 import server/verbs { Verbs }
 import ../access { Viewer }
+import ../leaflet { meets }
 import ../requirements { CountryCode }
+import ../rulebook { Rulebook }
 import ../state { database, Holding, State }
 import ../stock { Batch, Copies, Current }
 
@@ -74,23 +76,20 @@ fn shelf(state: State, viewer: Viewer) -> List<BatchReply> {
 
   // Only a released leaflet can be in stock.
   current = viewer.current(state) else return []
-  viewer.batches(state).map(batch => reply_for(batch, current))
+  (released, latest) = (Rulebook(current.released), Rulebook(current.latest))
+  viewer.batches(state).map(batch => reply_for(batch, released, latest))
 }
 
-fn reply_for(batch: Batch, current: Current) -> BatchReply {
+fn reply_for(batch: Batch, released: Rulebook, latest: Rulebook) -> BatchReply {
   claim result.leaflet_id == batch.id
   claim every code: CountryCode {
-    result.usable_in.has(code) == stock.is_usable(batch.leaflet, current, code)
+    result.usable_in.has(code)
+      == (meets(batch.leaflet, released.requirements, code)
+        and meets(batch.leaflet, latest.requirements, code))
   }
 
-  var usable_in = List<CountryCode>(), on_hold_in = List<CountryCode>()
-  for code, _ in current.released.countries {
-    match stock.status(batch.leaflet, current, code) {
-      :usable => usable_in.push(code)
-      :on_hold => on_hold_in.push(code)
-      :unusable => {}
-    }
-  }
-
+  approved_in = batch.leaflet.served_among(released, released.requirements.countries.keys())
+  usable_in = batch.leaflet.served_among(latest, approved_in)
+  on_hold_in = approved_in.filter(code => not usable_in.has(code))
   BatchReply { leaflet_id: batch.id, copies: batch.copies, usable_in, on_hold_in }
 }
