@@ -5,49 +5,13 @@ import json { Json }
 import settings
 import unix
 import web { Client }
+import ./helpers { confirm, get, put, release, sign_in, start }
 
-data Login is Json { name: Text, password: Text }
-data Joined is Json { token: Text }
 data Device is Json { id: Text }
-data Approval is Json { version: Int }
-
-// Starts the server, and waits until it says that it's ready.
-fn start() -> exec.Child {
-  program = settings.program("PROGRAM") else panic("PROGRAM isn't set")
-  options = exec.Start { output: :pipe, error: :inherit, overrides: exec.any_environment() }
-  :started(server) = exec.start(program, options) else panic("the server didn't start")
-  if Exec.stream(server, :output)?.next() is none { panic("the server didn't start") }
-  server
-}
-
-fn sign_up(url: Url, name: Str) -> Client {
-  var client = Client { site: web.site(url) }
-  login = Login { name, password: "a long password" }
-  client.auth =
-    web.bearer_from_secret(client.post_json<Joined>("/join", json.encode(login)).token, url)
-  client
-}
-
-fn put(client: Client, path: Url, body: Str) {
-  _ = client.request(path, web.Request { method: "PUT", body: :bytes("application/json", body) })
-}
-
-fn get(client: Client, path: Url) -> json.Doc { json.parse(client.get(path).body) }
-
-fn confirm(what: Str, found: Str, wanted: Str) {
-  if found != wanted { panic("{what} is {found}, and should be {wanted}") }
-}
 
 fn write_latex(writer: Client, device: Str, french: Str) {
   statement = `{"required_in":["DE","FR"],"forbidden_in":[],"translations":{"de":{"text":"Enthält Latex.","lines":1},"fr":{"text":"FRENCH","lines":1}}}`
   put(writer, "/devices/{device}/statements/latex", statement.replace("FRENCH", french))
-}
-
-fn release(approver: Client, device: Str) -> json.Doc {
-  approval = approver.get_json<Approval>("/devices/{device}/plan")
-  reply =
-    approver.post("/devices/{device}/revisions", :bytes("application/json", json.encode(approval)))
-  json.parse(reply.body)
 }
 
 fn french_in(supply: json.Doc) -> Text {
@@ -64,8 +28,8 @@ fn read_back(staff: Client, distributor: Client, device: Str) -> Text {
 fn main() {
   url = settings.url("URL") else panic("URL isn't set")
   var server = start()
-  (manager, writer) = (sign_up(url, "mia"), sign_up(url, "will"))
-  (approver, distributor) = (sign_up(url, "ada"), sign_up(url, "fay"))
+  (manager, writer) = (sign_in(url, "/join", "mia"), sign_in(url, "/join", "will"))
+  (approver, distributor) = (sign_in(url, "/join", "ada"), sign_in(url, "/join", "fay"))
 
   // The sessions are really on the disk.
   _ = exec.stop(server, :kill, 0s)

@@ -1,0 +1,105 @@
+// Starts the built server on data that was saved while bans went by name alone. replies.json has
+// what that program replied. Each device has IE and US, and IE requires "kids".
+// - "shared": US forbids "paediatric", which has the words of "kids". The two countries share a
+//   leaflet, which is in stock.
+// - "late": the same, but US joined after two leaflets with "kids" were replaced. One of those was
+//   counted after the last release, so no revision names it for US. The other isn't counted yet.
+// - "plain": US forbids "kids" itself.
+import exec
+import io
+import json
+import settings
+import web { Client }
+import ./helpers { confirm, get, put, release, sign_in, start }
+
+const old_files = embed "before-wording-bans/data/"
+const old_replies: [u8] = embed "before-wording-bans/replies.json"
+
+data Team { manager: Client, approver: Client, distributor: Client }
+
+fn supply(client: Client, was: json.Node, code: Str) -> json.Doc {
+  get(client, "/devices/{was.at("id").text()}/countries/{code}/leaflet")
+}
+
+fn only_stock(was: json.Node, status: Str) -> Text {
+  verdict = json.object().put("leaflet_id", was.at("leaflet_id").text()).put("status", status)
+  "[{verdict.finish()}]"
+}
+
+// Approves the plan that the earlier program showed, and returns the reply's status.
+fn Team.approve_old_plan(self, was: json.Node) -> Text {
+  approval = json.object().put("version", was.at("plan").at("version").int()).finish()
+  call = web.Request { method: "POST", body: :bytes("application/json", approval) }
+  :response(reply) = @approver.send("/devices/{was.at("id").text()}/revisions", call)
+    else panic("the server didn't reply")
+  "{reply.status}"
+}
+
+fn Team.check_shared(self, was: json.Node) {
+  (device, id) = (was.at("id").text(), was.at("leaflet_id").text())
+  revision = get(@manager, "/devices/{device}/revisions/1")
+  confirm("the first revision", revision.root().json(), was.at("revision").json())
+  leaflet = get(@manager, "/devices/{device}/leaflets/{id}")
+  confirm("the leaflet", leaflet.root().json(), was.at("leaflet").json())
+
+  for (client, code, status) in [(@distributor, "US", "unusable"), (@manager, "IE", "usable")] {
+    reply = supply(client, was, code)
+    confirm("the leaflet for {code}", reply.at("leaflet").json(), was.at("leaflet").json())
+    confirm("its status in {code}", reply.at("status").text(), status)
+    confirm("the stock in {code}", reply.at("stock").json(), only_stock(was, status))
+  }
+
+  plan = get(@approver, "/devices/{device}/plan")
+  (irish, american) = (plan.at("leaflets").item(0), plan.at("leaflets").item(1))
+  confirm("the next leaflet for IE", irish.at("id").text(), id)
+  confirm("the stock's fate", plan.at("stock").item(0).at("action").text(), "keep")
+  confirm("where it's usable", plan.at("stock").item(0).at("usable_in").json(), `["IE"]`)
+  confirm("the other leaflet's countries", american.at("countries").json(), `["US"]`)
+  confirm("its lines", american.at("lines").json(), "1")
+  confirm("whether it's new", american.at("needs_printing").json(), "true")
+  confirm("approving the plan that was reviewed", @approve_old_plan(was), "409")
+}
+
+fn Team.check_late(self, was: json.Node) {
+  (device, warning) = (was.at("id").text(), only_stock(was, "unusable"))
+  confirm("the old list", was.at("supply").at("stock").json(), only_stock(was, "usable"))
+  confirm("the list now", supply(@distributor, was, "US").at("stock").json(), warning)
+
+  // US was never shown this one, so it isn't theirs to know of.
+  put(@manager, "/devices/{device}/stock/{was.at("uncounted_id").text()}", `{"copies":10}`)
+  confirm("the list after a count", supply(@distributor, was, "US").at("stock").json(), warning)
+  _ = release(@approver, device)
+  confirm("the list after a release", supply(@distributor, was, "US").at("stock").json(), warning)
+}
+
+fn Team.check_plain(self, was: json.Node) {
+  plan = get(@approver, "/devices/{was.at("id").text()}/plan")
+  confirm("a plan that's unaffected", plan.root().json(), was.at("plan").json())
+  confirm("its supply", supply(@distributor, was, "US").root().json(), was.at("supply").json())
+  confirm("approving it", @approve_old_plan(was), "201")
+}
+
+fn main() {
+  io.make_folders("data")
+  for (name, bytes) in old_files { io.save("data/{name}", bytes) }
+  (url, was) = (settings.url("URL") else panic("URL isn't set"), json.parse(old_replies))
+  var server = start()
+  team = Team {
+    manager: sign_in(url, "/login", "mia"),
+    approver: sign_in(url, "/login", "ada"),
+    distributor: sign_in(url, "/login", "uma"),
+  }
+
+  team.check_plain(was.at("plain"))
+  team.check_shared(was.at("shared"))
+
+  // Another start changes nothing more.
+  path: Url = "/devices/{was.at("shared").at("id").text()}/plan"
+  plan = get(team.approver, path)
+  _ = exec.stop(server, :kill, 0s)
+  server = start()
+  confirm("the plan after a restart", get(team.approver, path).root().json(), plan.root().json())
+
+  team.check_late(was.at("late"))
+  _ = exec.stop(server, :kill, 0s)
+}
