@@ -39,7 +39,8 @@
 7. Nobody outside a device's team sees it, and a distributor sees only their own countries' leaflets,
    even by id.
 8. The released requirements are the ones that the latest revision was planned from, and each of
-   its entries leads to a saved leaflet that meets them.
+   its entries leads to a saved leaflet that meets them. A revision from when bans went by name alone
+   may have one that doesn't. Its country gets it as `unusable` until the next release.
 9. A version never stands for two different plans.
 10. Stock that a distributor has been shown stays on their list until its count is 0, for as long as
     their country is in the set.
@@ -54,6 +55,8 @@
   and wording together.
 - A country may be saved needing a text that it forbids. That blocks the plan, with one
   `forbidden_wording` for each `country`, required `statement` and `language`.
+- The first start on data from when bans went by name alone raises the version of each plan that
+  the wording may change. Stock that it rules out stays on its distributors' lists, as `unusable`.
 - A leaflet's length is the sum of its translations' lines, with nothing added for headings.
 - A new leaflet has each statement only in the languages of its countries that require it, and goes
   on the smallest paper that holds it. Ties go to the first name.

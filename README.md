@@ -108,17 +108,18 @@ a statement's name and its exact wording.
   After any route, the latest revision gives each released country exactly one saved leaflet, which
   meets the released requirements and fits its paper. That rests on the check of each plan, below.
   It isn't tested again as the data is saved or loaded, so it says nothing of data that was saved
-  before this proof, or by another program.
+  by another program, or while bans went by name alone. Such a release may have forbidden wording,
+  and then its status is `unusable`.
 - *Distributors.* A released country's distributor isn't refused, and gets that leaflet. They're
-  shown all the stock that suits their country, or that a revision issued, allowed or withdrew
-  there, and no other. Apart from that leaflet, the revision's number and which of that stock is
+  shown all the stock that suits their country, that a revision issued, allowed or withdrew there,
+  or that the upgrade recorded as once usable there, and no other. Apart from that leaflet, the revision's number and which of that stock is
   left, the reply depends only on their own country's requirements. Asking for another country gets
   one fixed refusal. The order of the stock and the time that a reply takes aren't covered.
 - *Roles.* No route lets anyone but a writer change requirements, anyone but an approver release, or
   anyone but a manager count stock or change an existing device's team. None alters or removes a
   revision or a released leaflet.
-- A device's requirements, revisions, leaflets and stock are only read for a member of its team, or
-  by the rules that check a change.
+- A device's requirements, revisions, leaflets and stock are only read for a member of its team, by
+  the rules that check a change, or by the upgrade at the start.
 
 **Checked on every plan,** by checks that are proved to mean this of the set that's shown and
 released. A plan that failed one would get 500, and couldn't be released.
@@ -147,6 +148,8 @@ released. A plan that failed one would get 500, and couldn't be released.
   `is_fewest`. The search is compared with trying every grouping of up to eight countries.
 - What's released is what was reviewed, even with edits at the same time, and survives crashes and
   disk faults. `test/run.stet` releases on the built program, kills it and reads everything back.
+- Data from when bans went by name alone reads as before, with new statuses. A review of a plan that
+  this changes goes stale, and no stock leaves a list. `test/upgrade.stet` opens such data.
 - No route tells a distributor of another country's stock or text, or tells another team of a
   release. Those tests play one scene with and without the secret, and compare the replies.
 - The rest of the HTTP behavior, and the quotas on text. `slow/largest.py tmp/main` fills devices

@@ -54,6 +54,12 @@ pub fn editor_for(state: State, tx: Tx, device: Str, action: Action) -> Viewer {
   Viewer { reader: private_rows.read_as(device), seat }
 }
 
+// The upgrade runs before anyone can call, and has no caller. A claim in main.stet keeps this to
+// it.
+pub fn viewer_for_upgrade(device: Str) -> Viewer {
+  Viewer { reader: private_rows.read_as(device), seat: Seat { role: :manager } }
+}
+
 // For a change that reads no private row.
 pub fn permit(state: State, tx: Tx, device: Str, action: Action) {
   _ = seat_for(state, tx.user_id, device, action)
@@ -147,13 +153,17 @@ fn Viewer.visible_batches(
   // A distributor is shown all of their country's own stock, and no other.
   claim if @seat.role is :distributor {
     identical(result, @read_batches(state).filter(batch => {
-      state.has_named(@device(), batch.id, code) or meets(batch.leaflet, released, code)
+      state.has_named(@device(), batch.id, code)
+        or state.was_once_usable(@device(), batch.id, code)
+        or meets(batch.leaflet, released, code)
     }))
   }
 
   batches = @read_batches(state)
   if @seat.role is not :distributor { return batches }
-  stock.known_in(code, batches, @read_named(state, code), released)
+  var named = @read_named(state, code)
+  if state.once_usable.get((@reader.owner, code)) is some(ids) { named.add_all(@unseal(ids)) }
+  stock.known_in(code, batches, named, released)
 }
 
 fn not_released() -> error.Error {

@@ -76,6 +76,19 @@ pub fn Leaflet.served_among(self, rulebook: Rulebook, codes: [CountryCode]) -> L
   codes.filter(code => not barred.has(code) and @serves_by_name(rulebook.requirements, code))
 }
 
+// The countries that it would serve if bans went by name alone, and doesn't.
+pub fn Leaflet.barred_by_wording_alone(self, rulebook: Rulebook) -> List<CountryCode> {
+  claim every code: CountryCode {
+    result.has(code)
+      == (meets_by_name(self, rulebook.requirements, code)
+        and not meets(self, rulebook.requirements, code))
+  }
+
+  barred = @barred_in(rulebook)
+  rulebook.requirements.countries.keys()
+    .filter(code => barred.has(code) and @serves_by_name(rulebook.requirements, code))
+}
+
 fn Leaflet.barred_in(self, rulebook: Rulebook) -> Countries {
   claim every code: CountryCode {
     result.has(code) == has_forbidden_wording(self, rulebook.requirements, code)

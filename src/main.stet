@@ -19,14 +19,19 @@ import ./routes/releasing
 import ./routes/warehouse
 import ./routes/writing
 import ./state { database }
+import ./upgrade
 
 // A device's rows can only be read for a member of its team. That takes this claim and those on the
-// first two functions that it names. The rules read rows too, but send nothing from them.
+// first two functions that it names. The rules and the upgrade read rows too, but send nothing from
+// them.
 claim never uses private_rows.read_as except [
   access.viewer_for,
   access.editor_for,
+  access.viewer_for_upgrade,
   state.State.rules,
 ]
+
+claim never uses access.viewer_for_upgrade except [upgrade.run]
 
 fn add_routes(edit router: http.Router<Text>) {
   accounts.add_routes(edit router)
@@ -53,6 +58,8 @@ fn main() {
   // Check the settings first, since opening the data may upgrade it, and that can't be undone.
   http_config.validate(host)
   with saved_state.Store = database.open() {
+    upgrade.run()
+
     // Up to four cores serve requests. They share what's provided above, and each has its own
     // copy of anything that's created inside this call.
     cores.each(config.core_count(port), _ => {

@@ -90,6 +90,11 @@ pub spec fn State.has_named(self, device: Str, id: Text, code: CountryCode) -> B
   }
 }
 
+// Whether this stock suited the country until bans went by wording.
+pub spec fn State.was_once_usable(self, device: Str, id: Text, code: CountryCode) -> Bool {
+  contents_of(@once_usable.row((device, code)), device) is some(ids) and ids.has(id)
+}
+
 // ## Valid states
 
 // `State.rules` has every route prove that it keeps this true.

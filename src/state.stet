@@ -53,6 +53,10 @@ pub type State {
 
   pub holdings: store.Table<(Text, Text), Private<Holding>> = store.Table(),  // by leaflet
   versions: store.Table<Text, Int> = store.Table(),
+
+  // upgrade.stet sets these. The table has the ids of the stock that suited a country until then.
+  pub readonly bans_wording: Bool = false,
+  pub readonly once_usable: store.Table<(Text, CountryCode), Private<Set<Text>>> = store.Table(),
 }
 
 pub State is store.Tables
@@ -64,6 +68,13 @@ pub fn State.version(self, device: Str) -> Int { @versions.get(device) else 0 }
 
 // Returns 0 before the first release.
 pub fn State.latest_number(self, device: Str) -> Int { @revisions.count_under(device) }
+
+pub fn State.upgrade_device(edit self, device: Str, lost: Map<CountryCode, Set<Text>>) {
+  @versions.put(device, @version(device) + 1)
+  for code, ids in lost { @once_usable.put((device, code), Private(device, ids)) }
+}
+
+pub fn State.finish_upgrade(edit self) { @bans_wording = true }
 
 // ## Teams
 
@@ -127,6 +138,8 @@ pub State is saved_state.Stored {
       history_bytes: _,
       holdings,
       versions,
+      bans_wording: _,
+      once_usable,
     } = after
 
     team_by_manager = seats.all_changes(before.seats, ((device, _), _, _) => {
@@ -200,6 +213,9 @@ pub State is saved_state.Stored {
 
     is_noted = versions_follow_inputs(before, after)
     tx.guard_rule("a change to a plan's inputs raises its version", is_noted)
+
+    by_upgrade = once_usable.all_changes(before.once_usable, (_, _, _) => not before.bans_wording)
+    tx.guard_rule("only the upgrade says what was once usable", by_upgrade)
 
     guard_quotas(before, after, edit tx)
 

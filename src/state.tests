@@ -193,6 +193,16 @@ test "only a manager counts stock, of up to 500 released leaflets" {
   }
 }
 
+test "once the upgrade is done, nobody changes what was once usable" {
+  ids: Set<Text> = Set.of(["first"])
+  var upgraded = staffed()
+  upgraded.finish_upgrade()
+  expect who_may_from(
+    upgraded,
+    state => state.once_usable.put(("pump", "US"), Private("pump", ids)),
+  ) == ""
+}
+
 test "nobody takes a version back" {
   expect who_may(state => state.versions.put("pump", 6)) == ""
   expect who_may(state => state.versions.remove("pump")) == ""

@@ -87,8 +87,8 @@ fn status(leaflet: Leaflet, released: Rulebook, latest: Rulebook, code: CountryC
   if leaflet.serves(latest, code) { :usable } else { :on_hold }
 }
 
-// The stock that a country's distributor may know of. `named` has the ids that any revision has
-// named for that country, which stay listed so that the distributor hears when to stop.
+// The stock that a country's distributor may know of. `named` has the ids that were ever named for
+// that country, which stay listed so that the distributor hears when to stop.
 pub fn known_in(
   code: CountryCode,
   take batches: List<Batch>,
