@@ -4,7 +4,7 @@ import random
 import tasks
 import server/access_test { Customer }
 import server/request_search
-import server/scenarios { Reply, TestClient, anonymous, as_user, kill, start }
+import server/scenarios { Reply, TestClient, anonymous, as_user, checkpoint, count_writes_containing, kill, start }
 import server/two_worlds
 import ./leaflet { Leaflet }
 import ./model { Model, Plan, Shelf }
@@ -95,6 +95,60 @@ test "two managers who remove each other at once leave one" with scenarios {
     })
 
     expect statuses.sorted() == [204, 404]
+  })
+}
+
+fn with_keyed_server(scene: fn()) { scenarios.run(main, settings: ["DEVICE_KEY=first-key"], scene) }
+
+fn make_device(member: TestClient, key: Str) -> Reply {
+  member.post("/devices", json.object().put("name", "Pump").put("key", key).finish())
+}
+
+test "making a device needs the service's key, and nothing else does" with scenarios {
+  with_keyed_server(() => {
+    (eve, mia) = (sign_up("eve"), sign_up("mia"))
+    for refused in [eve.post("/devices", `{"name":"Pump"}`), make_device(eve, "first")] {
+      expect refused.status() == 403 and refused.text_at("error") == "not_allowed"
+    }
+
+    expect eve.get("/devices").int_at("devices.size") == 0
+    expect make_device(anonymous(), "first-key").status() == 401
+    expect mia.post("/devices", `{"name":" ","key":"first-key"}`).status() == 400
+
+    made = make_device(mia, "first-key")
+    expect made.status() == 201
+    path = "/devices/{made.text_at("id")}"
+    writer = hire(mia, path, "will", `{"role":"writer"}`)
+    expect writer.put("{path}/papers/a5", `{"capacity":40}`).status() == 204
+  })
+}
+
+test "a restart can change the key or drop it, and it's never saved, logged or sent back"
+    with scenarios {
+  with_keyed_server(() => {
+    since = checkpoint()
+    (eve, mia) = (sign_up("eve"), sign_up("mia"))
+    first = make_device(mia.with_header("idempotency-key", "once"), "first-key")
+
+    start(["DEVICE_KEY=second-key"])
+    expect mia.get("/devices/{first.text_at("id")}/team").status() == 200
+    (old_key, new_key) = (make_device(mia, "first-key"), make_device(mia, "second-key"))
+    expect old_key.status() == 403 and new_key.status() == 201
+
+    // A retry is the same request under the new key, so not even a hash of the old one was saved.
+    retry = make_device(mia.with_header("idempotency-key", "once"), "second-key")
+    expect retry.status() == 201 and retry.body == first.body
+
+    expect count_writes_containing("Pump") > 0
+    for key in ["first-key", "second-key"] {
+      expect count_writes_containing(key) == 0 and since.places_reached(key).is_empty()
+      expect not since.output().contains(key)
+      expect not [first, old_key, new_key, retry].any(reply => reply.contains(key))
+    }
+
+    start(["DEVICE_KEY="])  // In a scene, this unsets it. test/run.stet tries an empty one.
+    expect eve.post("/devices", `{"name":"Pump"}`).status() == 201
+    expect make_device(eve, "anything").status() == 201
   })
 }
 

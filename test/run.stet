@@ -1,6 +1,7 @@
 // Tries the built server on real sockets and files. It runs in an empty folder, with the program's
 // path in PROGRAM, a free port in PORT, and its address in URL.
 import exec
+import io
 import json { Json }
 import settings
 import unix
@@ -25,7 +26,21 @@ fn read_back(staff: Client, distributor: Client, device: Str) -> Text {
   (replies + [get(distributor, "/devices/{device}/countries/FR/leaflet").root().json()]).join("\n")
 }
 
+fn refuses_an_empty_key() {
+  program = settings.program("PROGRAM") else panic("PROGRAM isn't set")
+  empty = exec.EnvVar { name: "DEVICE_KEY", value: "" }
+  options = exec.Start { settings: [empty], overrides: exec.any_environment() }
+  ended = exec.run(program, options, timeout: 30s)
+  if ended.status is not :exited(2) or not ended.error.contains("DEVICE_KEY") {
+    panic("the server didn't refuse an empty DEVICE_KEY")
+  }
+
+  if io.exists("data") { panic("the server opened its data before it refused") }
+}
+
 fn main() {
+  refuses_an_empty_key()
+
   url = settings.url("URL") else panic("URL isn't set")
   var server = start()
   (manager, writer) = (sign_in(url, "/join", "mia"), sign_in(url, "/join", "will"))
