@@ -4,7 +4,10 @@ import random
 import tasks
 import server/access_test { Customer }
 import server/request_search
-import server/scenarios { Reply, TestClient, anonymous, as_user, checkpoint, count_writes_containing, kill, start }
+import server/scenarios {
+  Reply, TestClient, anonymous, as_user, checkpoint, count_writes_containing, kill, start,
+  stored_rows,
+}
 import server/two_worlds
 import ./leaflet { Leaflet }
 import ./model { Model, Plan, Shelf }
@@ -98,7 +101,9 @@ test "two managers who remove each other at once leave one" with scenarios {
   })
 }
 
-fn with_keyed_server(scene: fn()) { scenarios.run(main, settings: ["DEVICE_KEY=first-key"], scene) }
+fn with_keyed_server(scene: fn()) {
+  scenarios.run(main, settings: ["DEVICE_KEY=first-key"], scene)
+}
 
 fn make_device(member: TestClient, key: Str) -> Reply {
   member.post("/devices", json.object().put("name", "Pump").put("key", key).finish())
@@ -149,6 +154,50 @@ test "a restart can change the key or drop it, and it's never saved, logged or s
     start(["DEVICE_KEY="])  // In a scene, this unsets it. test/run.stet tries an empty one.
     expect eve.post("/devices", `{"name":"Pump"}`).status() == 201
     expect make_device(eve, "anything").status() == 201
+  })
+}
+
+// What may follow the name in a body: the key, or something that could be taken for it.
+fn draw_offer(edit rng: random.Rng, key: Str, earlier_key: Str) -> (Text, Bool) {
+  at = rng.below(key.size)
+  near = [copy key[..at], "{key[..at]} {key[at..]}", "{key} ", key.upper_ascii(), copy earlier_key]
+  others = ["null", "true", "0", "\{}", "[{json.quote(key)}]"]
+  match rng.below(8) {
+    0 => ("", false)
+    1..=2 => (`,"key":` + json.quote(key), true)
+    3..=5 => (`,"key":` + json.quote(near[rng.below(near.size)]), false)
+    else => (`,"key":` + others[rng.below(others.size)], false)
+  }
+}
+
+// The member soon manages a device, and once had the key. Neither lets them make another.
+test "a device is made exactly when the service has no key or is sent that very one" (seed: u32)
+    with scenarios {
+  with_server(() => {
+    member = sign_up("eve")
+    var rng = random.new(seed), earlier_key = "never set", made = 0
+    for round in 0..4 {
+      key = "{["key", " a b ", "\"\\"][rng.below(3)]}{round}x"
+      is_set = rng.below(4) != 0
+      start(["DEVICE_KEY={if is_set { key[..] } else { "" }}"])
+      for _ in 0..8 {
+        (offer, is_right) = draw_offer(edit rng, key, earlier_key)
+        has_name = rng.below(4) != 0
+        body = `{"name":` + json.quote(if has_name { "Pump" } else { "" }) + offer + "}"
+        before = stored_rows()
+        reply = member.post("/devices", body)
+        if is_set and not is_right {
+          expect reply.status() == 403 and reply.text_at("error") == "not_allowed"
+          expect stored_rows() == before
+        } else {
+          expect reply.status() == if has_name { 201 } else { 400 }
+          if has_name { made += 1 }
+        }
+      }
+
+      expect stored_rows("devices").size == made
+      earlier_key = key
+    }
   })
 }
 
