@@ -2,11 +2,6 @@
 
 ## Open questions
 
-- **Should anyone be able to sign up, and to seat any account?** Taken as yes. So a stranger who makes
-  enough devices can fill the server's memory, and then nobody can save. They can also put a
-  distributor on a look-alike device with false leaflets, which only its id tells apart, and only a
-  manager can take a member off a team. Until sign-up is by invitation, keep strangers from
-  reaching the service.
 - **Is 1 GB of releases enough for a device?** Nothing that's released is removed, so a device that
   reaches that, or 10,000 revisions, can't release again until the quota is raised.
 - **Are a country's "current requirements" the released ones, or the writers' latest?** Stock is
@@ -44,6 +39,8 @@
 9. A version never stands for two different plans.
 10. Stock that a distributor has been shown stays on their list until its count is 0, for as long as
     their country is in the set.
+11. Once the service has a key, nobody without it can make a device.
+12. That key is never saved, logged or sent back.
 
 ## Other rules
 
@@ -75,6 +72,8 @@
   if their own leaflet didn't change. A shared leaflet shows them its other countries' text too.
 - Anyone can sign up, under a name with no @, and accounts aren't deleted. A manager can seat any
   account. A member has one role for each device, and a device always has a manager.
+- With `DEVICE_KEY` set, a signed-in caller's key is checked first. So a bad name with no key gets
+  403, and so does a body that isn't JSON. A retry under an idempotency key needs today's key.
 - A member can create 1,000 devices. A device can have 1,000 members, 100 papers, 250 countries of up
   to 30 languages, 500 statements, 10,000 revisions, and up to a billion copies each of 500 leaflets.
   A length or a capacity is 1 to 100,000 lines.

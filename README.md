@@ -18,7 +18,13 @@ whatever its `lines`. A near copy isn't, and nor is a text that only contains th
     tmp/main
 
 It listens on `HOST` (127.0.0.1) and `PORT` (8080), and saves its data in the folder `DATA` (data).
-With curl 7.82 or later:
+
+**Set `DEVICE_KEY`** to a long random value, and give it only to those who make your devices. Anyone
+can sign up, so without it a stranger can make a look-alike device and seat your distributors on it,
+or fill the server. Whoever has the key can still seat any account. A restart can change the key,
+and devices that exist work on without it. If it's set but empty, the service refuses to start.
+
+With no key set, and curl 7.82 or later:
 
 ```sh
 url=http://127.0.0.1:8080
@@ -55,8 +61,9 @@ call $dirk GET $pump/countries/DE/leaflet
 ## Routes
 
 `POST /join` and `POST /login` take a `name` and a `password`, and return a bearer `token`, which
-`POST /logout` ends. `POST /devices` takes a `name`, and `GET /devices` lists yours, up to 1,000 at
-a time. If a list has a `next`, pass it as `?from=` to get more. `GET /healthz` is for monitoring.
+`POST /logout` ends. `POST /devices` takes a `name`, and if the service has a `DEVICE_KEY`, that as
+`key`, or it gets 403 `not_allowed`. `GET /devices` lists yours, up to 1,000 at a time. If a list
+has a `next`, pass it as `?from=` to get more. `GET /healthz` is for monitoring.
 The rest are under `/devices/:device`, where "staff" is any role but distributor.
 
 | Route | Who | Body or reply |
@@ -118,6 +125,8 @@ a statement's name and its exact wording.
 - *Roles.* No route lets anyone but a writer change requirements, anyone but an approver release, or
   anyone but a manager count stock or change an existing device's team. None alters or removes a
   revision or a released leaflet.
+- *Making a device* takes a permit, which is given exactly when the service has no key or is offered
+  that very one. Reading the key from the setting and from the body is only tested.
 - A device's requirements, revisions, leaflets and stock are only read for a member of its team, by
   the rules that check a change, or by the upgrade at the start.
 
@@ -150,6 +159,7 @@ released. A plan that failed one would get 500, and couldn't be released.
   disk faults. `test/run.stet` releases on the built program, kills it and reads everything back.
 - Data from when bans went by name alone reads as before, with new statuses. A review of a plan that
   this changes goes stale, and no stock leaves a list. `test/upgrade.stet` opens such data.
+- The key isn't in the saved data, the log or a reply, and an empty one stops the start.
 - No route tells a distributor of another country's stock or text, or tells another team of a
   release. Those tests play one scene with and without the secret, and compare the replies.
 - The rest of the HTTP behavior, and the quotas on text. `slow/largest.py tmp/main` fills devices

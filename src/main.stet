@@ -11,6 +11,7 @@ import server/members
 import server/private_rows
 import server/saved_state
 import ./access
+import ./device_key
 import ./privacy
 import ./routes/accounts
 import ./routes/devices
@@ -47,17 +48,19 @@ fn sign_in(request: http.SignInRequest) -> auth.SignIn<Text> {
   members.identify_caller(request, database.members())
 }
 
-// HOSTS lists the names that the server answers to, and DATA is the folder for its data.
+// HOSTS lists the names that the server answers to, DATA is the folder for its data, and DEVICE_KEY
+// is what it takes to make a device.
 fn main() {
   system.private_file_modes()  // so that this machine's other users can't read what it saves
   host = settings.host("HOST") else "127.0.0.1"
   port = settings.port("PORT") else 8080
+  key = device_key.from_settings()
 
   http_config = http.Config { max_body: 65_536, logged_params: ["device"] }
 
   // Check the settings first, since opening the data may upgrade it, and that can't be undone.
   http_config.validate(host)
-  with saved_state.Store = database.open() {
+  with saved_state.Store = database.open(), settings.Given = settings.give(key) {
     upgrade.run()
 
     // Up to four cores serve requests. They share what's provided above, and each has its own

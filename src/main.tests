@@ -112,7 +112,8 @@ fn make_device(member: TestClient, key: Str) -> Reply {
 test "making a device needs the service's key, and nothing else does" with scenarios {
   with_keyed_server(() => {
     (eve, mia) = (sign_up("eve"), sign_up("mia"))
-    for refused in [eve.post("/devices", `{"name":"Pump"}`), make_device(eve, "first")] {
+    for body in [`{"name":"Pump"}`, `{"name":"Pump","key":"first"}`, ""] {
+      refused = eve.post("/devices", body)
       expect refused.status() == 403 and refused.text_at("error") == "not_allowed"
     }
 

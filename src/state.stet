@@ -4,6 +4,7 @@ part releases
 import server/private_rows { Private, Reader }
 import server/saved_state { Tx }
 import server/store
+import ./device_key { Permit }
 import ./leaflet { Leaflet }
 import ./requirements { Country, CountryCode, Name, Paper, Requirements, Statement }
 import ./revision { Proposal, Revision, equal_leaflet_is_right, gives_each_one, is_right }
@@ -37,7 +38,8 @@ pub data Holding { copies: Copies, weight: Int }
 
 // Every key begins with a device's id, and that device is the owner of each `Private` row.
 pub type State {
-  pub devices: store.Table<Text, Private<Device>, store.InMemory, DeviceIndexes> = store.Table(),
+  pub readonly devices: store.Table<Text, Private<Device>, store.InMemory, DeviceIndexes> =
+    store.Table(),
   seats: store.Table<(Text, Text), Seat, store.InMemory, SeatIndexes> = store.Table(),
 
   // The requirements as the writers have them now.
@@ -77,6 +79,12 @@ pub fn State.upgrade_device(edit self, device: Str, lost: Map<CountryCode, Set<T
 pub fn State.finish_upgrade(edit self) { @bans_wording = true }
 
 // ## Teams
+
+// Whoever makes a device is its first manager.
+pub fn State.add_device(edit self, _permit: Permit, id: Str, take device: Device) {
+  @put_seat(id, device.created_by, Seat { role: :manager })
+  @devices.insert(id, Private(id, device))
+}
 
 pub fn State.seat(self, device: Str, member: Str) -> Seat? { @seats.get((device, member)) }
 

@@ -1,10 +1,11 @@
 // A device is what a set of leaflets is for. Each has its own team, requirements and stock.
 import error
 import json { Json }
-import server/http { Created, Reply, Request, Response, SignedIn }
-import server/private_rows { Private }
+import settings
+import server/http { Created, Later, Reply, Request, Response, SignedIn }
 import server/verbs { Verbs }
 import ../access
+import ../device_key { DeviceKey }
 import ../requirements { CountryCode }
 import ../state { database, Device, DeviceName, Role, Seat }
 
@@ -16,16 +17,30 @@ pub fn add_routes(edit router: http.Router<Text>) {
   router.write("DELETE /devices/:device/team/:name", remove_member)
 }
 
-data NewDevice is Json { name: DeviceName }
+data NewDevice is Json { name: DeviceName, key: json.RawJson? = none }
 data DeviceReply is Json { id: Text, name: Text, role: Role, countries: List<CountryCode> = [] }
 data DevicesReply is Json { devices: List<DeviceReply>, next: Text? }
 data Wanted is http.Query { from: Text = "" }
 
-fn create(caller: SignedIn<Text>, request: Request, new: NewDevice) -> Response {
-  database.write(request, caller, (state, tx) => {
+fn create(
+  caller: SignedIn<Text>,
+  request: Request,
+  sent: Later<json.Doc>,
+  wanted: Later<NewDevice>,
+) -> Response {
+  // A body that isn't JSON offers no key. If none is needed, `wanted` says what's wrong with it.
+  offered = sent.read().at("key").as_text() catch _ { none }
+
+  // This comes before the write, so that a repeat under an idempotency key is checked too.
+  permit = settings.Given<DeviceKey>.get().admit(offered)
+  new = wanted.read()
+
+  // The store may save a hash of the body, which would let its reader test guesses at the key.
+  keyless = json.encode(NewDevice { name: new.name })
+  recorded = if new.key is none { request } else { request.with_body(keyless) }
+  database.write(recorded, caller, (state, tx) => {
     id = tx.new_id()
-    state.devices.insert(id, Private(id, Device { name: new.name, created_by: tx.user_id }))
-    state.put_seat(id, tx.user_id, Seat { role: :manager })
+    state.add_device(permit, id, Device { name: new.name, created_by: tx.user_id })
     Created(DeviceReply { id, name: new.name, role: :manager }).respond()
   })
 }
