@@ -2,23 +2,7 @@
 
 ## Open questions
 
-- **Is 1 GB of releases enough for a device?** Nothing that's released is removed, so a device that
-  reaches that, or 10,000 revisions, can't release again until the quota is raised.
-- **Are a country's "current requirements" the released ones, or the writers' latest?** Stock is
-  declared usable only where it meets both. Where it meets just the released ones it's *on hold*:
-  don't ship it, but don't destroy it over an edit that no approver has seen.
-- **Does old wording spoil stock for a country that doesn't require that wording?** Taken as no,
-  since the country's requirements are still met. If the French text changes, a German and French
-  leaflet can be used up in Germany. The same goes for a deleted statement, and for one that's in
-  the country's own language but isn't required there. So deleting a false claim leaves the stock
-  that makes it usable. To keep a statement out, forbid it.
-- **Which stock is a distributor's own?** Taken as what meets their country's released requirements,
-  what any revision issued to that country, and what was in stock and right for it just before or
-  just after any release. It stays listed once it's unusable, as a warning. There's no warning once
-  its count is 0, so a count has to include the copies that distributors hold. A country that's
-  dropped from the set just gets 404 `not_released`. So stock that isn't listed mustn't be shipped.
-- **What does a country get if it requires nothing?** Any leaflet would meet its requirements, even
-  one that nobody there can read. That's taken for unfinished work, and it blocks the release.
+None.
 
 ## Rules that must always hold
 
@@ -47,6 +31,19 @@
 - A country is two capital letters. Languages (up to 35 bytes), and the names of statements and
   papers (up to 64), are lower-case letters, digits and hyphens. Another spelling gets 400 in a body,
   and 404 in a path.
+- A country's current requirements are both the released ones and the writers' latest. Stock is
+  usable only where it meets both. Where it meets just the released ones it's *on hold*: don't ship
+  it, but don't destroy it over an edit that no approver has seen.
+- Old wording doesn't spoil stock for a country that neither requires nor forbids it. If the French
+  text changes, a German and French leaflet can be used up in Germany. The same goes for a deleted
+  statement, and for one that's in the country's own language but isn't required there. So deleting
+  a false claim leaves the stock that makes it usable. To keep a statement out, forbid it.
+- A distributor's own stock is what meets their country's released requirements, what any revision
+  issued to that country, and what was in stock and right for it just before or just after any
+  release. It stays listed once it's unusable, as a warning. There's no warning once its count is 0,
+  so a count has to include the copies that distributors hold. A country that's dropped from the set
+  just gets 404 `not_released`. So stock that isn't listed mustn't be shipped.
+- A country that requires nothing is unfinished work, and blocks the release.
 - The released and the latest requirements each ban the wording that they have, so rewording a
   forbidden statement frees its old words once that's released. What a country requires goes by name
   and wording together.
@@ -81,4 +78,5 @@
   translation counts as its text plus 100 bytes. One statement's request can take 1 MB.
 - A device's releases can take 1 GB in all, and then it can't release again. Each leaflet counts
   once. A revision counts 200 bytes for each leaflet that it lists, and 40 for each country or
-  replaced id in those lists. Releases from before this quota don't count.
+  replaced id in those lists. Releases from before this quota don't count. Nothing that's released
+  is removed, so a device that reaches this, or 10,000 revisions, needs the quota raised.
