@@ -58,6 +58,9 @@ call $ada POST $pump/revisions "{\"version\":$version}"
 call $dirk GET $pump/countries/DE/leaflet
 ```
 
+The first start on data from when bans went by name alone upgrades it, which takes a few seconds
+for a device at its quotas. Back it up first, since the earlier build won't start on it afterward.
+
 ## Routes
 
 `POST /join` and `POST /login` take a `name` and a `password`, and return a bearer `token`, which
@@ -117,11 +120,12 @@ a statement's name and its exact wording.
   It isn't tested again as the data is saved or loaded, so it says nothing of data that was saved
   by another program, or while bans went by name alone. Such a release may have forbidden wording,
   and then its status is `unusable`.
-- *Distributors.* A released country's distributor isn't refused, and gets that leaflet. They're
-  shown all the stock that suits their country, that a revision issued, allowed or withdrew there,
-  or that the upgrade recorded as once usable there, and no other. Apart from that leaflet, the revision's number and which of that stock is
-  left, the reply depends only on their own country's requirements. Asking for another country gets
-  one fixed refusal. The order of the stock and the time that a reply takes aren't covered.
+- *Distributors.* Where that holds, a released country's distributor isn't refused, and gets that
+  leaflet. In any data, they're shown all the stock that suits their country, that a revision
+  issued, allowed or withdrew there, or that the upgrade recorded as once usable there, and no
+  other. Apart from that leaflet, the revision's number and which of that stock is left, the reply
+  depends only on their own country's requirements. Asking for another country gets one fixed
+  refusal. The order of the stock and the time that a reply takes aren't covered.
 - *Roles.* No route lets anyone but a writer change requirements, anyone but an approver release, or
   anyone but a manager count stock or change an existing device's team. None alters or removes a
   revision or a released leaflet.
@@ -145,6 +149,7 @@ released. A plan that failed one would get 500, and couldn't be released.
 
 - A change to anything that a plan is made from raises the device's version.
 - A revision releases exactly the requirements that the writers have at that moment.
+- Only the upgrade records stock as once usable.
 - Only a released leaflet is in stock, a device has a manager, and the quotas on numbers of rows
   and on the total size of releases. Adding up that size is only tested.
 
@@ -154,7 +159,8 @@ released. A plan that failed one would get 500, and couldn't be released.
   replies that a plain model expects. That includes `replaces`, `on_hold_in`, and when a plan is
   blocked or stale. In those histories, no stock leaves a distributor's list while copies are left.
 - A plan is found whenever no problem is listed, and has the fewest new leaflets when it says
-  `is_fewest`. The search is compared with trying every grouping of up to eight countries.
+  `is_fewest`. The search is compared with trying every grouping of up to eight countries, and
+  whole plans with the model where statements share their words.
 - What's released is what was reviewed, even with edits at the same time, and survives crashes and
   disk faults. `test/run.stet` releases on the built program, kills it and reads everything back.
 - Data from when bans went by name alone reads as before, with new statuses. A review of a plan that
@@ -163,4 +169,4 @@ released. A plan that failed one would get 500, and couldn't be released.
 - No route tells a distributor of another country's stock or text, or tells another team of a
   release. Those tests play one scene with and without the secret, and compare the replies.
 - The rest of the HTTP behavior, and the quotas on text. `slow/largest.py tmp/main` fills devices
-  with countries, text, stock and releases. The slowest request there takes about 15 seconds.
+  with countries, text, stock and releases. The slowest request there takes about 10 seconds.
