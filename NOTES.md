@@ -2,7 +2,9 @@
 
 ## Open questions
 
-None.
+- Should a print order wait for an unreleased edit to a paper or to a text's `lines`? Such an edit
+  changes no status, so today the order goes on printing the leaflet as it was released, on a paper
+  that may since have been shrunk or deleted. The preview shows what the edit would print instead.
 
 ## Rules that must always hold
 
@@ -25,6 +27,12 @@ None.
     their country is in the set.
 11. Once the service has a key, nobody without it can make a device.
 12. That key is never saved, logged or sent back.
+13. No copy is promised twice, and no demand is lost. No more of a leaflet is taken than is in stock,
+    and my country's stock, printing and unmet copies add up to exactly its demand.
+14. An order never has my country take or print a leaflet that isn't usable there.
+15. We never print a copy that another sharing of the stock would have saved, unless that would
+    leave more unmet.
+16. My share never names another country, or a leaflet that I couldn't already see.
 
 ## Other rules
 
@@ -65,6 +73,14 @@ None.
 - A country can't be deleted while a statement names it, nor a statement while a country forbids it.
 - Only a leaflet that was released here can be in stock. A revision changes no count, so discarded
   stock is listed until a manager sets it to 0.
+- A demand is 0 to a billion copies, for any well-spelled code. Only a manager's request changes it,
+  so it outlasts a release and its country's deletion. It's no part of a plan or of its version.
+- A print order reserves nothing and changes no count. The same data always gets the same one, and
+  the preview is exactly the order that would follow a release of today's plan.
+- A country that the latest revision doesn't have takes no stock, and all of its demand is unmet.
+  One whose own leaflet is `on_hold` or `unusable` prints nothing, but still takes usable stock.
+- A share's numbers may move with other countries' demand, requirements and stock, since they all
+  decide how much of a shared leaflet the others take.
 - Revisions are numbered for the whole device, so a distributor can tell that one was released even
   if their own leaflet didn't change. A shared leaflet shows them its other countries' text too.
 - Anyone can sign up, under a name with no @, and accounts aren't deleted. A manager can seat any
