@@ -82,6 +82,8 @@ The rest are under `/devices/:device`, where "staff" is any role but distributor
 | `GET /leaflets/:id` | staff | The text of any leaflet that was ever released |
 | `PUT /stock/:id` | manager | The `copies` of that leaflet that are left, or 0 |
 | `GET /stock` | staff | Where each leaflet in stock is usable or on hold today |
+| `PUT /demand/:code` | manager | The `copies` that a country needs for the coming period, or 0 |
+| `GET /demand` | staff | Each country's `demand` |
 | `GET /countries/:code/leaflet` | its distributor, staff | The released leaflet, and the `status` of it and of the stock there |
 
 A revision gives each leaflet in stock an `action`: `keep` (it's in the set), `use_up` (it isn't,

@@ -9,13 +9,14 @@ import ./leaflet { Leaflet, meets, total_lines }
 import ./requirements { CountryCode, Requirements }
 import ./revision { Revision }
 import ./state { Holding, Role, Seat, State, contents_of, is_loaded }
-import ./stock { Batch, Current, Supply }
+import ./stock { Batch, Copies, Current, Supply }
 
 pub type Action =
   | see_device
   | see_everything
   | change_team
   | count_stock
+  | set_demand
   | change_requirements
   | release
 
@@ -25,6 +26,7 @@ table may(role: Role, action: Action) -> Bool {
   _            | :see_everything      => true
   :manager     | :change_team         => true
   :manager     | :count_stock         => true
+  :manager     | :set_demand          => true
   :writer      | :change_requirements => true
   :approver    | :release             => true
   _            | _                    => false
@@ -227,6 +229,14 @@ pub fn Viewer.batches(self, state: State) -> List<Batch> {
 
   @refuse_distributor()
   @read_batches(state)
+}
+
+pub fn Viewer.demand(self, state: State) -> Map<CountryCode, Copies> {
+  claim if succeeds { @seat.role is not :distributor }
+  claim if succeeds { is_loaded(result, state.demand, @device()) }
+
+  @refuse_distributor()
+  @rows_in(state.demand)
 }
 
 // Returns none before the first release.

@@ -16,6 +16,7 @@ import ./privacy
 import ./routes/accounts
 import ./routes/devices
 import ./routes/distributing
+import ./routes/ordering
 import ./routes/releasing
 import ./routes/warehouse
 import ./routes/writing
@@ -40,6 +41,7 @@ fn add_routes(edit router: http.Router<Text>) {
   writing.add_routes(edit router)
   releasing.add_routes(edit router)
   warehouse.add_routes(edit router)
+  ordering.add_routes(edit router)
   distributing.add_routes(edit router)
   router.health("/healthz", () => true)
 }

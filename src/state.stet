@@ -56,6 +56,9 @@ pub type State {
   pub holdings: store.Table<(Text, Text), Private<Holding>> = store.Table(),  // by leaflet
   versions: store.Table<Text, Int> = store.Table(),
 
+  // What each country needs for the coming period. No plan is made from it.
+  pub demand: store.Table<(Text, CountryCode), Private<Copies>> = store.Table(),
+
   // upgrade.stet sets these. The table has the ids of the stock that suited a country until then.
   pub readonly bans_wording: Bool = false,
   pub readonly once_usable: store.Table<(Text, CountryCode), Private<Set<Text>>> = store.Table(),
@@ -146,6 +149,7 @@ pub State is saved_state.Stored {
       history_bytes: _,
       holdings,
       versions,
+      demand,
       bans_wording: _,
       once_usable,
     } = after
@@ -210,6 +214,10 @@ pub State is saved_state.Stored {
 
     is_released = holdings.all_changes(before.holdings, (key, _, _) => leaflets.has(key))
     tx.guard_rule("only a released leaflet can be in stock", is_released)
+
+    demand_by_manager = changed_by(:manager, demand, before.demand, before, tx)
+    kept_demand = tx.keeps_rule("only a manager sets the demand", demand_by_manager)
+    proved require kept_demand
 
     // Together, these two mean that a version never stands for two different plans.
     never_falls = versions.all_changes(before.versions, (device, _, _) => {

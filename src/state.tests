@@ -193,6 +193,11 @@ test "only a manager counts stock, of up to 500 released leaflets" {
   }
 }
 
+test "only a manager sets the demand" {
+  copies: Copies = 700
+  expect who_may(state => state.demand.put(("pump", "JP"), Private("pump", copies))) == "manager"
+}
+
 test "once the upgrade is done, nobody changes what was once usable" {
   ids: Set<Text> = Set.of(["first"])
   var upgraded = staffed()

@@ -6,6 +6,10 @@ import ./rulebook { Rulebook }
 
 pub const max_copies = 1_000_000_000
 pub type Copies = Int where 1 <= it <= max_copies
+pub type CopiesOrNone = Int where 0 <= it <= max_copies
+
+// The body of a request that sets a stock or a demand.
+pub data Count is Json { copies: CopiesOrNone }
 
 // The printed copies of one leaflet.
 pub data Batch { id: Text, leaflet: Leaflet, copies: Copies }

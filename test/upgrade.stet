@@ -76,6 +76,8 @@ fn Team.check_plain(self, was: json.Node) {
   plan = get(@approver, "/devices/{was.at("id").text()}/plan")
   confirm("a plan that's unaffected", plan.root().json(), was.at("plan").json())
   confirm("its supply", supply(@distributor, was, "US").root().json(), was.at("supply").json())
+  demand = get(@manager, "/devices/{was.at("id").text()}/demand")
+  confirm("its demand", demand.at("demand").json(), `{}`)
   confirm("approving it", @approve_old_plan(was), "201")
 }
 

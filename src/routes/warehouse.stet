@@ -9,7 +9,7 @@ import ../leaflet { meets }
 import ../requirements { CountryCode }
 import ../rulebook { Rulebook }
 import ../state { database, Holding, State }
-import ../stock { Batch, Copies, Current }
+import ../stock { Batch, Copies, Count, Current }
 
 pub fn add_routes(edit router: http.Router<Text>) {
   router.write("PUT /devices/:device/stock/:id", count)
@@ -22,9 +22,6 @@ pub fn add_routes(edit router: http.Router<Text>) {
 
 // A plan reads every leaflet that's in stock.
 const max_stock_bytes = 48_000_000
-
-type CopiesOrNone = Int where 0 <= it <= stock.max_copies
-data Count is Json { copies: CopiesOrNone }
 
 fn count(caller: SignedIn<Text>, request: Request, device: Str, id: Str, new: Count) -> Response {
   database.write(request, caller, (state, tx) => {

@@ -1,0 +1,42 @@
+// How many copies each country needs, and how to meet that from stock and by printing.
+import json { Json }
+import server/http { Request, Response, SignedIn }
+import server/private_rows { Private }
+import server/verbs { Verbs }
+import ../access
+import ../requirements { CountryCode }
+import ../state { database }
+import ../stock { Copies, Count }
+
+pub fn add_routes(edit router: http.Router<Text>) {
+  router.write("PUT /devices/:device/demand/:code", set_demand)
+  router.read("GET /devices/:device/demand", show_demand)
+}
+
+// The code needn't be one of the device's countries, since a launch is forecast early.
+fn set_demand(
+  caller: SignedIn<Text>,
+  request: Request,
+  device: Str,
+  code: CountryCode,
+  new: Count,
+) -> Response {
+  database.write(request, caller, (state, tx) => {
+    access.permit(state, tx, device, :set_demand)
+    if Copies.of(new.copies) is some(copies) {
+      state.demand.put((device, code), Private(device, copies))
+    } else {
+      state.demand.remove((device, code))
+    }
+
+    http.empty(204)
+  })
+}
+
+data DemandReply is Json { demand: Map<CountryCode, Copies> }
+
+fn show_demand(caller: SignedIn<Text>, request: Request, device: Str) -> DemandReply {
+  database.read(request, state => {
+    DemandReply { demand: access.viewer_for(state, caller, device, :see_everything).demand(state) }
+  })
+}
