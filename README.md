@@ -84,6 +84,7 @@ The rest are under `/devices/:device`, where "staff" is any role but distributor
 | `GET /stock` | staff | Where each leaflet in stock is usable or on hold today |
 | `PUT /demand/:code` | manager | The `copies` that a country needs for the coming period, or 0 |
 | `GET /demand` | staff | Each country's `demand` |
+| `GET /print-order` | staff | How to meet that demand from today's stock and the latest `revision` |
 | `GET /countries/:code/leaflet` | its distributor, staff | The released leaflet, and the `status` of it and of the stock there |
 
 A revision gives each leaflet in stock an `action`: `keep` (it's in the set), `use_up` (it isn't,
@@ -91,6 +92,14 @@ but is still right in `usable_in`) or `discard`. `withdrawn_in` has the countrie
 being right. That list is a record of the day. For today's answer, read a `status`: `usable`,
 `on_hold` (an edit that isn't released yet rules it out) or `unusable`. A distributor is shown only
 the stock that suits their country, or once did. Any other is unusable there.
+
+A print order lists the `countries` that have a demand, each with its own leaflet's `status` (or
+`not_released`), what it takes `from_stock`, and how many copies are `to_print` or `unmet`. It then
+totals what to `print` and the stock that's `left_over`. A country takes any stock that's usable
+there, and prints the rest as its own leaflet if that's usable. The order has the fewest copies
+unmet, then the fewest printed, then uses up the most of the leaflets that have left the set, and
+then gives countries the most of their own. It knows nothing of prices or minimum runs, and reserves
+nothing.
 
 An error is `{"error": code, "message": …}`. Requirements that can't be printed get 409 `blocked`,
 with `problems`: `no_paper`, `missing_translation`, `forbidden_wording`, `too_long`,

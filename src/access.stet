@@ -6,6 +6,7 @@ import server/private_rows { Private, Reader }
 import server/saved_state { Tx }
 import server/store
 import ./leaflet { Leaflet, meets, total_lines }
+import ./print_order { Basis }
 import ./requirements { CountryCode, Requirements }
 import ./revision { Revision }
 import ./state { Holding, Role, Seat, State, contents_of, is_loaded }
@@ -248,6 +249,14 @@ pub fn Viewer.current(self, state: State) -> Current? {
   @read_current(state)
 }
 
+// What the print order is made from. Returns none before the first release.
+pub fn Viewer.basis(self, state: State) -> Basis? {
+  claim if succeeds { @seat.role is not :distributor }
+
+  @refuse_distributor()
+  @read_basis(state)
+}
+
 fn Viewer.refuse_distributor(self) {
   if not may(@seat.role, :see_everything) { fail not_allowed() }
 }
@@ -277,6 +286,17 @@ fn Viewer.read_batches(self, state: State) -> List<Batch> {
   @rows_in(state.holdings).map((id, holding) => {
     Batch { id, leaflet: @released_leaflet(state, id), copies: holding.copies }
   })
+}
+
+fn Viewer.read_basis(self, state: State) -> Basis? {
+  entries = @unseal(try state.revisions.get((@reader.owner, @latest_number(state)))).leaflets
+  Basis {
+    demand: @rows_in(state.demand),
+    entries,
+    contents: Map.of(entries, entry => (copy entry.id, @released_leaflet(state, entry.id))),
+    batches: @read_batches(state),
+    current: @read_current(state) else panic("a release saves its requirements"),
+  }
 }
 
 // The ids that any revision has named for the country. `read` doesn't copy the revisions.

@@ -75,6 +75,21 @@ pub fn saying(text: Wording, required_in: [CountryCode], forbidden_in: [CountryC
   Statement { translations, required_in: codes(required_in), forbidden_in: codes(forbidden_in) }
 }
 
+// Each of these countries has one language, and requires "latex", which takes one line.
+pub fn gloves(countries: [(CountryCode, Language)]) -> Requirements {
+  var requirements = Requirements {}
+  var latex = Statement { translations: Map(), required_in: Set(), forbidden_in: Set() }
+  for (code, language) in countries {
+    requirements.countries[code] = Country { languages: [language] }
+    latex.translations[language] = Translation { text: "latex in {language}", lines: 1 }
+    latex.required_in.add(code)
+  }
+
+  requirements.papers["a5"] = Paper { capacity: 40 }
+  requirements.statements["latex"] = latex
+  requirements
+}
+
 pub const for_children: Wording = "Safe for children."
 
 // Ireland and the United States can share a leaflet, though only Ireland requires "kids".

@@ -91,6 +91,25 @@ fn status(leaflet: Leaflet, released: Rulebook, latest: Rulebook, code: CountryC
   if leaflet.serves(latest, code) { :usable } else { :on_hold }
 }
 
+// Where one leaflet meets the released requirements, and where it meets the latest ones too.
+pub data Reach { approved_in: List<CountryCode>, usable_in: List<CountryCode> }
+
+// This is much faster than asking for the status in each of these countries.
+pub fn reach(
+  leaflet: Leaflet,
+  released: Rulebook,
+  latest: Rulebook,
+  codes: [CountryCode],
+) -> Reach {
+  approved_in = leaflet.served_among(released, codes)
+  Reach { approved_in, usable_in: leaflet.served_among(latest, approved_in) }
+}
+
+pub fn Reach.status(self, code: CountryCode) -> Status {
+  if not @approved_in.has(code) { return :unusable }
+  if @usable_in.has(code) { :usable } else { :on_hold }
+}
+
 // The stock that a country's distributor may know of. `named` has the ids that were ever named for
 // that country, which stay listed so that the distributor hears when to stop.
 pub fn known_in(

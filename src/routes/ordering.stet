@@ -1,9 +1,12 @@
 // How many copies each country needs, and how to meet that from stock and by printing.
+import error
+import format { Flat }
 import json { Json }
 import server/http { Request, Response, SignedIn }
 import server/private_rows { Private }
 import server/verbs { Verbs }
 import ../access
+import ../print_order { Order }
 import ../requirements { CountryCode }
 import ../state { database }
 import ../stock { Copies, Count }
@@ -11,6 +14,11 @@ import ../stock { Copies, Count }
 pub fn add_routes(edit router: http.Router<Text>) {
   router.write("PUT /devices/:device/demand/:code", set_demand)
   router.read("GET /devices/:device/demand", show_demand)
+
+  // This takes several seconds for a device that's at its quotas.
+  router.with(http.Options { time_limit: 2m }, group => {
+    group.read("GET /devices/:device/print-order", show_order)
+  })
 }
 
 // The code needn't be one of the device's countries, since a launch is forecast early.
@@ -38,5 +46,16 @@ data DemandReply is Json { demand: Map<CountryCode, Copies> }
 fn show_demand(caller: SignedIn<Text>, request: Request, device: Str) -> DemandReply {
   database.read(request, state => {
     DemandReply { demand: access.viewer_for(state, caller, device, :see_everything).demand(state) }
+  })
+}
+
+data OrderReply is Json { revision: Int, order: Flat<Order> }
+
+fn show_order(caller: SignedIn<Text>, request: Request, device: Str) -> OrderReply {
+  database.read(request, state => {
+    viewer = access.viewer_for(state, caller, device, :see_everything)
+    basis = viewer.basis(state)
+      else fail error.new(404, "Nothing has been released yet.", code: "not_released")
+    OrderReply { revision: viewer.latest_number(state), order: Flat(print_order.make(basis)) }
   })
 }

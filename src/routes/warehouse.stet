@@ -9,7 +9,7 @@ import ../leaflet { meets }
 import ../requirements { CountryCode }
 import ../rulebook { Rulebook }
 import ../state { database, Holding, State }
-import ../stock { Batch, Copies, Count, Current }
+import ../stock { Batch, Copies, Count, Current, Reach }
 
 pub fn add_routes(edit router: http.Router<Text>) {
   router.write("PUT /devices/:device/stock/:id", count)
@@ -85,8 +85,8 @@ fn reply_for(batch: Batch, released: Rulebook, latest: Rulebook) -> BatchReply {
         and meets(batch.leaflet, latest.requirements, code))
   }
 
-  approved_in = batch.leaflet.served_among(released, released.requirements.countries.keys())
-  usable_in = batch.leaflet.served_among(latest, approved_in)
+  codes = released.requirements.countries.keys()
+  Reach { approved_in, usable_in } = stock.reach(batch.leaflet, released, latest, codes)
   on_hold_in = approved_in.filter(code => not usable_in.has(code))
   BatchReply { leaflet_id: batch.id, copies: batch.copies, usable_in, on_hold_in }
 }
