@@ -85,6 +85,7 @@ The rest are under `/devices/:device`, where "staff" is any role but distributor
 | `PUT /demand/:code` | manager | The `copies` that a country needs for the coming period, or 0 |
 | `GET /demand` | staff | Each country's `demand` |
 | `GET /print-order` | staff | How to meet that demand from today's stock and the latest `revision` |
+| `GET /plan/print-order` | staff | The order that would follow if today's plan were released, with the plan's `version` |
 | `GET /countries/:code/leaflet` | its distributor, staff | The released leaflet, and the `status` of it and of the stock there |
 
 A revision gives each leaflet in stock an `action`: `keep` (it's in the set), `use_up` (it isn't,

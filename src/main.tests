@@ -737,7 +737,18 @@ fn Shop.name_planned(edit self, letter: Str) {
 
 fn Shop.release(edit self, letter: Str) {
   @name_planned(letter)
-  _ = @team.release()
+  @team.approve_as_previewed(@team.approval())
+}
+
+// The order has to be just what the preview was, with the revision in place of the version.
+fn Team.approve_as_previewed(self, approval: Str) {
+  preview = @approver.get("{@path}/plan/print-order").body
+  released = @approve(approval)
+  expect released.status() == 201
+  version = `{"version":` + "{json.parse(approval).at("version").int()},"
+  revision = `{"revision":` + "{released.int_at("number")},"
+  expect preview.starts_with(version)
+  expect @approver.get("{@path}/print-order").body == preview.replace(version, revision)
 }
 
 fn Shop.count(self, letter: Str, copies: Int) { @team.count(@ids[letter], copies) }
@@ -781,7 +792,8 @@ test "an order follows the stock, an edit, a release and the demand" with scenar
     shop.forecast([("AT", 1_000), ("DE", 3_000), ("FR", 2_000)])
     unreleased = shop.get("print-order")
     expect unreleased.status() == 404 and unreleased.text_at("error") == "not_released"
-    expect team.approve(approval).status() == 201
+    expect shop.outline("plan/print-order").last_items(2) == ["print L 6000", "left none"]
+    team.approve_as_previewed(approval)
     expect shop.get("print-order").int_at("revision") == 1
     expect shop.outline("print-order").last_items(2) == ["print L 6000", "left none"]
     shop.count("L", 5_000)
@@ -804,7 +816,9 @@ test "an order follows the stock, an edit, a release and the demand" with scenar
     shop.count("M", 10_000)
     french = "FR usable: takes M 2000, prints 0, lacks 0"
     expect shop.outline("print-order") == german + [french, "print none", "left L 1000 + M 8000"]
-    expect team.distributor.get("{team.path}/print-order").status() == 403
+    for part in ["print-order", "plan/print-order"] {
+      expect team.distributor.get("{team.path}/{part}").status() == 403
+    }
 
     // A launch is forecast, and Austria needs no more.
     shop.forecast([("JP", 700), ("AT", 0)])
@@ -817,6 +831,9 @@ test "an order follows the stock, an edit, a release and the demand" with scenar
 
     before = shop.get("print-order")
     team.write_one("countries/IT", `{"languages":["it"]}`)
+    blocked = shop.get("plan/print-order")
+    expect blocked.status() == 409 and blocked.text_at("error") == "blocked"
+    expect blocked.body == team.plan().body
     expect shop.get("print-order").body == before.body
   })
 }
@@ -866,7 +883,10 @@ test "stock goes first to a country that can't print, and then to the one that o
       "left none",
     ]
 
-    _ = shop.team.release()
+    expect shop.outline("plan/print-order").last_items(2) == ["print P 1500", "left none"]
+    expect json.decode<Order>(shop.get("plan/print-order").body).countries.all(it => it.unmet == 0)
+
+    shop.team.approve_as_previewed(shop.team.approval())
     for letter in ["P", "Q"] { shop.count(letter, 5_000) }
     american = "US usable: takes P 1500, prints 0, lacks 0"
     expect shop.outline("print-order") == [

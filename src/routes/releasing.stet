@@ -1,5 +1,6 @@
 // Reviewing the plan, and releasing it as a revision.
 import error
+import format { Flat }
 import json { Json }
 import server/http { Created, Reply, Request, Response, SignedIn }
 import server/saved_state { Tx }
@@ -7,16 +8,18 @@ import server/verbs { Verbs }
 import ../access { Viewer }
 import ../leaflet { Leaflet }
 import ../planner { Blocked }
+import ../print_order { Basis, Order }
 import ../problems { Problem }
 import ../requirements { Requirements }
 import ../revision { Entry, Proposal, Revision }
 import ../state { database, State }
-import ../stock { Disposition }
+import ../stock { Current, Disposition }
 
 pub fn add_routes(edit router: http.Router<Text>) {
   // Planning takes several seconds for a device that's at its quotas.
   router.with(http.Options { time_limit: 2m }, group => {
     group.read("GET /devices/:device/plan", show_plan)
+    group.read("GET /devices/:device/plan/print-order", show_preview)
     group.write("POST /devices/:device/revisions", release)
   })
 
@@ -98,6 +101,34 @@ fn blocked_response(problems: [Problem]) -> Response {
     .put("message", "The requirements can't be printed as they are.")
     .put("problems", problems)
   http.json(409, body.finish())
+}
+
+// ## The print order that would follow
+
+data PreviewReply is Json { version: Int, order: Flat<Order> }
+
+fn show_preview(caller: SignedIn<Text>, request: Request, device: Str) -> Response {
+  database.read(request, state => {
+    viewer = access.viewer_for(state, caller, device, :see_everything)
+    match work_out(state, viewer) {
+      :blocked(problems) => blocked_response(problems)
+      :ready(proposal) => {
+        order = print_order.make(basis_after(proposal, state, viewer))
+        http.json_of(200, PreviewReply { version: state.version(device), order: Flat(order) })
+      }
+    }
+  })
+}
+
+// A release changes neither the demand nor the stock, and leaves no edit waiting.
+fn basis_after(proposal: Proposal, state: State, viewer: Viewer) -> Basis {
+  Basis {
+    demand: viewer.demand(state),
+    entries: proposal.leaflets,
+    contents: proposal.contents,
+    batches: viewer.batches(state),
+    current: Current { released: proposal.requirements, latest: proposal.requirements },
+  }
 }
 
 // ## Releasing
