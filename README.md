@@ -87,6 +87,7 @@ The rest are under `/devices/:device`, where "staff" is any role but distributor
 | `GET /print-order` | staff | How to meet that demand from today's stock and the latest `revision` |
 | `GET /plan/print-order` | staff | The order that would follow if today's plan were released, with the plan's `version` |
 | `GET /countries/:code/leaflet` | its distributor, staff | The released leaflet, and the `status` of it and of the stock there |
+| `GET /countries/:code/share` | its distributor, staff | That country's entry in the print order, and the `revision` |
 
 A revision gives each leaflet in stock an `action`: `keep` (it's in the set), `use_up` (it isn't,
 but is still right in `usable_in`) or `discard`. `withdrawn_in` has the countries where it stops

@@ -6,7 +6,7 @@ import server/private_rows { Private, Reader }
 import server/saved_state { Tx }
 import server/store
 import ./leaflet { Leaflet, meets, total_lines }
-import ./print_order { Basis }
+import ./print_order { Basis, Share }
 import ./requirements { CountryCode, Requirements }
 import ./revision { Revision }
 import ./state { Holding, Role, Seat, State, contents_of, is_loaded }
@@ -139,6 +139,14 @@ pub fn Viewer.supply(self, state: State, code: CountryCode) -> Supply {
   current = @read_current(state) else panic("a release saves its requirements")
   batches = @visible_batches(state, code, current.released)
   stock.supply(number, entry.id, @released_leaflet(state, entry.id), batches, current, code)
+}
+
+// The whole order is worked out, but only this country's entry leaves here.
+pub fn Viewer.share(self, state: State, code: CountryCode) -> Share {
+  // This also refuses whoever would be refused the country's leaflet.
+  own = @supply(state, code)
+  basis = @read_basis(state) else panic("a country's leaflet comes from a revision")
+  print_order.share_of(basis, code, own.status)
 }
 
 spec fn Viewer.may_ask(self, code: CountryCode) -> Bool {

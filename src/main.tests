@@ -816,7 +816,10 @@ test "an order follows the stock, an edit, a release and the demand" with scenar
     shop.count("M", 10_000)
     french = "FR usable: takes M 2000, prints 0, lacks 0"
     expect shop.outline("print-order") == german + [french, "print none", "left L 1000 + M 8000"]
-    for part in ["print-order", "plan/print-order"] {
+    share = `{"revision":2,"country":"DE","demand":3000,"status":"usable","from_stock":[{"leaflet_id":"ID","copies":3000}],"to_print":0,"unmet":0}`
+    expect team.distributor.get("{team.path}/countries/DE/share").body
+      == share.replace("ID", shop.ids["L"])
+    for part in ["countries/FR/share", "demand", "print-order", "plan/print-order"] {
       expect team.distributor.get("{team.path}/{part}").status() == 403
     }
 
@@ -828,6 +831,11 @@ test "an order follows the stock, an edit, a release and the demand" with scenar
     launch = "JP not_released: takes none, prints 0, lacks 700"
     expect shop.outline("print-order")
       == [german[1], french, launch, "print none", "left L 2000 + M 8000"]
+
+    japanese = shop.get("countries/JP/share")
+    expect japanese.status() == 404 and japanese.text_at("error") == "not_released"
+    expect shop.get("countries/AT/share").body
+      == `{"revision":2,"country":"AT","demand":0,"status":"usable","from_stock":[],"to_print":0,"unmet":0}`
 
     before = shop.get("print-order")
     team.write_one("countries/IT", `{"languages":["it"]}`)
@@ -1165,6 +1173,7 @@ test "a distributor can't tell that another country's leaflet is in stock" with 
     team = pump_team("ann")
     released = team.release()
     team.count(released.text_at("leaflets.0.id"), 500)
+    for code in ["DE", "FR", "US"] { team.forecast(code, 400) }
     american = "{team.path}/stock/{released.text_at("leaflets.1.id")}"
     _ = worlds.secretly(
       owner: team.manager,
@@ -1185,6 +1194,7 @@ test "a distributor can't tell what another country's leaflet says" with scenari
 
     released = team.release()
     for at in 0..2 { team.count(released.text_at("leaflets.{at}.id"), 500) }
+    for code in ["DE", "FR", "US"] { team.forecast(code, 400) }
   })
 }
 
@@ -1221,9 +1231,10 @@ fn set_up_customer(name: Str) -> Customer {
   team.forecast("DE", 800)
   spare = hire(manager, path, "{name}-spare", `{"role":"manager"}`)
   _ = hire(manager, path, "{name}-alps", `{"role":"distributor","countries":["CH","FR"]}`)
+  own = "/devices/:device/countries/:code"
   Customer {
     people: [manager, writer, approver, distributor],
-    refused: [(distributor, "/devices/:device/* except /devices/:device/countries/:code/leaflet")],
+    refused: [(distributor, "/devices/:device/* except {own}/leaflet {own}/share")],
     leavers: [(spare, manager.new_request("DELETE", "{path}/team/{name}-spare", ""))],
   }
 }

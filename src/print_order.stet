@@ -46,6 +46,23 @@ pub fn make(basis: Basis) -> Order {
   }
 }
 
+// The country's entry in the order. `status` is that of its own leaflet.
+pub fn share_of(basis: Basis, code: CountryCode, status: stock.Status) -> Share {
+  if not basis.demand.has(code) {
+    return Share {
+      country: code,
+      demand: 0,
+      status: standing_for(status),
+      from_stock: [],
+      to_print: 0,
+      unmet: 0,
+    }
+  }
+
+  order = make(basis)
+  order.countries.first_where(share => share.country == code) else panic("each demand is listed")
+}
+
 // ## Who may use what
 
 // A country that has a demand, and the id of its own leaflet.
