@@ -11,7 +11,7 @@ import server/scenarios {
 import server/two_worlds
 import ./leaflet { Leaflet }
 import ./model { Model, Plan, Shelf }
-import ./print_order { Amount, Order }
+import ./print_order { Amount, Order, Share }
 import ./requirements {
   Country, CountryCode, Language, Name, Paper, Requirements, Statement, Translation, Wording,
 }
@@ -737,11 +737,11 @@ fn Shop.name_planned(edit self, letter: Str) {
 
 fn Shop.release(edit self, letter: Str) {
   @name_planned(letter)
-  @team.approve_as_previewed(@team.approval())
+  _ = @team.approve_as_previewed(@team.approval())
 }
 
 // The order has to be just what the preview was, with the revision in place of the version.
-fn Team.approve_as_previewed(self, approval: Str) {
+fn Team.approve_as_previewed(self, approval: Str) -> Reply {
   preview = @approver.get("{@path}/plan/print-order").body
   released = @approve(approval)
   expect released.status() == 201
@@ -749,6 +749,7 @@ fn Team.approve_as_previewed(self, approval: Str) {
   revision = `{"revision":` + "{released.int_at("number")},"
   expect preview.starts_with(version)
   expect @approver.get("{@path}/print-order").body == preview.replace(version, revision)
+  released
 }
 
 fn Shop.count(self, letter: Str, copies: Int) { @team.count(@ids[letter], copies) }
@@ -793,7 +794,7 @@ test "an order follows the stock, an edit, a release and the demand" with scenar
     unreleased = shop.get("print-order")
     expect unreleased.status() == 404 and unreleased.text_at("error") == "not_released"
     expect shop.outline("plan/print-order").last_items(2) == ["print L 6000", "left none"]
-    team.approve_as_previewed(approval)
+    _ = team.approve_as_previewed(approval)
     expect shop.get("print-order").int_at("revision") == 1
     expect shop.outline("print-order").last_items(2) == ["print L 6000", "left none"]
     shop.count("L", 5_000)
@@ -894,7 +895,7 @@ test "stock goes first to a country that can't print, and then to the one that o
     expect shop.outline("plan/print-order").last_items(2) == ["print P 1500", "left none"]
     expect json.decode<Order>(shop.get("plan/print-order").body).countries.all(it => it.unmet == 0)
 
-    shop.team.approve_as_previewed(shop.team.approval())
+    _ = shop.team.approve_as_previewed(shop.team.approval())
     for letter in ["P", "Q"] { shop.count(letter, 5_000) }
     american = "US usable: takes P 1500, prints 0, lacks 0"
     expect shop.outline("print-order") == [
@@ -1071,6 +1072,13 @@ fn History.count(edit self) {
   if copies == 0 { @model.copies.swap_remove(id) } else { @model.copies[id] = copies }
 }
 
+// This isn't one of the steps, since it mustn't make a review stale. Japan is never a country.
+fn History.forecast(edit self) {
+  (code, copies) = (@pick(drawn_codes + ["JP"]), @pick([0, 100, 200, 300, 600]))
+  @team.forecast(code, copies)
+  if copies == 0 { @model.demand.swap_remove(code) } else { @model.demand[code] = copies }
+}
+
 fn History.review(edit self) {
   if @model.is_blocked() { return }
   @reviewed = json.decode<Plan>(@team.plan().body)
@@ -1079,12 +1087,12 @@ fn History.review(edit self) {
 
 fn History.approve(edit self) {
   plan = @reviewed else return
-  reply = @team.approve(json.object().put("version", plan.version).finish())
+  approval = json.object().put("version", plan.version).finish()
   if @is_review_stale {
-    expect reply.text_at("error") == "stale_plan"
+    expect @team.approve(approval).text_at("error") == "stale_plan"
   } else {
     @model.release(plan)
-    expect reply.status() == 201 and reply.int_at("number") == @model.revisions.size
+    expect @team.approve_as_previewed(approval).int_at("number") == @model.revisions.size
   }
 }
 
@@ -1122,6 +1130,39 @@ fn History.check_supply(self, code: CountryCode) {
   expect json.decode<Supply>(@exporter.get(path).body) == Supply { ..expected, stock: own }
 }
 
+fn History.check_order(self) {
+  demand = json.parse(@team.writer.get("{@team.path}/demand").body).at("demand")
+  expect demand.decode<Map<CountryCode, Int>>() == @model.demand
+  reply = @team.writer.get("{@team.path}/print-order")
+  if @model.revisions.is_empty() {
+    expect reply.text_at("error") == "not_released"
+    for code in drawn_codes { @check_share(code, []) }
+    return
+  }
+
+  order = json.decode<Order>(reply.body)
+  expect reply.int_at("revision") == @model.revisions.size
+  @model.check_order(order)
+  for code in drawn_codes { @check_share(code, order.countries) }
+}
+
+fn History.check_share(self, code: CountryCode, shares: [Share]) {
+  path = "{@team.path}/countries/{code}/share"
+  if code != "DE" { expect @team.distributor.get(path).status() == 403 }
+  reply = @exporter.get(path)
+  id = @model.issued_to(code) else {
+    expect reply.text_at("error") == "not_released"
+    return
+  }
+
+  share = json.decode<Share>(reply.body)
+  nothing = Share { ..share, country: code, demand: 0, from_stock: [], to_print: 0, unmet: 0 }
+  expect share == (shares.first_where(it => it.country == code) else nothing)
+  expect share.status.name == @model.status(id, code).name
+  expect reply.int_at("revision") == @model.revisions.size
+  expect share.from_stock.all(amount => @model.is_own(amount.leaflet_id, code))
+}
+
 // A distributor may be shipping whatever they've been shown, so it can't just leave their list.
 fn History.check_nothing_vanishes(edit self) {
   @shown.retain(((_, id)) => @model.copies.has(id))
@@ -1146,8 +1187,9 @@ fn History.check_revisions(self) {
   }
 }
 
-test "after any history, the plan, the stock and each supply follow the rules" (seed: u32)
-    with scenarios {
+test "after any history, the plan, the stock, each supply and the order follow the rules" (
+  seed: u32,
+) with scenarios {
   set_time_limit(2m)
   with_server(() => {
     team = pump_team("ann")
@@ -1156,7 +1198,9 @@ test "after any history, the plan, the stock and each supply follow the rules" (
     var history = History { team, exporter, rng: random.new(seed), model: Model { latest: pump() } }
     for _ in 0..60 {
       history.take_step()
+      if history.rng.below(3) == 0 { history.forecast() }
       history.check_replies()
+      history.check_order()
       history.check_nothing_vanishes()
     }
 

@@ -2,6 +2,7 @@
 // types but none of its logic, so don't replace these functions with calls to the real ones.
 import json { Json }
 import ./leaflet { Leaflet }
+import ./print_order { Amount, Order, Run }
 import ./requirements { CountryCode, Language, Name, Requirements }
 import ./revision { Entry }
 import ./stock { Disposition, Status, Verdict }
@@ -30,6 +31,7 @@ pub data Model {
   revisions: List<Plan> = [],
   leaflets: Map<Text, Leaflet> = Map(),  // all that were ever released
   copies: Map<Text, Int> = Map(),
+  demand: Map<CountryCode, Int> = Map(),
   once_suited: Set<(Text, CountryCode)> = Set(),  // stock, as each revision found it
 }
 
@@ -200,4 +202,100 @@ pub fn Model.release(edit self, plan: Plan) {
   @released = @latest
   @revisions.push(plan)
   for id, leaflet in plan.contents { @leaflets[id] = leaflet }
+}
+
+// ## Print orders
+
+// Copies unmet, copies printed, copies taken of leaflets that no country has, and copies that
+// countries take of their own. The last two are negative, so that less is always better.
+type Score = (Int, Int, Int, Int)
+
+fn plus(a: Score, b: Score) -> Score { (a.0 + b.0, a.1 + b.1, a.2 + b.2, a.3 + b.3) }
+
+fn Model.may_print(self, code: CountryCode) -> Bool {
+  @issued_to(code) is some(id) and @status(id, code) is :usable
+}
+
+fn Model.score_taking(self, code: CountryCode, id: Str, copies: Int) -> Score {
+  is_given = @released.countries.keys().any(other => @issued_to(other) == id)
+  (0, 0, if is_given { 0 } else { -copies }, if @issued_to(code) == id { -copies } else { 0 })
+}
+
+fn Model.score_going_without(self, code: CountryCode, copies: Int) -> Score {
+  if @may_print(code) { (0, copies, 0, 0) } else { (copies, 0, 0, 0) }
+}
+
+// Every count in a history is a multiple of this, and so is some best order's.
+const pack = 100
+
+// Tries each way to meet each pack of demand, and keeps the best score for each state of the shelf.
+fn Model.best_score(self) -> Score {
+  ids = @copies.keys()
+  var best = Map<List<Int>, Score>()
+  best[@copies.values()] = (0, 0, 0, 0)
+  for code, demand in @demand {
+    without = @score_going_without(code, pack)
+    taking = ids.map(id => {
+      if @status(id, code) is :usable { @score_taking(code, id, pack) } else { none }
+    })
+
+    for _ in 0..demand / pack {
+      var next = Map<List<Int>, Score>()
+      for shelf, score in best {
+        keep_better(edit next, shelf, plus(score, without))
+        for at, gained in taking {
+          var left = copy shelf
+          left[at] -= pack
+          if gained is some(more) and left[at] >= 0 {
+            keep_better(edit next, left, plus(score, more))
+          }
+        }
+      }
+
+      best = next
+    }
+  }
+
+  best.values().min() else panic("going without is always possible")
+}
+
+fn keep_better(edit best: Map<List<Int>, Score>, shelf: [Int], score: Score) {
+  if not (best.get(shelf) is some(known) and known <= score) { best[copy shelf] = score }
+}
+
+// Several orders may be right, so this tests the one that was given.
+pub fn Model.check_order(self, order: Order) {
+  expect order.countries.map(share => copy share.country) == @demand.keys().sorted()
+  var left = copy @copies, printed = Map<Text, Int>(), score: Score = (0, 0, 0, 0)
+  for share in order.countries {
+    code = share.country
+    expect share.demand == @demand[code]
+    expect share.status.name
+      == (@issued_to(code).map(id => @status(id, code).name) else "not_released")
+
+    ids = share.from_stock.map(amount => copy amount.leaflet_id)
+    expect ids == Set.of(ids).keys().sorted()
+    for Amount { leaflet_id, copies } in share.from_stock {
+      expect copies > 0 and @status(leaflet_id, code) is :usable
+      left[leaflet_id] -= copies
+      score = plus(score, @score_taking(code, leaflet_id, copies))
+    }
+
+    rest = share.demand - share.from_stock.sum(amount => amount.copies)
+    without = @score_going_without(code, rest)
+    expect rest >= 0 and share.unmet == without.0 and share.to_print == without.1
+    score = plus(score, without)
+    if share.to_print > 0 and @issued_to(code) is some(id) {
+      printed.get_or_insert(id, 0) += share.to_print
+    }
+  }
+
+  expect left.all((_, copies) => copies >= 0) and score == @best_score()
+  expect order.left_over == left.keys()
+    .sorted()
+    .filter(id => left[id] > 0)
+    .map(id => Amount { leaflet_id: id, copies: left[id] })
+  expect order.print == printed.keys()
+    .sorted()
+    .map(id => Run { leaflet_id: id, paper: @leaflets[id].paper, copies: printed[id] })
 }
