@@ -16,7 +16,8 @@ import time
 import urllib.error
 import urllib.request
 
-CODES = ["".join(pair) for pair in itertools.product(string.ascii_uppercase, repeat=2)][:250]
+EVERY_CODE = ["".join(pair) for pair in itertools.product(string.ascii_uppercase, repeat=2)]
+CODES = EVERY_CODE[:250]
 tokens, slowest = {}, {}
 with socket.create_server(("127.0.0.1", 0)) as probe:
     PORT = probe.getsockname()[1]
@@ -35,7 +36,7 @@ def call(member, method, path, body=None, status=200, or_status=None):
     except urllib.error.HTTPError as refusal:
         response = refusal
     text = response.read()
-    route = " ".join([method] + path.split("/")[3::2])
+    route = " ".join([method] + path.replace("plan/print-order", "preview").split("/")[3::2])
     slowest[route] = max(slowest.get(route, 0), round(time.monotonic() - started, 2))
     assert response.status in (status, or_status), (method, path, response.status, text[:300])
     return json.loads(text) if text else None
@@ -93,6 +94,32 @@ def read_everything(device):
     own = call("distributor", "GET", f"{device}/countries/AA/leaflet")
     usable = [verdict for verdict in supply["stock"] if verdict["status"] == "usable"]
     assert own == {**supply, "stock": usable}
+    forecast(device, {code: 10**9 for code in EVERY_CODE})
+    read_order(device)
+
+
+def forecast(device, demand):
+    for code, copies in demand.items():
+        call("manager", "PUT", f"{device}/demand/{code}", {"copies": copies}, 204)
+
+
+def read_order(device):
+    """Returns the order, once its copies are seen to add up."""
+    order = call("manager", "GET", f"{device}/print-order")
+    demand = call("manager", "GET", f"{device}/demand")["demand"]
+    shelf = {it["leaflet_id"]: it for it in call("manager", "GET", f"{device}/stock")["stock"]}
+    for share in order["countries"]:
+        taken = sum(amount["copies"] for amount in share["from_stock"])
+        assert taken + share["to_print"] + share["unmet"] == demand.pop(share["country"])
+        for amount in share["from_stock"]:
+            assert share["country"] in shelf[amount["leaflet_id"]]["usable_in"]
+            shelf[amount["leaflet_id"]]["copies"] -= amount["copies"]
+    left = [{"leaflet_id": id, "copies": it["copies"]} for id, it in shelf.items() if it["copies"]]
+    assert not demand and order["left_over"] == left and all(it["copies"] > 0 for it in left)
+    own = call("distributor", "GET", f"{device}/countries/AA/share")
+    assert own == {"revision": order["revision"], **order["countries"][0]}
+    call("approver", "GET", f"{device}/plan/print-order")
+    return order
 
 
 def most_text():
@@ -191,8 +218,7 @@ def most_history():
 def most_seats():
     """Strangers put a member on 8,000 teams, and the member can still list every device."""
     join("sought")
-    every_code = ["".join(pair) for pair in itertools.product(string.ascii_uppercase, repeat=2)]
-    seat, seated = {"role": "distributor", "countries": every_code}, []
+    seat, seated = {"role": "distributor", "countries": EVERY_CODE}, []
     for stranger in [f"stranger-{number}" for number in range(8)]:
         join(stranger)
         for _ in range(1_000):
@@ -218,6 +244,39 @@ def hardest_packing():
     assert not call("approver", "GET", f"{device}/plan")["is_fewest"]
 
 
+def hardest_sharing():
+    """Each of 500 old leaflets suits its own countries, and the counts are of every size."""
+    rng = random.Random(1)
+    patterns = [
+        lambda country, number: rng.random() < 0.5,
+        lambda country, number: rng.random() < 0.02,
+        lambda country, number: number // 2 in (country, country + 1),
+        lambda country, number: number // 2 >= country,
+        lambda country, number: number // 2 <= country + 1,
+    ]
+    for suits in patterns:
+        device, leaflets = new_device(1_000, lambda at: [f"l{at}"]), []
+
+        def reword(text_for):
+            texts = {f"l{at}": {"text": text_for(at), "lines": 1} for at in range(250)}
+            body = {"translations": texts, "required_in": CODES, "forbidden_in": []}
+            call("writer", "PUT", f"{device}/statements/latex", body, 204)
+
+        for number in range(500):
+            resize_paper(device, 1_000 + number)
+            reword(lambda country: "right" if suits(country, number) else "wrong")
+            leaflets += release(device)
+        reword(lambda _: "right")
+        release(device)
+        counts = [lambda: rng.randint(1, 10 ** rng.randint(0, 9)), lambda: rng.randint(1, 10**9)]
+        for count in counts + [lambda: rng.choice([1, 10**9 - 1, 10**9])]:
+            for leaflet in leaflets:
+                body = {"copies": (count() + 1) // 2}
+                call("manager", "PUT", f"{device}/stock/{leaflet['id']}", body, 204)
+            forecast(device, {code: count() for code in EVERY_CODE})
+            assert read_order(device) == read_order(device)
+
+
 folder = tempfile.TemporaryDirectory()
 settings = {**os.environ, "PORT": str(PORT), "DATA": folder.name}
 server = subprocess.Popen(
@@ -227,7 +286,7 @@ try:
     server.stdout.readline()
     for name in ["manager", "writer", "approver", "distributor"]:
         join(name)
-    cases = [hardest_packing, most_leaflets, most_text, most_bans]
+    cases = [hardest_packing, hardest_sharing, most_leaflets, most_text, most_bans]
     cases += [most_revisions, most_history, most_seats]
     for case in [globals()[name] for name in sys.argv[2:]] or cases:
         slowest.clear()
