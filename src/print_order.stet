@@ -130,7 +130,7 @@ fn share_for(market: Market, taken: [Size], batches: [Batch]) -> Share {
 }
 
 fn left_over(batches: [Batch], taken: Taken) -> List<Amount> {
-  amounts(batches, at => batches[at].copies - taken.sum(row => Int(row[at])))
+  amounts(batches, at => batches[at].copies - sharing.total_from(taken, at))
 }
 
 fn amounts(batches: [Batch], copies_at: fn(Int) -> Int) -> List<Amount> {

@@ -106,3 +106,12 @@ test "counts from one to a billion are shared out at the quotas" {
   for edit lot in puzzle.lots { lot.copies = 1 + rng.below(1_000_000_000 >> rng.below(30)) }
   expect is_allowed(puzzle, best(puzzle))
 }
+
+test "the check passes just the sharings that no other beats" (seed: u32) {
+  var rng = random.new(seed)
+  puzzle = draw_puzzle(edit rng, 3, 3, 3)
+  least = score(puzzle, best(puzzle))
+  for taken in every_sharing(puzzle) {
+    expect passes_check(puzzle, taken) == (score(puzzle, taken) == least)
+  }
+}
