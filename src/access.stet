@@ -143,9 +143,37 @@ pub fn Viewer.supply(self, state: State, code: CountryCode) -> Supply {
 
 // The whole order is worked out, but only this country's entry leaves here.
 pub fn Viewer.share(self, state: State, code: CountryCode) -> Share {
-  // This also refuses whoever would be refused the country's leaflet.
+  claim if succeeds {
+    result.country == code
+      and @read_basis(state) is some(basis)
+      and print_order.is_honest(result, basis)
+  }
+
+  // It's refused just as the country's leaflet is, and names only stock that's listed as usable
+  // there.
+  claim if @supply(state, code) fails refusal { fails same and identical(same, refusal) }
+  claim if @supply(state, code) returns own {
+    succeeds and every amount in result.from_stock {
+      own.stock.any(it => it.leaflet_id == amount.leaflet_id and it.status is :usable)
+    }
+  }
+
   own = @supply(state, code)
   basis = @read_basis(state) else panic("a country's leaflet comes from a revision")
+  spec visible = @visible_batches(state, code, basis.current.released)
+  prove identical(@read_current(state), some(basis.current))
+  prove identical(@read_batches(state), basis.batches)
+  prove every batch in basis.batches {
+    if stock.is_usable(batch.leaflet, basis.current, code) {
+      any shown in visible { identical(shown, batch) }
+    }
+  }
+
+  prove own.stock.size == visible.size and every at, batch in visible {
+    own.stock[at].leaflet_id == batch.id
+      and (own.stock[at].status is :usable) == stock.is_usable(batch.leaflet, basis.current, code)
+  }
+
   print_order.share_of(basis, code, own.status)
 }
 
@@ -260,6 +288,7 @@ pub fn Viewer.current(self, state: State) -> Current? {
 // What the print order is made from. Returns none before the first release.
 pub fn Viewer.basis(self, state: State) -> Basis? {
   claim if succeeds { @seat.role is not :distributor }
+  claim if succeeds and result is some(basis) { state.has_basis(@device(), basis) }
 
   @refuse_distributor()
   @read_basis(state)
@@ -297,11 +326,22 @@ fn Viewer.read_batches(self, state: State) -> List<Batch> {
 }
 
 fn Viewer.read_basis(self, state: State) -> Basis? {
+  claim if result is some(basis) { state.has_basis(@reader.owner, basis) }
+
   entries = @unseal(try state.revisions.get((@reader.owner, @latest_number(state)))).leaflets
+  var contents = Map<Text, Leaflet>()
+  for at, entry in entries {
+    invariant every done in entries[..at] {
+      identical(contents.get(done.id), state.saved_leaflet(@reader.owner, done.id))
+    }
+
+    contents[entry.id] = @released_leaflet(state, entry.id)
+  }
+
   Basis {
     demand: @rows_in(state.demand),
     entries,
-    contents: Map.of(entries, entry => (copy entry.id, @released_leaflet(state, entry.id))),
+    contents,
     batches: @read_batches(state),
     current: @read_current(state) else panic("a release saves its requirements"),
   }

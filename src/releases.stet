@@ -63,6 +63,17 @@ pub spec fn State.has_stock(self, device: Str, batches: [Batch]) -> Bool {
     and every batch in batches { @is_in_stock(device, batch) }
 }
 
+// Whether this is the device's demand, stock, latest revision and requirements.
+pub spec fn State.has_basis(self, device: Str, basis: Basis) -> Bool {
+  is_loaded(basis.demand, @demand, device)
+    and @has_stock(device, basis.batches)
+    and @has_current(device, basis.current)
+    and identical(@saved_revision(device, @revision_count(device))?.leaflets, some(basis.entries))
+    and every entry in basis.entries {
+      identical(basis.contents.get(entry.id), @saved_leaflet(device, entry.id))
+    }
+}
+
 pub spec fn State.has_released(self, device: Str, code: CountryCode) -> Bool {
   @revision_count(device) > 0
     and @saved_release(device) is some(released)

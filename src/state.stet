@@ -6,6 +6,7 @@ import server/saved_state { Tx }
 import server/store
 import ./device_key { Permit }
 import ./leaflet { Leaflet }
+import ./print_order { Basis }
 import ./requirements { Country, CountryCode, Name, Paper, Requirements, Statement }
 import ./revision { Proposal, Revision, equal_leaflet_is_right, gives_each_one, is_right }
 import ./stock { Batch, Copies, Current }

@@ -101,6 +101,16 @@ pub fn reach(
   latest: Rulebook,
   codes: [CountryCode],
 ) -> Reach {
+  claim every code: CountryCode {
+    result.approved_in.has(code)
+      == (codes.has(code) and meets(leaflet, released.requirements, code))
+  }
+
+  claim every code: CountryCode {
+    result.usable_in.has(code)
+      == (result.approved_in.has(code) and meets(leaflet, latest.requirements, code))
+  }
+
   approved_in = leaflet.served_among(released, codes)
   Reach { approved_in, usable_in: leaflet.served_among(latest, approved_in) }
 }
