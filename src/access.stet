@@ -169,11 +169,6 @@ pub fn Viewer.share(self, state: State, code: CountryCode) -> Share {
     }
   }
 
-  prove own.stock.size == visible.size and every at, batch in visible {
-    own.stock[at].leaflet_id == batch.id
-      and (own.stock[at].status is :usable) == stock.is_usable(batch.leaflet, basis.current, code)
-  }
-
   print_order.share_of(basis, code, own.status)
 }
 

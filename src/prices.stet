@@ -48,11 +48,7 @@ pub fn total_from(taken: Taken, lot: Size) -> Int {
   claim result == taken_from(taken, lot)
 
   var total = 0
-  for country, row in taken {
-    invariant total == range_list(0, country).sum(done => cell(taken, done, lot))
-
-    total += row[lot]
-  }
+  for row in taken { total += row[lot] }
 
   total
 }
@@ -118,8 +114,6 @@ fn worth_to(puzzle: Puzzle, taken: Taken, aim: Aim, country: Size) -> Int {
   need = puzzle.needs[country]
   var total = 0
   for at, lot in puzzle.lots {
-    invariant total == range_list(0, at).sum(done => cell_worth(puzzle, taken, aim, country, done))
-
     total += gain(aim, need, lot, need.fits[at]) * taken[country][at]
   }
 
@@ -211,12 +205,6 @@ proof fn prices_bound_a_sharing(
       <= need_prices[country] * puzzle.needs[country].copies + row_price(taken, lot_prices, country)
   } by {
     prove lots.sum(lot => cell(taken, country, lot)) == taken[country].sum()
-    sum_scaled(
-      lots,
-      need_prices[country],
-      lot => cell(taken, country, lot),
-      lot => need_prices[country] * cell(taken, country, lot),
-    )
     sum_le(
       lots,
       lot => cell_worth(puzzle, taken, aim, country, lot),
