@@ -21,7 +21,7 @@ fn french_in(supply: json.Doc) -> Text {
 
 // The replies that come from each kind of saved row.
 fn read_back(staff: Client, distributor: Client, device: Str) -> Text {
-  parts = ["requirements", "plan", "revisions", "stock", "team"]
+  parts = ["requirements", "plan", "revisions", "stock", "team", "demand", "print-order"]
   replies = parts.map(part => get(staff, "/devices/{device}/{part}").root().json())
   (replies + [get(distributor, "/devices/{device}/countries/FR/leaflet").root().json()]).join("\n")
 }
@@ -62,6 +62,7 @@ fn main() {
   first = release(approver, device)
   id = first.at("leaflets").item(0).at("id").text()
   put(manager, "/devices/{device}/stock/{id}", `{"copies":5000}`)
+  put(manager, "/devices/{device}/demand/DE", `{"copies":6000}`)
   write_latex(writer, device, "Contient du latex naturel.")
 
   before = read_back(manager, distributor, device)

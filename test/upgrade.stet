@@ -49,6 +49,12 @@ fn Team.check_shared(self, was: json.Node) {
     confirm("the stock in {code}", reply.at("stock").json(), only_stock(was, status))
   }
 
+  // The forbidden words are neither taken from stock nor printed again for US.
+  put(@manager, "/devices/{device}/demand/US", `{"copies":700}`)
+  share = get(@distributor, "/devices/{device}/countries/US/share").root().json()
+  nothing = `{"revision":1,"country":"US","demand":700,"status":"unusable","from_stock":[],"to_print":0,"unmet":700}`
+  confirm("the share for US", share, nothing)
+
   plan = get(@approver, "/devices/{device}/plan")
   (irish, american) = (plan.at("leaflets").item(0), plan.at("leaflets").item(1))
   confirm("the next leaflet for IE", irish.at("id").text(), id)
