@@ -6,7 +6,8 @@ or reissues them as required statements change.
 Writers supply the papers, countries and statements. The service plans a set of leaflets: a country
 keeps to a leaflet in stock if one will do, and the rest share as few new ones as it can find. An
 approver releases the plan as a revision, which lists the stock to keep, use up or discard.
-Distributors fetch their own country's leaflet.
+Distributors fetch their own country's leaflet. Given each country's demand, a print order says
+which stock to use first and how many copies to print.
 
 A country that forbids a statement forbids its name, and also each of its translations, under any
 name and in any language. Only a whole text that's the same character for character is caught,
@@ -60,6 +61,7 @@ call $dirk GET $pump/countries/DE/leaflet
 
 The first start on data from when bans went by name alone upgrades it, which takes a few seconds
 for a device at its quotas. Back it up first, since the earlier build won't start on it afterward.
+Data from before there was demand opens with none, and its build won't start on it afterward either.
 
 ## Routes
 
@@ -139,13 +141,21 @@ a statement's name and its exact wording.
   other. Apart from that leaflet, the revision's number and which of that stock is left, the reply
   depends only on their own country's requirements. Asking for another country gets one fixed
   refusal. The order of the stock and the time that a reply takes aren't covered.
+- *Print orders* are made from the device's demand, all of its stock, its latest revision and its
+  requirements. Each country that has a demand is listed once, and its stock, printing and unmet
+  copies add up to exactly that. It takes only stock that's usable there, prints only if its own
+  leaflet is, and goes without only if that isn't. Each copy in stock is taken once or left over.
+  That rests on the check of each order, below. The totals in `print` are only tested, and so is
+  what a preview is made from.
+- *A share* is refused just as that country's leaflet is, and follows those rules for a country. It
+  names only stock that the leaflet's reply lists as usable to the same caller.
 - *Roles.* No route lets anyone but a writer change requirements, anyone but an approver release, or
-  anyone but a manager count stock or change an existing device's team. None alters or removes a
-  revision or a released leaflet.
+  anyone but a manager count stock, set demand or change an existing device's team. None alters or
+  removes a revision or a released leaflet.
 - *Making a device* takes a permit, which is given exactly when the service has no key or is offered
   that very one. Reading the key from the setting and from the body is only tested.
-- A device's requirements, revisions, leaflets and stock are only read for a member of its team, by
-  the rules that check a change, or by the upgrade at the start.
+- A device's requirements, revisions, leaflets, stock and demand are only read for a member of its
+  team, by the rules that check a change, or by the upgrade at the start.
 
 **Checked on every plan,** by checks that are proved to mean this of the set that's shown and
 released. A plan that failed one would get 500, and couldn't be released.
@@ -157,6 +167,12 @@ released. A plan that failed one would get 500, and couldn't be released.
 - No country gets a new leaflet if one in stock meets its requirements and could be printed again.
 - Stock is marked `keep` exactly when that very leaflet is in the set, and an entry `needs_printing`
   exactly when it isn't in stock.
+
+**Checked on every order,** by a check that's proved to mean this. One that failed would get 500.
+
+- No country takes more than it needs or anything unusable, and no more is taken than is in stock.
+- No other sharing of the stock is better by the four aims in turn. So none leaves less unmet, and
+  none prints less without leaving more unmet.
 
 **Checked at every change,** which is otherwise refused.
 
@@ -174,12 +190,18 @@ released. A plan that failed one would get 500, and couldn't be released.
 - A plan is found whenever no problem is listed, and has the fewest new leaflets when it says
   `is_fewest`. The search is compared with trying every grouping of up to eight countries, and
   whole plans with the model where statements share their words.
+- An order is found that passes its check. It's compared with trying every sharing of up to four
+  countries, and with the model in those histories. There, each preview is the order that follows
+  its release, each share is its entry in the order, and demand makes no review stale and is
+  changed by no other step.
 - What's released is what was reviewed, even with edits at the same time, and survives crashes and
   disk faults. `test/run.stet` releases on the built program, kills it and reads everything back.
 - Data from when bans went by name alone reads as before, with new statuses. A review of a plan that
   this changes goes stale, and no stock leaves a list. `test/upgrade.stet` opens such data.
 - The key isn't in the saved data, the log or a reply, and an empty one stops the start.
 - No route tells a distributor of another country's stock or text, or tells another team of a
-  release. Those tests play one scene with and without the secret, and compare the replies.
+  release. Those tests play one scene with and without the secret, and compare the replies. But
+  where countries compete for a leaflet, a share's numbers move with what the others need and have.
 - The rest of the HTTP behavior, and the quotas on text. `slow/largest.py tmp/main` fills devices
-  with countries, text, stock and releases. The slowest request there takes about 10 seconds.
+  with countries, text, stock, releases and demand. The slowest request there is a preview, which
+  takes about 10 seconds, or twice as long as its plan.
