@@ -2,9 +2,12 @@
 
 ## Open questions
 
-- Should a print order wait for an unreleased edit to a paper or to a text's `lines`? Such an edit
-  changes no status, so today the order goes on printing the leaflet as it was released, on a paper
-  that may since have been shrunk or deleted. The preview shows what the edit would print instead.
+- How should a leaflet that fills its paper exactly be marked? The mark takes a line, so its sheet
+  wouldn't fit, against rule 3. Today that sheet has all of its text and no mark, so its boxes still
+  carry no id. Plans could keep a line free, but that would change some plans and ids, block others,
+  and do nothing for what's already released.
+- Should a ban cover the mark? Today it doesn't, since the mark is no statement and a sheet never
+  changes. It only matters if a country forbids a text that's exactly `REF` and that leaflet's id.
 
 ## Rules that must always hold
 
@@ -12,7 +15,7 @@
    approved wording.
 2. My country is never given, or told that it may ship, a leaflet with a statement that we forbid,
    or with its exact wording, under any name or in any language.
-3. No leaflet has more lines than its paper holds.
+3. No leaflet has more lines than its paper holds, and nor does its sheet, mark included.
 4. I'm never told that stock is usable in a country whose current requirements it doesn't meet.
 5. A release gives every country exactly one leaflet, and never a new one if a leaflet in stock is
    right for it and can be printed again.
@@ -33,6 +36,8 @@
 15. We never print a copy that another sharing of the stock would have saved, unless that would
     leave more unmet.
 16. My share never names another country, or a leaflet that I couldn't already see.
+17. A sheet has each of its leaflet's translations exactly once, in the very words that were released.
+18. A leaflet's sheet is the same whenever I ask, whatever has been edited or released since.
 
 ## Other rules
 
@@ -59,7 +64,8 @@
   `forbidden_wording` for each `country`, required `statement` and `language`.
 - The first start on data from when bans went by name alone raises the version of each plan that
   the wording may change. Stock that it rules out stays on its distributors' lists, as `unusable`.
-- A leaflet's length is the sum of its translations' lines, with nothing added for headings.
+- A leaflet's length is the sum of its translations' lines, with nothing added for headings or for
+  the mark. Its sheet ends with the mark if a line is free on the paper as it was released.
 - A new leaflet has each statement only in the languages of its countries that require it, and goes
   on the smallest paper that holds it. Ties go to the first name.
 - The leaflet in stock that serves the most countries is chosen first, and then the one with the
@@ -77,6 +83,8 @@
   so it outlasts a release and its country's deletion. It's no part of a plan or of its version.
 - A print order reserves nothing and changes no count. The same data always gets the same one, and
   the preview is exactly the order that would follow a release of today's plan.
+- A print order doesn't wait for an unreleased edit to a paper or to a text's `lines`, since the
+  leaflet was approved as it stands. So it may print on a paper that has since been shrunk or deleted.
 - A country that the latest revision doesn't have takes no stock, and all of its demand is unmet.
   One whose own leaflet is `on_hold` or `unusable` prints nothing, but still takes usable stock.
 - A share's numbers may move with other countries' demand, requirements and stock, since they all
