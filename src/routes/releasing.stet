@@ -12,6 +12,7 @@ import ../print_order { Basis, Order }
 import ../problems { Problem }
 import ../requirements { Requirements }
 import ../revision { Entry, Proposal, Revision }
+import ../sheet { Sheet }
 import ../state { database, State }
 import ../stock { Current, Disposition }
 
@@ -26,6 +27,7 @@ pub fn add_routes(edit router: http.Router<Text>) {
   router.read("GET /devices/:device/revisions", list_revisions)
   router.read("GET /devices/:device/revisions/:number", show_revision)
   router.read("GET /devices/:device/leaflets/:id", show_leaflet)
+  router.read("GET /devices/:device/leaflets/:id/sheet", show_sheet)
 }
 
 // ## The plan
@@ -232,5 +234,12 @@ fn show_revision(
 fn show_leaflet(caller: SignedIn<Text>, request: Request, device: Str, id: Str) -> Leaflet {
   database.read(request, state => {
     error.found(access.viewer_for(state, caller, device, :see_everything).leaflet(state, id))
+  })
+}
+
+fn show_sheet(caller: SignedIn<Text>, request: Request, device: Str, id: Str) -> Sheet {
+  database.read(request, state => {
+    viewer = access.viewer_for(state, caller, device, :see_everything)
+    sheet.lay_out(id, error.found(viewer.leaflet(state, id)))
   })
 }
