@@ -91,11 +91,25 @@ def read_everything(device):
     supply = call("manager", "GET", f"{device}/countries/AA/leaflet")
     assert supply["status"] == "usable"
     assert call("manager", "GET", f"{device}/leaflets/{supply['leaflet_id']}") == supply["leaflet"]
+    read_sheet(device, supply["leaflet_id"])
     own = call("distributor", "GET", f"{device}/countries/AA/leaflet")
     usable = [verdict for verdict in supply["stock"] if verdict["status"] == "usable"]
     assert own == {**supply, "stock": usable}
     forecast(device, {code: 10**9 for code in EVERY_CODE})
     read_order(device)
+
+
+def read_sheet(device, id):
+    leaflet = call("manager", "GET", f"{device}/leaflets/{id}")
+    texts = {
+        (language, name): {"language": language, **translation}
+        for name, translations in leaflet["statements"].items()
+        for language, translation in translations.items()
+    }
+    blocks = [texts[key] for key in sorted(texts)] + [{"text": f"REF {id}", "lines": 1}]
+    lines = sum(block["lines"] for block in blocks)
+    sheet = call("manager", "GET", f"{device}/leaflets/{id}/sheet")
+    assert sheet == {"leaflet_id": id, "paper": leaflet["paper"], "blocks": blocks, "lines": lines}
 
 
 def forecast(device, demand):
@@ -133,6 +147,20 @@ def most_text():
         resize_paper(device, 99_000 + number)
         stock(device, release(device), 204 if number < 6 else 409)
     read_everything(device)
+
+
+def longest_sheets():
+    """One has the most blocks, under the longest names. One has the most text for JSON to escape."""
+    languages = [f"{number:x>35}" for number in range(158)]
+    device = new_device(100_000, lambda at: languages[at % 6 :: 6])
+    for number in range(500):
+        write(device, f"{number:x>64}", languages, "x", CODES)
+    read_sheet(device, release(device)[0]["id"])
+
+    device = new_device(1_000, lambda _: ["en"])
+    for number in range(48):
+        write(device, number, ["en"], "\x01" * 165_000, CODES)
+    read_sheet(device, release(device)[0]["id"])
 
 
 def most_bans():
@@ -287,7 +315,7 @@ try:
     for name in ["manager", "writer", "approver", "distributor"]:
         join(name)
     cases = [hardest_packing, hardest_sharing, most_leaflets, most_text, most_bans]
-    cases += [most_revisions, most_history, most_seats]
+    cases += [longest_sheets, most_revisions, most_history, most_seats]
     for case in [globals()[name] for name in sys.argv[2:]] or cases:
         slowest.clear()
         case()

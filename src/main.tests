@@ -19,6 +19,7 @@ import ./samples {
   european, for_children, gloves, inhaler, pump, pump_with, pump_with_mark_banned_in,
   pump_with_new_french, saying, translated,
 }
+import ./sheet { Sheet }
 import ./stock { Supply }
 
 fn with_server(scene: fn()) { scenarios.run(main, scene) }
@@ -1246,6 +1247,7 @@ fn History.approve(edit self) {
   } else {
     @model.release(plan)
     expect @team.approve_as_previewed(approval).int_at("number") == @model.revisions.size
+    for entry in plan.leaflets { @check_sheet(entry.id) }
   }
 }
 
@@ -1337,7 +1339,13 @@ fn History.check_revisions(self) {
 
   for id, leaflet in @model.leaflets {
     expect json.decode<Leaflet>(@team.writer.get("{@team.path}/leaflets/{id}").body) == leaflet
+    @check_sheet(id)
   }
+}
+
+fn History.check_sheet(self, id: Str) {
+  sheet = json.decode<Sheet>(@team.sheet(id).body)
+  expect sheet == @model.sheet(id) and sheet.lines <= @model.leaflets[id].capacity
 }
 
 test "after any history, the plan, the stock, each supply and the order follow the rules" (

@@ -5,6 +5,7 @@ import ./leaflet { Leaflet }
 import ./print_order { Amount, Order, Run }
 import ./requirements { CountryCode, Language, Name, Requirements }
 import ./revision { Entry }
+import ./sheet { Block, Sheet }
 import ./stock { Disposition, Status, Verdict }
 
 // The replies of the plan and stock routes.
@@ -202,6 +203,26 @@ pub fn Model.release(edit self, plan: Plan) {
   @released = @latest
   @revisions.push(plan)
   for id, leaflet in plan.contents { @leaflets[id] = leaflet }
+}
+
+// ## Sheets
+
+pub fn Model.sheet(self, id: Str) -> Sheet {
+  leaflet = @leaflets[id]
+  var blocks = List<Block>(), lines = length(leaflet)
+  for language in Set.of(leaflet.statements.values().flat_map(it => it.keys())).keys().sorted() {
+    for name in leaflet.statements.keys().sorted() {
+      printed = leaflet.statements[name].get(language) else continue
+      blocks.push(Block { language, text: printed.text, lines: printed.lines })
+    }
+  }
+
+  if lines + 1 <= leaflet.capacity {
+    blocks.push(Block { language: none, text: "REF " + id, lines: 1 })
+    lines += 1
+  }
+
+  Sheet { leaflet_id: id, paper: leaflet.paper, blocks, lines }
 }
 
 // ## Print orders

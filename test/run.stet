@@ -63,6 +63,8 @@ fn main() {
   id = first.at("leaflets").item(0).at("id").text()
   put(manager, "/devices/{device}/stock/{id}", `{"copies":5000}`)
   put(manager, "/devices/{device}/demand/DE", `{"copies":6000}`)
+  sheet = get(manager, "/devices/{device}/leaflets/{id}/sheet")
+  confirm("the mark", sheet.at("blocks").item(2).at("text").text(), "REF {id}")
   write_latex(writer, device, "Contient du latex naturel.")
 
   before = read_back(manager, distributor, device)
@@ -87,6 +89,8 @@ fn main() {
   confirm("the new French", french_in(reissued), "Contient du latex naturel.")
   confirm("the new leaflet's status", reissued.at("status").text(), "usable")
   confirm("the old stock's status", reissued.at("stock").item(0).at("status").text(), "unusable")
+  old_sheet = get(manager, "/devices/{device}/leaflets/{id}/sheet")
+  confirm("the old leaflet's sheet", old_sheet.root().json(), sheet.root().json())
   for number, sent in [first, second] {
     saved = get(manager, "/devices/{device}/revisions/{number + 1}")
     confirm("a saved revision", saved.root().json(), sent.root().json())

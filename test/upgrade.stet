@@ -41,6 +41,9 @@ fn Team.check_shared(self, was: json.Node) {
   confirm("the first revision", revision.root().json(), was.at("revision").json())
   leaflet = get(@manager, "/devices/{device}/leaflets/{id}")
   confirm("the leaflet", leaflet.root().json(), was.at("leaflet").json())
+  sheet = get(@manager, "/devices/{device}/leaflets/{id}/sheet")
+  texts = sheet.at("blocks").items().map(block => block.at("text").text())
+  confirm("its sheet", texts.join(" "), "Read this first. Safe for children. REF {id}")
 
   for (client, code, status) in [(@distributor, "US", "unusable"), (@manager, "IE", "usable")] {
     reply = supply(client, was, code)
