@@ -51,7 +51,6 @@ fn passages_of(leaflet: Leaflet) -> List<Passage> {
   var passages = passages_by_statement(leaflet)
   spec mixed = passages
   passages.sort_by(passage => (passage.language[..], passage.name[..]))
-  proof permutation_has_same_items(passages, mixed)
   proof permutation_distinct(passages, mixed, it => (it.language, it.name))
   passages
 }
