@@ -7,7 +7,7 @@ Writers supply the papers, countries and statements. The service plans a set of 
 keeps to a leaflet in stock if one will do, and the rest share as few new ones as it can find. An
 approver releases the plan as a revision, which lists the stock to keep, use up or discard.
 Distributors fetch their own country's leaflet. Given each country's demand, a print order says
-which stock to use first and how many copies to print.
+which stock to use first and how many copies to print, and a leaflet's sheet is what the printer sets.
 
 A country that forbids a statement forbids its name, and also each of its translations, under any
 name and in any language. Only a whole text that's the same character for character is caught,
@@ -49,6 +49,7 @@ call $will PUT $pump/statements/latex '{"required_in":["DE","FR"],"forbidden_in"
 # Germany and France share one leaflet. Ada releases it, and Mia has 5,000 printed.
 version=$(call $ada GET $pump/plan | field version)
 leaflet=$(call $ada POST $pump/revisions "{\"version\":$version}" | field id)
+call $mia GET $pump/leaflets/$leaflet/sheet
 call $mia PUT $pump/stock/$leaflet '{"copies":5000}'
 
 # The French changes. The next revision reissues the leaflet, and Germany can use up the old one.
@@ -82,6 +83,7 @@ The rest are under `/devices/:device`, where "staff" is any role but distributor
 | `POST /revisions` | approver | That `version`. It gets 409 `stale_plan` if the requirements, stock or revisions have changed |
 | `GET /revisions`, `/revisions/:number` | staff | Newest first, up to 20 at a time |
 | `GET /leaflets/:id` | staff | The text of any leaflet that was ever released |
+| `GET /leaflets/:id/sheet` | staff | That leaflet for the printer: its `leaflet_id`, `paper`, `blocks` and their total `lines` |
 | `PUT /stock/:id` | manager | The `copies` of that leaflet that are left, or 0 |
 | `GET /stock` | staff | Where each leaflet in stock is usable or on hold today |
 | `PUT /demand/:code` | manager | The `copies` that a country needs for the coming period, or 0 |
@@ -104,6 +106,14 @@ there, and prints the rest as its own leaflet if that's usable. The order has th
 unmet, then the fewest printed, then uses up the most of the leaflets that have left the set, and
 then gives countries the most of their own. It knows nothing of prices or minimum runs, and reserves
 nothing.
+
+A sheet's `blocks` are what to print, from top to bottom. Each translation is one, with its
+`language`, `text` and `lines`. Languages come in byte order, and within one, statements come in byte
+order of their names, which aren't shown. So **writers set the order of statements by their names,**
+such as `01-intended-use`. Pad the numbers, since `10-ce` comes before `2-use`. Last comes the mark,
+which has the leaflet's id and no `language`: `{"text":"REF 9d736f5893afdd88","lines":1}`.
+**A leaflet that fills its paper exactly has no mark,** since there's no line left for it. Before
+a release, that shows as a plan's entry whose `lines` equal its `capacity`.
 
 An error is `{"error": code, "message": …}`. Requirements that can't be printed get 409 `blocked`,
 with `problems`: `no_paper`, `missing_translation`, `forbidden_wording`, `too_long`,
@@ -149,6 +159,11 @@ a statement's name and its exact wording.
   what a preview is made from.
 - *A share* is refused just as that country's leaflet is, and follows those rules for a country. It
   names only stock that the leaflet's reply lists as usable to the same caller.
+- *A sheet* has each of its leaflet's translations exactly once, with the same words and lines, by
+  language and then by name. Its only other block is the mark, which comes last, and is there
+  exactly when a line is free. Its `lines` is the blocks' sum, and fits the paper if the leaflet
+  does. It's made from just the id and the leaflet, which no route alters. That the handler passes
+  on the leaflet with that id, and refuses just as the leaflet's route does, is only tested.
 - *Roles.* No route lets anyone but a writer change requirements, anyone but an approver release, or
   anyone but a manager count stock, set demand or change an existing device's team. None alters or
   removes a revision or a released leaflet.
@@ -184,9 +199,10 @@ released. A plan that failed one would get 500, and couldn't be released.
 
 **Only tested**
 
-- Drawn histories of edits, counts, releases and restarts get the plan, stock and distributor
+- Drawn histories of edits, counts, releases and restarts get the plan, stock, sheet and distributor
   replies that a plain model expects. That includes `replaces`, `on_hold_in`, and when a plan is
-  blocked or stale. In those histories, no stock leaves a distributor's list while copies are left.
+  blocked or stale. In those histories, no stock leaves a distributor's list while copies are left,
+  and each sheet is the same at the end as at its release.
 - A plan is found whenever no problem is listed, and has the fewest new leaflets when it says
   `is_fewest`. The search is compared with trying every grouping of up to eight countries, and
   whole plans with the model where statements share their words.
