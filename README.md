@@ -122,55 +122,62 @@ and the finer rules.
 
 ## How sure it is
 
-The proofs trust the library's store and sign-in. They cover calls that return, so they don't rule
-out a 500. Those about a reply stop at the function that makes it: that a handler passes on the
-right device, country and caller, and sends the result as JSON, is only tested. "Forbids" covers both
-a statement's name and its exact wording.
+These limits apply to all that follows.
+
+- The proofs trust the library's store and sign-in, and don't rule out a 500.
+- They stop at the function that makes a reply. That a route passes it the right device, country,
+  leaflet and caller, and sends the result as JSON, is only tested.
+- "Forbids" covers a statement's name and its exact wording, but not a name or wording that it had
+  before the latest release. So stock that a ban withdrew can become usable again, if the statement
+  is both renamed and reworded.
+- "Fits" goes by the `lines` that writers give. Nothing measures the text.
 
 **Proved**
 
-- *Stock.* A leaflet that the stock or distributor route lists is declared usable in a country
-  exactly when it has all of that country's required statements, in all of its languages and the
-  approved wording, and nothing that it forbids, under both the device's released and its latest
-  requirements. That those routes show staff all of the stock is only tested.
+- *Stock.* A listed leaflet is declared usable in a country exactly when it has all of that country's
+  required statements, in all of its languages and the approved wording, and nothing that it forbids.
+  That has to hold under both the released and the latest requirements. It may still have outdated
+  text that the country neither requires nor forbids. That staff see all of the stock is only tested.
 - *The plan* is made from the device's latest requirements and all of its stock. It lists each
   leaflet in stock once, with just the countries that it's right for, and discards it exactly when
-  there are none. It also records each country that the leaflet is about to stop being right for.
-- *Releases.* An approval can only save the plan that was worked out for it, and only if that plan,
-  the approval and the device all have the same version. A plan is made only from papers, countries,
-  statements, stock and what's been released. No route lowers a version.
+  there are none. It also lists each country where the release would withdraw it.
+- *Releases.* An approval saves a plan only if the approval, the plan and the device all have the
+  same version. A plan is made only from papers, countries, statements, stock and what's been
+  released. No route lowers a version. That a plan carries the version of the data that it was made
+  from, so that what's released is what was reviewed, is only tested.
 - *Saved data.* Revisions are numbered in order, and the released requirements change only with one.
-  After any route, the latest revision gives each released country exactly one saved leaflet, which
-  meets the released requirements and fits its paper. That rests on the check of each plan, below.
-  It isn't tested again as the data is saved or loaded, so it says nothing of data that was saved
-  by another program, or while bans went by name alone. Such a release may have forbidden wording,
-  and then its status is `unusable`.
-- *Distributors.* Where that holds, a released country's distributor isn't refused, and gets that
-  leaflet. In any data, they're shown all the stock that suits their country, that a revision
-  issued, allowed or withdrew there, or that the upgrade recorded as once usable there, and no
-  other. Apart from that leaflet, the revision's number and which of that stock is left, the reply
-  depends only on their own country's requirements. Asking for another country gets one fixed
-  refusal. The order of the stock and the time that a reply takes aren't covered.
+  The latest revision always gives each released country exactly one saved leaflet, which meets the
+  released requirements and fits its paper. That rests on the check of each plan, below. It doesn't
+  cover data that was saved by another program, or while bans went by name alone. A leaflet from
+  then may have forbidden wording, and then its status is `unusable`.
+- *A distributor's leaflet.* In data that the last rule covers, a released country's distributor
+  always gets that leaflet. In any data, they're shown the stock that suits their country, that a
+  revision issued, allowed or withdrew there, or that the upgrade recorded as once usable there, and
+  no other. The reply depends only on that leaflet, the revision's number, which of that stock is
+  left and their own country's requirements. Asking for another country gets one fixed refusal. The
+  order of the stock and the time that a reply takes aren't covered.
 - *Print orders* are made from the device's demand, all of its stock, its latest revision and its
   requirements. Each country that has a demand is listed once, and its stock, printing and unmet
-  copies add up to exactly that. It takes only stock that's usable there, prints only if its own
-  leaflet is, and goes without only if that isn't. Each copy in stock is taken once or left over.
-  That rests on the check of each order, below. The totals in `print` are only tested, and so is
-  what a preview is made from.
-- *A share* is refused just as that country's leaflet is, and follows those rules for a country. It
-  names only stock that the leaflet's reply lists as usable to the same caller.
+  copies add up to exactly that. It takes only stock that's usable there. The rest is printed if its
+  own leaflet is usable, and is otherwise unmet. Each copy in stock is taken once or left over.
+  That rests on the check of each order, below. Each country's `status`, the list of what to
+  `print`, and what a preview is made from are only tested.
+- *A share* is refused just as that country's leaflet is. It adds up to the country's demand, takes
+  only stock that the same caller is shown as usable, and prints only if the country's own leaflet
+  is usable. That it matches the print order, so that shares together never take more than is in
+  stock, is only tested.
 - *A sheet* has each of its leaflet's translations exactly once, with the same words and lines, by
   language and then by name. Its only other block is the mark, which comes last, and is there
   exactly when a line is free. Its `lines` is the blocks' sum, and fits the paper if the leaflet
-  does. It's made from just the id and the leaflet, which no route alters. That the handler passes
-  on the leaflet with that id, and refuses just as the leaflet's route does, is only tested.
+  does. It's made from just the id and the leaflet, which no route alters. Its refusals are only
+  tested.
 - *Roles.* No route lets anyone but a writer change requirements, anyone but an approver release, or
   anyone but a manager count stock, set demand or change an existing device's team. None alters or
   removes a revision or a released leaflet.
-- *Making a device* takes a permit, which is given exactly when the service has no key or is offered
-  that very one. Reading the key from the setting and from the body is only tested.
-- A device's requirements, revisions, leaflets, stock and demand are only read for a member of its
-  team, by the rules that check a change, or by the upgrade at the start.
+- *Making a device* takes the service's exact key, if it has one. Reading the key from the setting
+  and from the body is only tested.
+- *Teams.* A device's requirements, revisions, leaflets, stock and demand are read for no caller
+  outside its team. The service itself also reads them, to check a change and to upgrade old data.
 
 **Checked on every plan,** by checks that are proved to mean this of the set that's shown and
 released. A plan that failed one would get 500, and couldn't be released.
