@@ -658,6 +658,80 @@ test "a country that needs words that it forbids blocks the plan and the release
   })
 }
 
+// ## Kept wordings
+
+// The inhaler's one leaflet is released, and 5,000 are in stock. `importer` distributes in US.
+data Recall { team: Team, importer: TestClient, id: Text }
+
+fn stocked_inhaler() -> Recall {
+  team = inhaler_team()
+  importer = hire(team.manager, team.path, "us", `{"role":"distributor","countries":["US"]}`)
+  id = team.release_one()
+  team.count(id, 5_000)
+  team.forecast("US", 1_000)
+  Recall { team, importer, id }
+}
+
+fn Team.delete(self, part: Str) { expect @writer.delete("{@path}/{part}").status() == 204 }
+
+// What the distributor is told of that stock, and how many copies their share prints.
+fn Recall.in_america(self) -> Text {
+  supply = @importer.get("{@team.path}/countries/US/leaflet")
+  share = @importer.get("{@team.path}/countries/US/share")
+  expect supply.text_at("stock.0.leaflet_id") == @id
+  expect share.int_at("unmet") == 0
+  "{supply.text_at("stock.0.status")}, prints {share.int_at("to_print")}"
+}
+
+test "recalled stock stays recalled as its statement is reworded, until the ban is lifted"
+    with scenarios {
+  with_server(() => {
+    recall = stocked_inhaler()
+    team = recall.team
+    team.delete("statements/kids")
+    for text in [for_children[..], "Safe for children over 3.", "Safe for children over 6."] {
+      team.write_statement("children", saying(text, ["IE"], ["US"]))
+      expect team.release().text_at("stock.0.action") == "discard"
+      expect recall.in_america() == "unusable, prints 1000"
+      kill()
+      start([])
+    }
+
+    team.write_statement("claim", saying(for_children, ["US"], []))
+    expect team.plan().status() == 409 and team.plan().text_at("error") == "blocked"
+    expect team.plan().json_at("problems")
+      == `[{"problem":"forbidden_wording","country":"US","statement":"claim","language":"en"}]`
+
+    team.delete("statements/claim")
+    team.write_statement("children", saying("Safe for children over 6.", ["IE"], []))
+    expect team.plan().text_at("stock.0.action") == "use_up"
+    expect team.release().json_at("stock.0.usable_in") == `["US"]`
+
+    // The old wordings went with the old ban.
+    team.write_statement("children", saying("Safe for children over 6.", ["IE"], ["US"]))
+    _ = team.release()
+    expect recall.in_america() == "usable, prints 0"
+  })
+}
+
+test "a kept wording splits a leaflet, and isn't shown in the requirements" with scenarios {
+  with_server(() => {
+    team = stocked_inhaler().team
+    var requirements = inhaler()
+    requirements.statements["kids"] = saying(for_children, ["IE"], ["US"])
+    team.write(requirements)
+    _ = team.release()
+
+    requirements.statements["kids"] = saying("Safe for children over 3.", [], ["US"])
+    team.write(requirements)
+    shown = team.writer.get("{team.path}/requirements").body
+    expect shown == json.encode(requirements) and not shown.contains(for_children)
+
+    team.write_statement("claim", saying(for_children, ["IE"], []))
+    expect team.outline() == "IE 2, US 1"
+  })
+}
+
 // ## Demand
 
 fn Team.forecast(self, code: Str, copies: Int) {
