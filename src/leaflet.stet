@@ -7,7 +7,7 @@ import sha256
 import ./requirements {
   CountryCode, Language, Lines, Name, Requirements, Statement, Translation, weight_of,
 }
-import ./rulebook { Countries, Rulebook, forbids_any }
+import ./rulebook { Countries, Rulebook, ban_covers_any, forbids_any }
 
 // A leaflet has its own copy of each text, since printed paper doesn't follow later edits.
 pub data Leaflet is Json {
@@ -128,6 +128,29 @@ fn Leaflet.prints(self, name: Name, statement: Statement, language: Language) ->
   printed = translations.get(language) else return false
   approved = statement.translations.get(language) else return false
   printed.text == approved.text
+}
+
+// ## From one release to the next
+
+// A ban that both of these have still rules out each leaflet that it did. So however many releases
+// keep a ban, none of them frees its stock.
+pub spec fn upholds_bans(released: Requirements, next: Requirements) -> Bool {
+  every leaflet: Leaflet, name: Name, code: CountryCode {
+    if is_ruled_out_by(leaflet, released, name, code) and next.forbids(code, name) {
+      is_ruled_out_by(leaflet, next, name, code) and not meets(leaflet, next, code)
+    }
+  }
+}
+
+spec fn is_ruled_out_by(
+  leaflet: Leaflet,
+  requirements: Requirements,
+  name: Name,
+  code: CountryCode,
+) -> Bool {
+  requirements.forbids(code, name) and any printed_as, translations in leaflet.statements {
+    printed_as == name or ban_covers_any(requirements, name, code, translations)
+  }
 }
 
 // ## Whether a leaflet may be printed

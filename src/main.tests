@@ -1422,15 +1422,20 @@ fn History.check_sheet(self, id: Str) {
   expect sheet == @model.sheet(id) and sheet.lines <= @model.leaflets[id].capacity
 }
 
+fn new_history(requirements: Requirements, seed: u32) -> History {
+  team = new_team("ann")
+  team.write(requirements)
+  everywhere = `{"role":"distributor","countries":["CH","DE","FR","US"]}`
+  exporter = hire(team.manager, team.path, "exporter", everywhere)
+  History { team, exporter, rng: random.new(seed), model: Model { latest: requirements } }
+}
+
 test "after any history, the plan, the stock, each supply and the order follow the rules" (
   seed: u32,
 ) with scenarios {
   set_time_limit(2m)
   with_server(() => {
-    team = pump_team("ann")
-    everywhere = `{"role":"distributor","countries":["CH","DE","FR","US"]}`
-    exporter = hire(team.manager, team.path, "exporter", everywhere)
-    var history = History { team, exporter, rng: random.new(seed), model: Model { latest: pump() } }
+    var history = new_history(pump(), seed)
     for _ in 0..60 {
       history.take_step()
       if history.rng.below(3) == 0 { history.forecast() }
@@ -1440,6 +1445,51 @@ test "after any history, the plan, the stock, each supply and the order follow t
     }
 
     history.check_revisions()
+  })
+}
+
+// Two statements trade three texts, and are required, forbidden, dropped and deleted. So a ban
+// often outlasts the words that it began with, which the steps above seldom bring about.
+fn History.edit_claim(edit self) {
+  texts: List<Wording> = ["Safe.", "Safer.", "Safest."]
+  (name, code) = (@pick(drawn_statements[..2]), @pick(@model.latest.countries.keys()))
+  var statement = @model.latest.statements.get(name) else saying(@pick(texts), [], [])
+  choice = @rng.below(10)
+  if choice < 4 {
+    statement.translations["en"].text = @pick(texts)
+  } else if choice < 9 {
+    statement.required_in.swap_remove(code)
+    statement.forbidden_in.swap_remove(code)
+    if choice < 6 { statement.required_in.add(code) }
+    if choice > 6 { statement.forbidden_in.add(code) }
+  } else {
+    statement.forbidden_in.clear()
+  }
+
+  @team.write_statement(name, statement)
+  @model.latest.statements[name] = statement
+  if choice == 9 {
+    @team.delete("statements/{name}")
+    @model.latest.statements.swap_remove(name)
+  }
+}
+
+test "however bans are reworded, moved and lifted, each reply follows the rules" (seed: u32)
+    with scenarios {
+  set_time_limit(2m)
+  with_server(() => {
+    var history = new_history(gloves([("DE", "en"), ("US", "en")]), seed)
+    for _ in 0..40 {
+      history.edit_claim()
+      if history.rng.below(2) == 0 and not history.model.is_blocked() {
+        history.review()
+        history.approve()
+        history.count()
+      }
+
+      history.check_replies()
+      history.check_nothing_vanishes()
+    }
   })
 }
 

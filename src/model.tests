@@ -30,6 +30,7 @@ pub data Model {
   latest: Requirements,
   released: Requirements = Requirements {},
   revisions: List<Plan> = [],
+  kept: Map<Name, List<Text>> = Map(),   // the wordings that releases have left to each statement
   leaflets: Map<Text, Leaflet> = Map(),  // all that were ever released
   copies: Map<Text, Int> = Map(),
   demand: Map<CountryCode, Int> = Map(),
@@ -49,19 +50,23 @@ fn bans(requirements: Requirements, code: CountryCode, name: Name) -> Bool {
   requirements.statements.get(name) is some(statement) and statement.forbidden_in.has(code)
 }
 
-// Every translation of every statement that the country forbids.
-fn banned_texts(requirements: Requirements, code: CountryCode) -> List<Text> {
-  requirements.statements.values()
-    .filter(statement => statement.forbidden_in.has(code))
-    .flat_map(statement => statement.translations.values().map(it => Text(it.text)))
+fn wordings(requirements: Requirements, name: Name) -> List<Text> {
+  requirements.statements[name].translations.values().map(it => Text(it.text))
 }
 
-fn suits(leaflet: Leaflet, requirements: Requirements, code: CountryCode) -> Bool {
+// Every translation and every kept wording of every statement that the country forbids.
+fn Model.banned_texts(self, requirements: Requirements, code: CountryCode) -> List<Text> {
+  requirements.statements.keys()
+    .filter(name => bans(requirements, code, name))
+    .flat_map(name => wordings(requirements, name) + (@kept.get(name) else []))
+}
+
+fn Model.suits(self, leaflet: Leaflet, requirements: Requirements, code: CountryCode) -> Bool {
   requirements.countries.has(code)
     and not leaflet.statements.keys().any(name => bans(requirements, code, name))
     and not leaflet.statements.values()
       .flat_map(it => it.values())
-      .any(printed => { banned_texts(requirements, code).has(printed.text) })
+      .any(printed => { @banned_texts(requirements, code).has(printed.text) })
     and needs(requirements, code).all(((name, language)) => {
       approved = requirements.statements[name].translations.get(language)?.text
       approved is not none and leaflet.statements.get(name)?.get(language)?.text == approved
@@ -80,12 +85,12 @@ fn is_approved(leaflet: Leaflet, requirements: Requirements) -> Bool {
     }))
 }
 
-fn can_share(requirements: Requirements, codes: [CountryCode]) -> Bool {
+fn Model.can_share(self, requirements: Requirements, codes: [CountryCode]) -> Bool {
   var lines = 0
   for (name, language) in Set.of(codes.flat_map(code => needs(requirements, code))) {
     if codes.any(code => bans(requirements, code, name)) { return false }
     printed = requirements.statements[name].translations.get(language) else return false
-    if codes.any(code => banned_texts(requirements, code).has(printed.text)) { return false }
+    if codes.any(code => @banned_texts(requirements, code).has(printed.text)) { return false }
     lines += printed.lines
   }
 
@@ -93,15 +98,20 @@ fn can_share(requirements: Requirements, codes: [CountryCode]) -> Bool {
 }
 
 // Tries every way of adding the waiting countries to these groups, or to new ones.
-fn fewest(requirements: Requirements, groups: [List<CountryCode>], waiting: [CountryCode]) -> Int {
+fn Model.fewest(
+  self,
+  requirements: Requirements,
+  groups: [List<CountryCode>],
+  waiting: [CountryCode],
+) -> Int {
   next = waiting.first() else return groups.size
   var best = groups.size + waiting.size
   for at in 0..=groups.size {
     var tried = copy groups
     if at == groups.size { tried.push([]) }
     tried[at].push(next)
-    if can_share(requirements, tried[at]) {
-      best = min(best, fewest(requirements, tried, waiting[1..]))
+    if @can_share(requirements, tried[at]) {
+      best = min(best, @fewest(requirements, tried, waiting[1..]))
     }
   }
 
@@ -112,7 +122,7 @@ fn fewest(requirements: Requirements, groups: [List<CountryCode>], waiting: [Cou
 
 pub fn Model.is_blocked(self) -> Bool {
   @latest.papers.is_empty() or @latest.countries.keys().any(code => {
-    needs(@latest, code).is_empty() or not can_share(@latest, [code])
+    needs(@latest, code).is_empty() or not @can_share(@latest, [code])
   })
 }
 
@@ -124,17 +134,17 @@ pub fn Model.check_plan(self, plan: Plan) {
   for entry in plan.leaflets { @check_entry(entry, plan.contents[entry.id]) }
 
   reprintable = @copies.keys().map(id => copy @leaflets[id]).filter(it => is_approved(it, @latest))
-  unserved = codes.filter(code => not reprintable.any(leaflet => suits(leaflet, @latest, code)))
+  unserved = codes.filter(code => not reprintable.any(leaflet => @suits(leaflet, @latest, code)))
   new = plan.leaflets.filter(entry => entry.needs_printing)
   expect new.flat_map(entry => copy entry.countries).sorted() == unserved
-  expect plan.is_fewest and new.size == fewest(@latest, [], unserved)
+  expect plan.is_fewest and new.size == @fewest(@latest, [], unserved)
 
   expect plan.stock.map(it => copy it.leaflet_id) == @copies.keys().sorted()
   for Disposition { leaflet_id, copies, action, usable_in, withdrawn_in } in plan.stock {
     expect copies == @copies[leaflet_id]
-    expect usable_in == codes.filter(code => suits(@leaflets[leaflet_id], @latest, code))
+    expect usable_in == codes.filter(code => @suits(@leaflets[leaflet_id], @latest, code))
     expect withdrawn_in == @released.countries.keys().sorted().filter(code => {
-      suits(@leaflets[leaflet_id], @released, code) and not usable_in.has(code)
+      @suits(@leaflets[leaflet_id], @released, code) and not usable_in.has(code)
     })
 
     expect (action is :keep) == plan.contents.has(leaflet_id)
@@ -144,7 +154,7 @@ pub fn Model.check_plan(self, plan: Plan) {
 
 fn Model.check_entry(self, entry: Entry, leaflet: Leaflet) {
   Entry { id, countries, paper, capacity, lines, needs_printing, replaces } = entry
-  expect not countries.is_empty() and countries.all(code => suits(leaflet, @latest, code))
+  expect not countries.is_empty() and countries.all(code => @suits(leaflet, @latest, code))
   expect is_approved(leaflet, @latest)
   expect paper == leaflet.paper and capacity == leaflet.capacity and lines == length(leaflet)
   expect needs_printing == not @copies.has(id)
@@ -160,7 +170,7 @@ pub fn Model.issued_to(self, code: CountryCode) -> Text? {
 }
 
 pub fn Model.status(self, id: Str, code: CountryCode) -> Status {
-  match (suits(@leaflets[id], @released, code), suits(@leaflets[id], @latest, code)) {
+  match (@suits(@leaflets[id], @released, code), @suits(@leaflets[id], @latest, code)) {
     (true, true) => :usable
     (true, false) => :on_hold
     (false, _) => :unusable
@@ -185,7 +195,7 @@ pub fn Model.verdicts(self, code: CountryCode) -> List<Verdict> {
 
 // Whether the country's distributor may know of this stock.
 pub fn Model.is_own(self, id: Str, code: CountryCode) -> Bool {
-  suits(@leaflets[id], @released, code)
+  @suits(@leaflets[id], @released, code)
     or @once_suited.has((copy id, code))
     or @revisions.any(revision => {
       revision.leaflets.any(entry => entry.id == id and entry.countries.has(code))
@@ -196,8 +206,15 @@ pub fn Model.is_own(self, id: Str, code: CountryCode) -> Bool {
 pub fn Model.release(edit self, plan: Plan) {
   for id, _ in @copies {
     for code, _ in @released.countries {
-      if suits(@leaflets[id], @released, code) { @once_suited.add((id, code)) }
+      if @suits(@leaflets[id], @released, code) { @once_suited.add((id, code)) }
     }
+  }
+
+  forbidden =
+    @latest.statements.keys().filter(it => not @latest.statements[it].forbidden_in.is_empty())
+  @kept.retain((name, _) => forbidden.has(name))
+  for name in forbidden {
+    for text in wordings(@latest, name) { @kept.get_or_insert(name, []).push_unique(text) }
   }
 
   @released = @latest

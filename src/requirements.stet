@@ -49,6 +49,10 @@ pub fn Requirements.needs_language(self, code: CountryCode, language: Language) 
   @countries.get(code) is some(country) and country.languages.has(language)
 }
 
+pub fn Requirements.forbids(self, code: CountryCode, name: Name) -> Bool {
+  @statements.get(name) is some(statement) and statement.forbidden_in.has(code)
+}
+
 // Roughly how many bytes these take to store, which is what the quotas on text count.
 pub fn weight_of(translations: Map<Language, Translation>) -> Int {
   translations.map((_, translation) => translation.text.size + 100).sum()

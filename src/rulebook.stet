@@ -1,7 +1,7 @@
 // Looks up which countries forbid a text. A plan asks that of every text in stock for every
 // country, which is far too often to search the statements each time.
 import bitset { BitSet }
-import ./requirements { CountryCode, Language, Requirements, Statement, Translation, Wording }
+import ./requirements { CountryCode, Language, Name, Requirements, Statement, Translation, Wording }
 
 // The text is a translation, into any language, of a statement that the country forbids.
 pub spec fn forbids_wording(requirements: Requirements, code: CountryCode, text: Wording) -> Bool {
@@ -14,6 +14,17 @@ pub spec fn forbids_any(
   translations: Map<Language, Translation>,
 ) -> Bool {
   any _, translation in translations { forbids_wording(requirements, code, translation.text) }
+}
+
+// The country forbids the statement of this name, and that ban covers one of these translations.
+pub spec fn ban_covers_any(
+  requirements: Requirements,
+  name: Name,
+  code: CountryCode,
+  translations: Map<Language, Translation>,
+) -> Bool {
+  statement = requirements.statements.get(name) else return false
+  any _, translation in translations { is_banned_by(statement, code, translation.text) }
 }
 
 spec fn is_banned_by(statement: Statement, code: CountryCode, text: Wording) -> Bool {

@@ -6,7 +6,7 @@ import server/http { Created, Reply, Request, Response, SignedIn }
 import server/saved_state { Tx }
 import server/verbs { Verbs }
 import ../access { Viewer }
-import ../leaflet { Leaflet }
+import ../leaflet { Leaflet, upholds_bans }
 import ../planner { Blocked }
 import ../print_order { Basis, Order }
 import ../problems { Problem }
@@ -46,6 +46,10 @@ fn work_out(state: State, viewer: Viewer) -> Outcome {
         batches,
         state.saved_release(viewer.device()) else Requirements {},
       )
+  }
+
+  claim if succeeds and result is :ready(proposal) {
+    upholds_bans(state.saved_release(viewer.device()) else Requirements {}, proposal.requirements)
   }
 
   previous = viewer.revision(state, viewer.latest_number(state))?.leaflets else []
