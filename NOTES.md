@@ -38,6 +38,8 @@
 16. My share never names another country, or a leaflet that I couldn't already see.
 17. A sheet has each of its leaflet's translations exactly once, in the very words that were released.
 18. A leaflet's sheet is the same whenever I ask, whatever has been edited or released since.
+19. While we go on forbidding a statement, rewording it never frees stock that its released ban ruled
+    out.
 
 ## Other rules
 
@@ -57,9 +59,10 @@
   so a count has to include the copies that distributors hold. A country that's dropped from the set
   just gets 404 `not_released`. So stock that isn't listed mustn't be shipped.
 - A country that requires nothing is unfinished work, and blocks the release.
-- The released and the latest requirements each ban the wording that they have, so rewording a
-  forbidden statement frees its old words once that's released. What a country requires goes by name
-  and wording together.
+- The latest requirements ban just what their release would. Kept wordings go by name and end only
+  at a release, so lifting a ban or deleting its statement, and putting it back before then, loses
+  none. A wording that no release forbade isn't kept. What a country requires goes by name and
+  wording together.
 - A country may be saved needing a text that it forbids. That blocks the plan, with one
   `forbidden_wording` for each `country`, required `statement` and `language`.
 - The first start on data from when bans went by name alone raises the version of each plan that

@@ -13,6 +13,12 @@ A country that forbids a statement forbids its name, and also each of its transl
 name and in any language. Only a whole text that's the same character for character is caught,
 whatever its `lines`. A near copy isn't, and nor is a text that only contains the words.
 
+A statement that a release forbids anywhere keeps that release's wordings, for as long as each later
+release forbids it in some country. Its ban covers those as well as today's, in every country that
+forbids it, so rewording it frees no stock. `GET /requirements` doesn't show them. **A statement
+under a new name begins with none.** So if you rename one that has been reworded, keep the old one
+too, forbidden and required nowhere, or stock with its old words can become usable again.
+
 ## Running it
 
     stet build
@@ -127,9 +133,8 @@ These limits apply to all that follows.
 - The proofs trust the library's store and sign-in, and don't rule out a 500.
 - They stop at the function that makes a reply. That a route passes it the right device, country,
   leaflet and caller, and sends the result as JSON, is only tested.
-- "Forbids" covers a statement's name and its exact wording, but not a name or wording that it had
-  before the latest release. So stock that a ban withdrew can become usable again, if the statement
-  is both renamed and reworded.
+- "Forbids" covers a statement's name, its exact wording and its kept wordings, but not what it had
+  under an earlier name.
 - "Fits" goes by the `lines` that writers give. Nothing measures the text.
 
 **Proved**
@@ -141,6 +146,8 @@ These limits apply to all that follows.
 - *The plan* is made from the device's latest requirements and all of its stock. It lists each
   leaflet in stock once, with just the countries that it's right for, and discards it exactly when
   there are none. It also lists each country where the release would withdraw it.
+- *Bans.* If a plan and the latest release both forbid a statement in a country, each leaflet that
+  the released ban rules out there is still ruled out in the plan, however it's been reworded.
 - *Releases.* An approval saves a plan only if the approval, the plan and the device all have the
   same version. A plan is made only from papers, countries, statements, stock and what's been
   released. No route lowers a version. That a plan carries the version of the data that it was made
@@ -199,7 +206,8 @@ released. A plan that failed one would get 500, and couldn't be released.
 **Checked at every change,** which is otherwise refused.
 
 - A change to anything that a plan is made from raises the device's version.
-- A revision releases exactly the requirements that the writers have at that moment.
+- A revision releases exactly the requirements that the writers have at that moment, with the
+  wordings that the release before it left them.
 - Only the upgrade records stock as once usable.
 - Only a released leaflet is in stock, a device has a manager, and the quotas on numbers of rows
   and on the total size of releases. Adding up that size is only tested.

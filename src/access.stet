@@ -298,10 +298,12 @@ fn Viewer.refuse_distributor(self) {
 fn Viewer.read_requirements(self, state: State) -> Requirements {
   claim state.has_latest(@reader.owner, result)
 
+  kept = state.released.read(@reader.owner, stored => @unseal(stored).wordings_to_keep())
   Requirements {
     papers: @rows_in(state.papers),
     countries: @rows_in(state.countries),
     statements: @rows_in(state.statements),
+    kept: kept else Map(),
   }
 }
 

@@ -5,9 +5,9 @@ import codec
 import json { Json }
 import sha256
 import ./requirements {
-  CountryCode, Language, Lines, Name, Requirements, Statement, Translation, weight_of,
+  CountryCode, Language, Lines, Name, Requirements, Statement, Translation, is_left_by, weight_of,
 }
-import ./rulebook { Countries, Rulebook, ban_covers_any, forbids_any }
+import ./rulebook { Countries, Rulebook, forbids_any }
 
 // A leaflet has its own copy of each text, since printed paper doesn't follow later edits.
 pub data Leaflet is Json {
@@ -142,6 +142,11 @@ pub spec fn upholds_bans(released: Requirements, next: Requirements) -> Bool {
   }
 }
 
+pub proof fn kept_wordings_uphold_bans(released: Requirements, next: Requirements) {
+  require is_left_by(next.kept, released)
+  claim upholds_bans(released, next)
+}
+
 spec fn is_ruled_out_by(
   leaflet: Leaflet,
   requirements: Requirements,
@@ -149,7 +154,8 @@ spec fn is_ruled_out_by(
   code: CountryCode,
 ) -> Bool {
   requirements.forbids(code, name) and any printed_as, translations in leaflet.statements {
-    printed_as == name or ban_covers_any(requirements, name, code, translations)
+    printed_as == name
+      or any _, printed in translations { requirements.has_wording(name, printed.text) }
   }
 }
 

@@ -245,6 +245,17 @@ fn Team.write_one(self, part: Str, body: Str) {
   expect @writer.put("{@path}/{part}", body).status() == 204
 }
 
+// The reply has to have these three parts, and no other.
+fn Team.read(self) -> Requirements {
+  reply = json.parse(@approver.get("{@path}/requirements").body)
+  expect reply.root().entries().count() == 3
+  Requirements {
+    papers: reply.at("papers").decode<Map<Name, Paper>>(),
+    countries: reply.at("countries").decode<Map<CountryCode, Country>>(),
+    statements: reply.at("statements").decode<Map<Name, Statement>>(),
+  }
+}
+
 fn pump_team(name: Str) -> Team {
   team = new_team(name)
   team.write(pump())
@@ -253,7 +264,8 @@ fn pump_team(name: Str) -> Team {
 
 test "requirements read back, and bad ones change nothing" with scenarios {
   with_server(() => {
-    Team { path, writer, approver, .. } = pump_team("ann")
+    team = pump_team("ann")
+    Team { path, writer, approver, .. } = team
     for (part, body) in [
       ("papers/small", `{"capacity":0}`),
       ("countries/DE", `{"languages":[]}`),
@@ -276,7 +288,7 @@ test "requirements read back, and bad ones change nothing" with scenarios {
     }
 
     expect approver.put("{path}/papers/small", `{"capacity":5}`).status() == 403
-    expect json.decode<Requirements>(approver.get("{path}/requirements").body) == pump()
+    expect team.read() == pump()
   })
 }
 
@@ -724,8 +736,8 @@ test "a kept wording splits a leaflet, and isn't shown in the requirements" with
 
     requirements.statements["kids"] = saying("Safe for children over 3.", [], ["US"])
     team.write(requirements)
-    shown = team.writer.get("{team.path}/requirements").body
-    expect shown == json.encode(requirements) and not shown.contains(for_children)
+    expect team.read() == requirements
+    expect not team.writer.get("{team.path}/requirements").contains(for_children)
 
     team.write_statement("claim", saying(for_children, ["IE"], []))
     expect team.outline() == "IE 2, US 1"

@@ -22,11 +22,13 @@ pub spec fn State.saved_release(self, device: Str) -> Requirements? {
   contents_of(@released.row(device), device)
 }
 
-// Whether these are the requirements as the writers have them now.
+// Whether these are the requirements as the writers have them now, with what the latest release
+// left them.
 pub spec fn State.has_latest(self, device: Str, latest: Requirements) -> Bool {
   is_loaded(latest.papers, @papers, device)
     and is_loaded(latest.countries, @countries, device)
     and is_loaded(latest.statements, @statements, device)
+    and is_left_by(latest.kept, @saved_release(device) else Requirements {})
 }
 
 pub spec fn State.has_current(self, device: Str, current: Current?) -> Bool {

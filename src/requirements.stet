@@ -34,10 +34,13 @@ pub type Languages = List<Language>
 pub data Country is Json { languages: Languages }
 pub data Paper is Json { capacity: Lines }
 
-pub data Requirements is Json {
+pub data Requirements {
   papers: Map<Name, Paper> = Map(),
   countries: Map<CountryCode, Country> = Map(),
   statements: Map<Name, Statement> = Map(),
+
+  // The wordings that the release before these left to each statement. Writers don't supply them.
+  kept: Kept = Map(),
 }
 
 // Returns 0 if there's no paper.
@@ -56,4 +59,64 @@ pub fn Requirements.forbids(self, code: CountryCode, name: Name) -> Bool {
 // Roughly how many bytes these take to store, which is what the quotas on text count.
 pub fn weight_of(translations: Map<Language, Translation>) -> Int {
   translations.map((_, translation) => translation.text.size + 100).sum()
+}
+
+// ## Kept wordings
+
+pub type Kept = Map<Name, Set<Wording>>
+
+spec fn keeps(kept: Kept, name: Name, text: Wording) -> Bool {
+  kept.get(name) is some(texts) and texts.has(text)
+}
+
+// A ban on the statement covers the text, which is one of its translations or kept wordings.
+pub spec fn Requirements.has_wording(self, name: Name, text: Wording) -> Bool {
+  keeps(@kept, name, text)
+    or (@statements.get(name) is some(statement)
+      and any _, translation in statement.translations { translation.text == text })
+}
+
+pub fn Requirements.wordings_of(self, name: Name) -> Set<Wording> {
+  claim every text: Wording { result.has(text) == @has_wording(name, text) }
+
+  var texts = @kept.get(name) else Set()
+  statement = @statements.get(name) else return texts
+  for _, translation in statement.translations {
+    invariant every text: Wording {
+      texts.has(text)
+        == (keeps(@kept, name, text) or any language, done in statement.translations {
+          not _rest.has(language) and done.text == text
+        })
+    }
+
+    texts.add(translation.text)
+  }
+
+  texts
+}
+
+// A release leaves each statement that it forbids anywhere all of its wordings, and others none.
+spec fn Requirements.leaves(self, name: Name, text: Wording) -> Bool {
+  statement = @statements.get(name) else return false
+  not statement.forbidden_in.is_empty() and @has_wording(name, text)
+}
+
+pub spec fn is_left_by(kept: Kept, released: Requirements) -> Bool {
+  every name: Name, text: Wording { keeps(kept, name, text) == released.leaves(name, text) }
+}
+
+// What the next requirements keep, once these are released.
+pub fn Requirements.wordings_to_keep(self) -> Kept {
+  claim is_left_by(result, self)
+
+  var kept: Kept = Map()
+  for name, statement in @statements {
+    invariant every done: Name, text: Wording {
+      keeps(kept, done, text) == (not _rest.has(done) and @leaves(done, text))
+    }
+
+    if not statement.forbidden_in.is_empty() { kept[name] = @wordings_of(name) }
+  }
+
+  kept
 }

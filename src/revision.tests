@@ -75,7 +75,8 @@ fn draw_shared_wording(edit rng: random.Rng) -> Requirements {
 test "however statements share their words, a proposal is as the model expects" (seed: u32) {
   var rng = random.new(seed), device = Model { latest: Requirements {} }
   for _ in 0..6 {
-    device.latest = draw_shared_wording(edit rng)
+    kept = device.released.wordings_to_keep()
+    device.latest = Requirements { ..draw_shared_wording(edit rng), kept }
     batches = device.copies.keys().sorted().map(id => batch(device.leaflets[id], 1))
     previous = device.revisions.last()?.leaflets else []
     proposal = propose(device.latest, batches, previous, device.released) catch Blocked(_) {

@@ -1,11 +1,14 @@
 // Looks up which countries forbid a text. A plan asks that of every text in stock for every
 // country, which is far too often to search the statements each time.
 import bitset { BitSet }
-import ./requirements { CountryCode, Language, Name, Requirements, Statement, Translation, Wording }
+import ./requirements { CountryCode, Language, Requirements, Translation, Wording }
 
-// The text is a translation, into any language, of a statement that the country forbids.
+// The text is a translation, into any language, or a kept wording of a statement that the country
+// forbids.
 pub spec fn forbids_wording(requirements: Requirements, code: CountryCode, text: Wording) -> Bool {
-  any _, statement in requirements.statements { is_banned_by(statement, code, text) }
+  any name, statement in requirements.statements {
+    statement.forbidden_in.has(code) and requirements.has_wording(name, text)
+  }
 }
 
 pub spec fn forbids_any(
@@ -14,22 +17,6 @@ pub spec fn forbids_any(
   translations: Map<Language, Translation>,
 ) -> Bool {
   any _, translation in translations { forbids_wording(requirements, code, translation.text) }
-}
-
-// The country forbids the statement of this name, and that ban covers one of these translations.
-pub spec fn ban_covers_any(
-  requirements: Requirements,
-  name: Name,
-  code: CountryCode,
-  translations: Map<Language, Translation>,
-) -> Bool {
-  statement = requirements.statements.get(name) else return false
-  any _, translation in translations { is_banned_by(statement, code, translation.text) }
-}
-
-spec fn is_banned_by(statement: Statement, code: CountryCode, text: Wording) -> Bool {
-  statement.forbidden_in.has(code)
-    and any _, translation in statement.translations { translation.text == text }
 }
 
 type Bans = Map<Wording, Countries>
@@ -48,37 +35,36 @@ pub fn Rulebook.new(requirements: Requirements) -> Rulebook {
   claim identical(result.requirements, requirements)
 
   var bans: Bans = Map()
-  for _, statement in requirements.statements {
+  for name, statement in requirements.statements {
     invariant every text: Wording, code: CountryCode {
-      has_ban(bans, code, text) == any name, done in requirements.statements {
-        not _rest.has(name) and is_banned_by(done, code, text)
+      has_ban(bans, code, text) == any earlier, done in requirements.statements {
+        not _rest.has(earlier)
+          and done.forbidden_in.has(code)
+          and requirements.has_wording(earlier, text)
       }
     }
 
-    add_bans(edit bans, statement)
+    if statement.forbidden_in.is_empty() { continue }
+    add_bans(edit bans, requirements.wordings_of(name), Countries.of(statement.forbidden_in))
   }
 
   Rulebook { requirements, bans }
 }
 
-fn add_bans(edit bans: Bans, statement: Statement) {
+fn add_bans(edit bans: Bans, texts: Set<Wording>, forbidding: Countries) {
   claim every text: Wording, code: CountryCode {
     has_ban(bans, code, text)
-      == (has_ban(old bans, code, text) or is_banned_by(statement, code, text))
+      == (has_ban(old bans, code, text) or (forbidding.has(code) and texts.has(text)))
   }
 
-  if statement.forbidden_in.is_empty() { return }
-  forbidding = Countries.of(statement.forbidden_in)
-  for _, translation in statement.translations {
+  for banned in texts {
     invariant every text: Wording, code: CountryCode {
       has_ban(bans, code, text)
         == (has_ban(old bans, code, text)
-          or (forbidding.has(code) and any language, done in statement.translations {
-            not _rest.has(language) and done.text == text
-          }))
+          or (forbidding.has(code) and texts.has(text) and not _rest.has(text)))
     }
 
-    bans.get_or_insert(translation.text, Countries()).add_all(forbidding)
+    bans.get_or_insert(banned, Countries()).add_all(forbidding)
   }
 }
 

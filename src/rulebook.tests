@@ -18,3 +18,14 @@ test "statements that have the same words add up their bans" {
   expect forbidding(requirements, "ce-mark in de") == "AA AZ US ZZ"
   expect forbidding(requirements, "ce-mark in fr") == "US"
 }
+
+test "a ban covers its own statement's kept wordings, in each country that forbids it today" {
+  var requirements = pump()
+  requirements.statements["ce-mark"] = saying("CE", [], ["AA", "ZZ"])
+  requirements.kept = pump().wordings_to_keep()
+  expect forbidding(requirements, each("CE", "ce-mark in de", "ce-mark in fr")) == "AA ZZ"
+
+  requirements.statements["renamed"] = requirements.statements["ce-mark"]
+  requirements.statements.swap_remove("ce-mark")
+  expect forbidding(requirements, "ce-mark in de") == ""
+}

@@ -7,7 +7,7 @@ import server/store
 import ./device_key { Permit }
 import ./leaflet { Leaflet }
 import ./print_order { Basis }
-import ./requirements { Country, CountryCode, Name, Paper, Requirements, Statement }
+import ./requirements { Country, CountryCode, Name, Paper, Requirements, Statement, is_left_by }
 import ./revision { Proposal, Revision, equal_leaflet_is_right, gives_each_one, is_right }
 import ./stock { Batch, Copies, Current }
 
@@ -204,7 +204,7 @@ pub State is saved_state.Stored {
 
     // A plan is made before its change, so only this shows that it was made from what's saved now.
     is_up_to_date = revisions.all_changes(before.revisions, ((device, _), _, _) => {
-      after.has_released_latest(private_rows.read_as(device))
+      after.has_released_latest(before, private_rows.read_as(device))
     })
 
     tx.guard_rule("a revision releases the writers' latest requirements", is_up_to_date)
@@ -265,10 +265,12 @@ fn changed_by<K: store.SavedKey, V: Copy + Owned + Equal>(
   after.all_changes(before, ((device, _), _, _) => state_before.has_role(device, tx.user_id, role))
 }
 
-fn State.has_released_latest(self, reader: Reader) -> Bool {
+fn State.has_released_latest(self, before: State, reader: Reader) -> Bool {
   stored = @released.get(reader.owner) else return false
   released = stored.read(reader) else return false
-  is_copy_of(released.papers, @papers, reader)
+  kept = before.released.read(reader.owner, last => last.read(reader)?.wordings_to_keep())
+  released.kept == (kept else Map())
+    and is_copy_of(released.papers, @papers, reader)
     and is_copy_of(released.countries, @countries, reader)
     and is_copy_of(released.statements, @statements, reader)
 }

@@ -97,7 +97,7 @@ fn release(edit state: State, number: Int, requirements: Requirements) {
 // The writers have saved the sample requirements, which aren't released yet.
 fn drafted() -> State {
   var state = staffed()
-  Requirements { papers, countries, statements } = pump()
+  Requirements { papers, countries, statements, .. } = pump()
   for name, paper in papers { state.papers.put(("pump", name), Private("pump", paper)) }
   for code, country in countries {
     state.countries.put(("pump", code), Private("pump", country))
@@ -154,6 +154,7 @@ test "releases are refused before they outgrow the room that's left, but not lon
 
     expect used <= room
     state = after
+    requirements.kept = requirements.wordings_to_keep()
     for id, leaflet in proposal.contents { batches.push_unique(Batch { id, leaflet, copies: 1 }) }
   }
 }
@@ -174,6 +175,16 @@ test "a revision releases the writers' requirements, and no others" {
   with_austria.countries["AT"] = Country { languages: ["de"] }
   other = each(with_austria, pump_with_new_french(), Requirements { ..pump(), papers: Map() })
   expect who_may_from(drafted(), state => release(edit state, 2, other)) == ""
+}
+
+test "a revision keeps just the wordings that the one before it left" {
+  var before = drafted()
+  before.released.put("pump", Private("pump", pump()))
+  var next = pump()
+  for (text, allowed) in [("ce-mark in de", ""), ("ce-mark in fr", "approver"), ("other", "")] {
+    next.kept.get_or_insert("ce-mark", Set()).add(text)
+    expect who_may_from(before, state => release(edit state, 2, next)) == allowed
+  }
 }
 
 test "nobody changes what has been released" {

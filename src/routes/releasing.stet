@@ -62,6 +62,10 @@ fn work_out(state: State, viewer: Viewer) -> Outcome {
     return :blocked(blocked.problems)
   }
 
+  proof leaflet.kept_wordings_uphold_bans(
+    state.saved_release(viewer.device()) else Requirements {},
+    proposal.requirements,
+  )
   :ready(proposal)
 }
 

@@ -23,9 +23,17 @@ pub fn add_routes(edit router: http.Router<Text>) {
   })
 }
 
-fn show(caller: SignedIn<Text>, request: Request, device: Str) -> Requirements {
+data RequirementsReply is Json {
+  papers: Map<Name, Paper>,
+  countries: Map<CountryCode, Country>,
+  statements: Map<Name, Statement>,
+}
+
+fn show(caller: SignedIn<Text>, request: Request, device: Str) -> RequirementsReply {
   database.read(request, state => {
-    access.viewer_for(state, caller, device, :see_everything).requirements(state)
+    viewer = access.viewer_for(state, caller, device, :see_everything)
+    Requirements { papers, countries, statements, .. } = take viewer.requirements(state)
+    RequirementsReply { papers, countries, statements }
   })
 }
 
