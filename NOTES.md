@@ -103,6 +103,9 @@
   A length or a capacity is 1 to 100,000 lines.
 - A device's statements can take 8 MB, a set 16 MB and the leaflets in stock 48 MB, where a
   translation counts as its text plus 100 bytes. One statement's request can take 1 MB.
+- Each kept wording that a statement no longer has counts once toward the 8 MB, as a translation
+  does, until a release lifts its last ban or the statement is deleted. That can refuse an edit, but
+  never a release, or an edit that adds nothing.
 - A device's releases can take 1 GB in all, and then it can't release again. Each leaflet counts
   once. A revision counts 200 bytes for each leaflet that it lists, and 40 for each country or
   replaced id in those lists. Releases from before this quota don't count. Nothing that's released

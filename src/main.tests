@@ -744,6 +744,41 @@ test "a kept wording splits a leaflet, and isn't shown in the requirements" with
   })
 }
 
+// A statement that US forbids, whose text weighs this many bytes.
+fn Team.write_heavy(self, name: Name, letter: Str, weight: Int) -> Reply {
+  statement = saying(letter.repeat(weight - 100), [], ["US"])
+  @writer.put("{@path}/statements/{name}", json.encode(statement))
+}
+
+test "each kept wording that a statement no longer has counts once toward the 8 MB" with scenarios {
+  set_time_limit(2m)
+  with_server(() => {
+    team = inhaler_team()
+    var twice = saying("a".repeat(400_000 - 100), [], ["US"])
+    twice.translations["fr"] = twice.translations["en"]
+    team.write_statement("heavy", twice)
+    _ = team.release()
+    for letter in ["b", "c", "d", "e", "f", "g", "h", "i"] {
+      expect team.write_heavy("heavy", letter, 900_000).status() == 204
+      _ = team.release()
+    }
+
+    // The inhaler's own texts weigh 234 bytes.
+    room = 8_000_000 - 234 - 400_000 - 8 * 900_000
+    expect team.write_heavy("heavy", "j", room + 1).text_at("error") == "too_much_text"
+    expect team.write_heavy("other", "j", room + 1).text_at("error") == "too_much_text"
+    expect team.write_heavy("heavy", "j", room).status() == 204
+    _ = team.release()
+    expect team.write_heavy("heavy", "b", 900_000).status() == 204
+
+    // They count until a release lifts the ban.
+    team.write_statement("heavy", saying("b".repeat(900_000 - 100), [], []))
+    expect team.write_heavy("other", "k", 101).text_at("error") == "too_much_text"
+    _ = team.release()
+    expect team.write_heavy("other", "k", 900_000).status() == 204
+  })
+}
+
 // ## Demand
 
 fn Team.forecast(self, code: Str, copies: Int) {

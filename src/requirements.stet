@@ -58,7 +58,18 @@ pub fn Requirements.forbids(self, code: CountryCode, name: Name) -> Bool {
 
 // Roughly how many bytes these take to store, which is what the quotas on text count.
 pub fn weight_of(translations: Map<Language, Translation>) -> Int {
-  translations.map((_, translation) => translation.text.size + 100).sum()
+  translations.map((_, translation) => text_weight(translation.text)).sum()
+}
+
+fn text_weight(text: Wording) -> Int { text.size + 100 }
+
+// The statement's translations, and each kept wording that it no longer has. Returns 0 if there's
+// no such statement.
+pub fn Requirements.statement_weight(self, name: Name) -> Int {
+  statement = @statements.get(name) else return 0
+  var former = @kept.get(name) else return weight_of(statement.translations)
+  for _, translation in statement.translations { former.swap_remove(translation.text) }
+  weight_of(statement.translations) + former.map(text => text_weight(text)).sum()
 }
 
 // ## Kept wordings

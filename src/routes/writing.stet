@@ -7,7 +7,7 @@ import server/verbs { Verbs }
 import ../access
 import ../requirements {
   Country, CountryCode, Language, Languages, Lines, Name, Paper, Requirements, Statement,
-  Translation, weight_of,
+  Translation,
 }
 import ../state { database }
 
@@ -119,16 +119,24 @@ fn put_statement(
   new: NewStatement,
 ) -> Response {
   database.write(request, caller, (state, tx) => {
-    var current = access.editor_for(state, tx, device, :change_requirements).requirements(state)
+    current = access.editor_for(state, tx, device, :change_requirements).requirements(state)
     statement = new.checked(current.countries)
-    current.statements[name] = statement
-    if current.statements.map((_, it) => weight_of(it.translations)).sum() > max_text_bytes {
+    if not has_room(current, name, statement) {
       fail error.conflict("A device's statements can take 8 MB.", code: "too_much_text")
     }
 
     state.statements.put((device, name), Private(device, statement))
     http.empty(204)
   })
+}
+
+// Data from before wordings were kept can be over the quota, so an edit that adds nothing is always
+// allowed. Otherwise no ban there could be added or lifted.
+fn has_room(take current: Requirements, name: Name, statement: Statement) -> Bool {
+  weight_before = current.statement_weight(name)
+  current.statements[name] = statement
+  current.statement_weight(name) <= weight_before
+    or current.statements.map((other, _) => current.statement_weight(other)).sum() <= max_text_bytes
 }
 
 fn NewStatement.checked(self, countries: Map<CountryCode, Country>) -> Statement {
