@@ -703,6 +703,7 @@ test "recalled stock stays recalled as its statement is reworded, until the ban 
     team.delete("statements/kids")
     for text in [for_children[..], "Safe for children over 3.", "Safe for children over 6."] {
       team.write_statement("children", saying(text, ["IE"], ["US"]))
+      expect team.lifted_bans() == ""
       expect team.release().text_at("stock.0.action") == "discard"
       expect recall.in_america() == "unusable, prints 1000"
       kill()
@@ -716,8 +717,10 @@ test "recalled stock stays recalled as its statement is reworded, until the ban 
 
     team.delete("statements/claim")
     team.write_statement("children", saying("Safe for children over 6.", ["IE"], []))
+    expect team.plan().json_at("lifted_bans") == `[{"country":"US","statement":"children"}]`
     expect team.plan().text_at("stock.0.action") == "use_up"
     expect team.release().json_at("stock.0.usable_in") == `["US"]`
+    expect team.plan().json_at("lifted_bans") == "[]"
 
     // The old wordings went with the old ban.
     team.write_statement("children", saying("Safe for children over 6.", ["IE"], ["US"]))
@@ -776,6 +779,74 @@ test "each kept wording that a statement no longer has counts once toward the 8 
     expect team.write_heavy("other", "k", 101).text_at("error") == "too_much_text"
     _ = team.release()
     expect team.write_heavy("other", "k", 900_000).status() == 204
+  })
+}
+
+// ## Lifted bans
+
+fn Team.lifted_bans(self) -> Text {
+  bans = json.parse(@plan().body)
+    .at("lifted_bans")
+    .items()
+    .map(ban => { "{ban.at("country").text()} {ban.at("statement").text()}" })
+
+  bans.join(", ")
+}
+
+test "the plan lists each ban that it would lift, and no other reply does" with scenarios {
+  with_server(() => {
+    team = stocked_inhaler().team
+    banned = saying(for_children, ["IE"], ["US"])
+    team.write_statement("kids", banned)
+    _ = team.release()
+
+    from_old_copy = wording([("en", for_children, 2)], ["IE"])
+    team.write_statement("kids", from_old_copy)
+    expect team.lifted_bans() == "US kids"
+    team.write_statement("kids", banned)
+    expect team.lifted_bans() == ""
+
+    team.write_statement("zinc", saying("Contains zinc.", [], ["US", "IE"]))
+    _ = team.release()
+    team.write_statement("kids", saying(for_children, ["IE"], []))
+    team.write_statement("zinc", saying("Contains zinc.", [], []))
+    team.write_statement("intro", saying("Read this first.", ["IE"], []))
+    team.delete("statements/zinc")
+    team.delete("countries/US")
+    expect team.lifted_bans() == "IE zinc, US kids, US zinc"
+
+    expect not team.writer.get("{team.path}/plan/print-order").contains("lifted_bans")
+    expect not team.release().contains("lifted_bans")
+    expect not team.writer.get("{team.path}/revisions").contains("lifted_bans")
+  })
+}
+
+test "renaming a forbidden statement lifts its ban, and loses its kept wordings" with scenarios {
+  with_server(() => {
+    team = stocked_inhaler().team
+    over_three: Wording = "Safe for children over 3."
+    for text in [for_children, over_three] {
+      team.write_statement("kids", saying(text, ["IE"], ["US"]))
+      _ = team.release()
+    }
+
+    team.write_statement("children", saying(over_three, ["IE"], ["US"]))
+    team.write_statement("kids", saying(over_three, ["IE"], []))
+    team.delete("statements/kids")
+    expect team.plan().text_at("stock.0.action") == "use_up"
+    expect team.plan().json_at("stock.0.usable_in") == `["US"]`
+    expect team.lifted_bans() == "US kids"
+
+    // Until that's released, the old name can have them back.
+    team.write_statement("kids", saying("Not for children.", [], ["US"]))
+    team.write_statement("claim", saying(for_children, ["US"], []))
+    expect team.plan().text_at("problems.0.problem") == "forbidden_wording"
+  })
+}
+
+test "a first plan lifts no ban" with scenarios {
+  with_server(() => {
+    expect pump_team("ann").plan().json_at("lifted_bans") == "[]"
   })
 }
 
