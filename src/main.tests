@@ -1437,6 +1437,7 @@ fn History.approve(edit self) {
   if @is_review_stale {
     expect @team.approve(approval).text_at("error") == "stale_plan"
   } else {
+    expect @model.frees_nothing_unlisted(plan)
     @model.release(plan)
     expect @team.approve_as_previewed(approval).int_at("number") == @model.revisions.size
     for entry in plan.leaflets { @check_sheet(entry.id) }

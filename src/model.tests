@@ -4,7 +4,7 @@ import json { Json }
 import ./leaflet { Leaflet }
 import ./print_order { Amount, Order, Run }
 import ./requirements { CountryCode, Language, Name, Requirements }
-import ./revision { Entry }
+import ./revision { Ban, Entry }
 import ./sheet { Block, Sheet }
 import ./stock { Disposition, Status, Verdict }
 
@@ -15,6 +15,7 @@ pub data Plan is Json {
   leaflets: List<Entry>,
   stock: List<Disposition>,
   contents: Map<Text, Leaflet>,
+  lifted_bans: List<Ban> = [],
 }
 
 pub data Shelf is Json { stock: List<Shelved> }
@@ -150,6 +151,26 @@ pub fn Model.check_plan(self, plan: Plan) {
     expect (action is :keep) == plan.contents.has(leaflet_id)
     expect (action is :discard) == usable_in.is_empty()
   }
+
+  expect plan.lifted_bans == @released.countries.keys().sorted().flat_map(country => {
+    @released.statements.keys()
+      .sorted()
+      .filter(name => bans(@released, country, name) and not bans(@latest, country, name))
+      .map(statement => Ban { country, statement })
+  })
+}
+
+// No stock that a released ban rules out becomes usable there, unless the plan lists that ban.
+pub fn Model.frees_nothing_unlisted(self, plan: Plan) -> Bool {
+  plan.stock.all(listed => listed.usable_in.all(country => {
+    printed = @leaflets[listed.leaflet_id].statements
+    texts = printed.values().flat_map(it => it.values()).map(it => Text(it.text))
+    @kept.all((statement, kept) => {
+      is_recalled = bans(@released, country, statement)
+        and (printed.has(statement) or kept.any(text => texts.has(text)))
+      not is_recalled or plan.lifted_bans.has(Ban { country, statement })
+    })
+  }))
 }
 
 fn Model.check_entry(self, entry: Entry, leaflet: Leaflet) {

@@ -18,6 +18,8 @@ pub data Entry is Json {
   replaces: List<Text>,
 }
 
+pub data Ban is Json { country: CountryCode, statement: Name }
+
 pub data Revision {
   approver: Text,
   released_at: Moment,
