@@ -40,6 +40,7 @@
 18. A leaflet's sheet is the same whenever I ask, whatever has been edited or released since.
 19. While we go on forbidding a statement, rewording it never frees stock that its released ban ruled
     out.
+20. No release lifts a ban that its plan didn't list.
 
 ## Other rules
 

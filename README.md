@@ -85,7 +85,7 @@ The rest are under `/devices/:device`, where "staff" is any role but distributor
 | `PUT`, `DELETE /countries/:code` | writer | `languages` |
 | `PUT`, `DELETE /statements/:name` | writer | `translations`, `required_in`, `forbidden_in` |
 | `GET /team`, `GET /requirements` | staff | What those routes saved |
-| `GET /plan` | staff | The proposed `leaflets`, their `contents`, what becomes of the `stock`, and a `version` |
+| `GET /plan` | staff | The proposed `leaflets`, their `contents`, what becomes of the `stock`, the `lifted_bans` and a `version` |
 | `POST /revisions` | approver | That `version`. It gets 409 `stale_plan` if the requirements, stock or revisions have changed |
 | `GET /revisions`, `/revisions/:number` | staff | Newest first, up to 20 at a time |
 | `GET /leaflets/:id` | staff | The text of any leaflet that was ever released |
@@ -98,6 +98,11 @@ The rest are under `/devices/:device`, where "staff" is any role but distributor
 | `GET /plan/print-order` | staff | The order that would follow if today's plan were released, with the plan's `version` |
 | `GET /countries/:code/leaflet` | its distributor, staff | The released leaflet, and the `status` of it and of the stock there |
 | `GET /countries/:code/share` | its distributor, staff | That country's entry in the print order, and the `revision` |
+
+**An approver should read the plan's `lifted_bans`,** since an edit from an old copy of a statement
+can lift a ban. It has each `country` and `statement` that the released requirements forbid and the
+latest don't, in byte order of country and then of statement. It goes by name, so it includes a ban
+whose statement was renamed or deleted, or whose country was dropped. It blocks nothing.
 
 A revision gives each leaflet in stock an `action`: `keep` (it's in the set), `use_up` (it isn't,
 but is still right in `usable_in`) or `discard`. `withdrawn_in` has the countries where it stops
@@ -147,7 +152,9 @@ These limits apply to all that follows.
   leaflet in stock once, with just the countries that it's right for, and discards it exactly when
   there are none. It also lists each country where the release would withdraw it.
 - *Bans.* If a plan and the latest release both forbid a statement in a country, each leaflet that
-  the released ban rules out there is still ruled out in the plan, however it's been reworded.
+  the released ban rules out there is still ruled out in the plan, however it's been reworded. The
+  plan's `lifted_bans` are exactly the other released bans. That each comes once, and in order, is
+  only tested.
 - *Releases.* An approval saves a plan only if the approval, the plan and the device all have the
   same version. A plan is made only from papers, countries, statements, stock and what's been
   released. No route lowers a version. That a plan carries the version of the data that it was made

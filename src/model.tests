@@ -15,7 +15,7 @@ pub data Plan is Json {
   leaflets: List<Entry>,
   stock: List<Disposition>,
   contents: Map<Text, Leaflet>,
-  lifted_bans: List<Ban> = [],
+  lifted_bans: List<Ban>,
 }
 
 pub data Shelf is Json { stock: List<Shelved> }

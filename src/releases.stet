@@ -140,6 +140,7 @@ pub fn State.release(
   claim @revision_count(device) == (old self).revision_count(device) + 1
   claim identical(@saved_revision(device, @revision_count(device)), some(result))
   claim result.leaflets == proposal.leaflets and result.stock == proposal.stock
+  claim identical(@saved_release(device), some(proposal.requirements))
   claim @has_right_release(device)
   claim if (old self).is_valid() { @is_valid() }
 

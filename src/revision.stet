@@ -18,8 +18,6 @@ pub data Entry is Json {
   replaces: List<Text>,
 }
 
-pub data Ban is Json { country: CountryCode, statement: Name }
-
 pub data Revision {
   approver: Text,
   released_at: Moment,
@@ -79,6 +77,47 @@ pub proof fn equal_leaflet_is_right(
   leaflet.equal_leaflets_print_alike(a, b, requirements)
 }
 
+// ## Bans that a release would lift
+
+pub data Ban is Json { country: CountryCode, statement: Name }
+
+// The list has just the bans that `released` has and `next` doesn't. They go by name, so one whose
+// statement was renamed counts.
+pub spec fn lists_lifted(bans: [Ban], released: Requirements, next: Requirements) -> Bool {
+  every ban: Ban { bans.has(ban) == ban.is_lifted(released, next) }
+}
+
+spec fn Ban.is_lifted(self, released: Requirements, next: Requirements) -> Bool {
+  released.forbids(@country, @statement) and not next.forbids(@country, @statement)
+}
+
+pub fn lifted_bans(released: Requirements, next: Requirements) -> List<Ban> {
+  claim lists_lifted(result, released, next)
+
+  var lifted = List<Ban>()
+  for name, statement in released.statements {
+    invariant every ban: Ban {
+      lifted.has(ban) == (not _rest.has(ban.statement) and ban.is_lifted(released, next))
+    }
+
+    spec earlier = lifted
+    for country in statement.forbidden_in {
+      invariant every ban: Ban {
+        lifted.has(ban)
+          == (earlier.has(ban)
+            or (ban.statement == name
+              and not _rest.has(ban.country)
+              and ban.is_lifted(released, next)))
+      }
+
+      if not next.forbids(country, name) { lifted.push(Ban { country, statement: name }) }
+    }
+  }
+
+  lifted.sort_by(ban => (ban.country[..], ban.statement[..]))
+  lifted
+}
+
 // ## What would be released now
 
 // `contents` has each entry's leaflet, by id. A proposal keeps the requirements that it was checked
@@ -89,6 +128,7 @@ pub type Proposal {
   pub readonly stock: List<Disposition>,
   pub readonly contents: Map<Text, Leaflet>,
   pub readonly is_fewest: Bool,
+  pub readonly lifted_bans: List<Ban>,
 }
   claim gives_each_one(@leaflets, @requirements)
   claim every entry in @leaflets {
@@ -108,6 +148,9 @@ pub fn propose(
   claim if succeeds { identical(result.requirements, old requirements) }
   claim if succeeds { accounts_for(result, batches) }
   claim if succeeds { forgets_none(result, batches, released) }
+  claim if succeeds {
+    lists_lifted(result.lifted_bans, released, result.requirements)
+  }
 
   plentiful_first = batches.sorted_by(batch => -batch.copies).map(batch => copy batch.leaflet)
   plan = planner.plan(requirements, plentiful_first)
@@ -143,7 +186,15 @@ pub fn propose(
     }
   }
 
-  Proposal { requirements, leaflets, stock: dispositions, contents, is_fewest: plan.is_fewest }
+  lifted = lifted_bans(released, requirements)
+  Proposal {
+    requirements,
+    leaflets,
+    stock: dispositions,
+    contents,
+    is_fewest: plan.is_fewest,
+    lifted_bans: lifted,
+  }
 }
 
 // Each batch is listed once, in order. No country gets a new leaflet if one in stock is right for

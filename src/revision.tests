@@ -84,8 +84,8 @@ test "however statements share their words, a proposal is as the model expects" 
       continue
     }
 
-    Proposal { leaflets, stock, contents, is_fewest, .. } = proposal
-    plan = Plan { version: 0, is_fewest, leaflets, stock, contents }
+    Proposal { leaflets, stock, contents, is_fewest, lifted_bans, .. } = proposal
+    plan = Plan { version: 0, is_fewest, leaflets, stock, contents, lifted_bans }
     expect not device.is_blocked()
     device.check_plan(plan)
     device.release(plan)

@@ -83,7 +83,8 @@ fn Team.check_late(self, was: json.Node) {
 
 fn Team.check_plain(self, was: json.Node) {
   plan = get(@approver, "/devices/{was.at("id").text()}/plan")
-  confirm("a plan that's unaffected", plan.root().json(), was.at("plan").json())
+  as_before = was.at("plan").json().trim_suffix("}") + `,"lifted_bans":[]}`
+  confirm("a plan that's unaffected", plan.root().json(), as_before)
   confirm("its supply", supply(@distributor, was, "US").root().json(), was.at("supply").json())
   demand = get(@manager, "/devices/{was.at("id").text()}/demand")
   confirm("its demand", demand.at("demand").json(), `{}`)

@@ -11,7 +11,7 @@ import ../planner { Blocked }
 import ../print_order { Basis, Order }
 import ../problems { Problem }
 import ../requirements { Requirements }
-import ../revision { Entry, Proposal, Revision }
+import ../revision { Ban, Entry, Proposal, Revision }
 import ../sheet { Sheet }
 import ../state { database, State }
 import ../stock { Current, Disposition }
@@ -48,8 +48,12 @@ fn work_out(state: State, viewer: Viewer) -> Outcome {
       )
   }
 
+  // Each released ban is either listed as lifted, or rules out all that it did.
   claim if succeeds and result is :ready(proposal) {
-    upholds_bans(state.saved_release(viewer.device()) else Requirements {}, proposal.requirements)
+    viewer.released(state) returns released
+      and identical(released, state.saved_release(viewer.device()) else Requirements {})
+      and revision.lists_lifted(proposal.lifted_bans, released, proposal.requirements)
+      and upholds_bans(released, proposal.requirements)
   }
 
   previous = viewer.revision(state, viewer.latest_number(state))?.leaflets else []
@@ -90,6 +94,7 @@ data PlanReply is Json {
   leaflets: List<Entry>,
   stock: List<Disposition>,
   contents: Map<Text, Leaflet>,
+  lifted_bans: List<Ban>,
 }
 
 fn show_plan(caller: SignedIn<Text>, request: Request, device: Str) -> Response {
@@ -97,9 +102,9 @@ fn show_plan(caller: SignedIn<Text>, request: Request, device: Str) -> Response 
     match work_out(state, access.viewer_for(state, caller, device, :see_everything)) {
       :blocked(problems) => blocked_response(problems)
       :ready(proposal) => {
-        Proposal { leaflets, stock, contents, is_fewest, .. } = proposal
+        Proposal { leaflets, stock, contents, is_fewest, lifted_bans, .. } = proposal
         version = state.version(device)
-        http.json_of(200, PlanReply { version, is_fewest, leaflets, stock, contents })
+        http.json_of(200, PlanReply { version, is_fewest, leaflets, stock, contents, lifted_bans })
       }
     }
   })
@@ -174,6 +179,7 @@ fn approve(
       and state.saved_revision(device, state.revision_count(device)) is some(saved)
       and saved.leaflets == proposal.leaflets
       and saved.stock == proposal.stock
+      and identical(state.saved_release(device), some(proposal.requirements))
   } else {
     identical(state, old state)
   }
