@@ -1,7 +1,8 @@
 // Plans and releases on the built server, with as much in stock as the quota allows. Only the built
-// program shows whether a request fits in its memory.
+// program shows whether a request fits in its memory. Set SHAPES to draw more devices than usual.
 import exec
 import json { Json }
+import random
 import settings
 import web { Client }
 import ./helpers { confirm, get, put, release, sign_in, start }
@@ -25,8 +26,12 @@ fn Team.new_device(self) -> Device {
   Device { team: self, id }
 }
 
-fn Device.write_paper(self, capacity: Int) {
-  put(@team.writer, "/devices/{@id}/papers/sheet", json.object().put("capacity", capacity).finish())
+fn Device.write_paper(self, name: Str, capacity: Int) {
+  put(
+    @team.writer,
+    "/devices/{@id}/papers/{name}",
+    json.object().put("capacity", capacity).finish(),
+  )
 }
 
 fn Device.write_country(self, code: Str, languages: [Text]) {
@@ -61,12 +66,14 @@ fn Device.outline(self) -> Text {
 
 fn code_number(n: Int) -> Text { "{Char('A' + u8(n / 26))}{Char('A' + u8(n % 26))}" }
 
+// ## A device that was reported
+
 // Each release adds a statement in nine languages, until the stock takes 47.4 MB.
 fn many_short_warnings(team: Team) {
   device = team.new_device()
   codes = List.filled_by(100, n => code_number(n))
   languages = List.filled_by(9, n => code_number(n).lower_ascii())
-  device.write_paper(5_000)
+  device.write_paper("sheet", 5_000)
   for at, code in codes { device.write_country(code, [copy languages[at % 9]]) }
 
   var ids = List<Text>()
@@ -97,6 +104,103 @@ fn warning(number: Int, languages: [Text], required_in: [Text]) -> Statement {
   Statement { translations, required_in }
 }
 
+// ## Drawn devices
+// The quotas count a translation as its text plus 100 bytes, but the memory that it takes depends
+// on its names, on how many share a statement, and on what JSON has to escape.
+
+data Shape { names: List<Text>, languages: List<Text>, text_size: Int, padding: u8 }
+
+fn pick(edit rng: random.Rng, choices: [Int]) -> Int { choices[rng.below(choices.size)] }
+
+// It has as many statements as the quotas allow, apart from two small ones.
+fn draw_shape(edit rng: random.Rng) -> Shape {
+  languages = pick(edit rng, [1, 2, 3, 5, 9, 17, 33, 150])
+  text_size = min(pick(edit rng, [7, 7, 7, 33, 160_000]), 160_000 / languages - 20)
+  statements = min(498, 7_900_000 / (languages * (text_size + 100)))
+  (name_size, language_size) = (pick(edit rng, [3, 64, 64]), pick(edit rng, [3, 35, 35]))
+  Shape {
+    names: List.filled_by(statements, n => n.zero_pad(name_size)),
+    languages: List.filled_by(languages, n => n.zero_pad(language_size)),
+    text_size,
+    padding: if rng.below(2) == 0 { 'x' } else { 1 },
+  }
+}
+
+// Five countries read all of the languages between them, and so do five more, who can't share a
+// leaflet with those. So the set has each text twice. The last country needs none of them.
+fn Device.write_shape(self, shape: Shape, is_forbidden: Bool) {
+  Shape { names, languages, text_size, padding } = shape
+  codes = List.filled_by(11, n => code_number(n))
+  for at, code in codes {
+    first = at % min(5, languages.size)
+    @write_country(
+      code,
+      List.filled_by((languages.size - first).ceil_div(5), n => copy languages[first + 5 * n]),
+    )
+  }
+
+  small = Map.of(languages, language => (copy language, Translation { text: "x" }))
+  @write_statement("common", Statement { translations: small, required_in: codes })
+  own = Map.of(languages, language => (copy language, Translation { text: "y" }))
+  @write_statement("own", Statement {
+    translations: own,
+    required_in: copy codes[..5],
+    forbidden_in: copy codes[5..],
+  })
+
+  for number, name in names {
+    var translations = Map<Text, Translation>()
+    for at, language in languages {
+      text = "{number}{if is_forbidden { "!" } else { "." }}{at}".pad_end(text_size, padding)
+      translations[language] = Translation { text }
+    }
+
+    forbidden_in = copy codes.last_items(if is_forbidden { 1 } else { 0 })
+    @write_statement(name, Statement { translations, required_in: copy codes[..10], forbidden_in })
+  }
+}
+
+// The stock is planned while it could be printed again, and then beside requirements of another
+// shape, all of them forbidden somewhere.
+fn any_shape(team: Team, seed: Int) {
+  Log.line("drawing device {seed}")
+  var rng = random.new(seed), ids = List<Text>()
+  (device, stocked, latest) = (team.new_device(), draw_shape(edit rng), draw_shape(edit rng))
+  device.write_shape(stocked, is_forbidden: false)
+  weight = stocked.languages.size * (stocked.names.size * (stocked.text_size + 100) + 202)
+  room = min(500, 48_000_000 / weight)
+  while ids.size < room {
+    device.write_paper("{ids.size / 2 % 100}", 100_000 - ids.size)  // The smallest is chosen.
+    ids.append(device.release())
+  }
+
+  device.count(ids[..room])
+  put(team.manager, "/devices/{device.id}/demand/AA", `{"copies":1000}`)
+  device.read_and_release()
+
+  for name in stocked.names {
+    removal = web.Request { method: "DELETE" }
+    _ = team.writer.request("/devices/{device.id}/statements/{name}", removal)
+  }
+
+  device.write_shape(latest, is_forbidden: true)
+  confirm("the number of leaflets", "{device.release().size}", "3")
+  device.read_and_release()
+}
+
+// Calls each route that reads all of the stock. A refusal fails the script.
+fn Device.read_and_release(self) {
+  paths: List<Url> = [
+    "/devices/{@id}/plan/print-order",
+    "/devices/{@id}/print-order",
+    "/devices/{@id}/stock",
+    "/devices/{@id}/countries/AA/leaflet",
+    "/devices/{@id}/countries/AA/share",
+  ]
+  for path in paths { _ = get(@team.manager, path) }
+  _ = @release()
+}
+
 fn main() {
   url = settings.url("URL") else panic("URL isn't set")
   server = start()
@@ -106,6 +210,7 @@ fn main() {
     approver: sign_in(url, "/join", "ada"),
   }
 
+  for seed in 0..(Env.get("SHAPES")?.to_int() else 4) { any_shape(team, seed) }
   many_short_warnings(team)
   _ = exec.stop(server, :kill, 0s)
 }

@@ -30,14 +30,16 @@ pub fn put(client: Client, path: Url, body: Str) {
   _ = client.request(path, web.Request { method: "PUT", body: :bytes("application/json", body) })
 }
 
-pub fn get(client: Client, path: Url) -> json.Doc { json.parse(client.get(path).body) }
+pub fn get(client: Client, path: Url) -> json.Doc {
+  json.parse(client.request(path, web.Request { max_body: 200_000_000 }).body)
+}
 
 pub fn confirm(what: Str, found: Str, wanted: Str) {
   if found != wanted { panic("{what} is {found}, and should be {wanted}") }
 }
 
 pub fn release(approver: Client, device: Str) -> json.Doc {
-  approval = approver.get_json<Approval>("/devices/{device}/plan")
+  approval = Approval { version: get(approver, "/devices/{device}/plan").at("version").int() }
   reply =
     approver.post("/devices/{device}/revisions", :bytes("application/json", json.encode(approval)))
   json.parse(reply.body)
