@@ -41,6 +41,7 @@
 19. While we go on forbidding a statement, rewording it never frees stock that its released ban ruled
     out.
 20. No release lifts a ban that its plan didn't list.
+21. A device within its quotas can always release a plan that isn't blocked.
 
 ## Other rules
 

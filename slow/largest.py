@@ -149,6 +149,56 @@ def most_text():
     read_everything(device)
 
 
+def slowest_plan():
+    """All of the stock can be printed again, and only lacks the last text that countries need."""
+    languages = [f"{number:x>35}" for number in range(2)]
+    device, leaflets = new_device(100_000, lambda _: languages), []
+    for number in range(464):
+        write(device, f"{number:x>64}", languages, "x", CODES)
+    for number in range(12, 512):
+        for bit in range(9):
+            write(device, f"z{bit}", languages, "x", ["AB"] if number >> bit & 1 else [])
+        leaflets += release(device)
+    stock(device, leaflets)
+    write(device, "zz", languages, "x", CODES)
+    forecast(device, {code: 10**9 for code in CODES})
+    read_order(device)
+    release(device)
+
+
+def most_memory():
+    """The stock has many small maps, the set takes 16 MB, and nearly every text is forbidden."""
+    languages = [f"{number:x>35}" for number in range(150)]
+    device, leaflets = new_device(1_000, lambda _: languages[:3]), []
+    for number in range(317):
+        write(device, f"{number:x>64}", languages[:3], "x", CODES)
+    for number in range(499):
+        resize_paper(device, 1_000 + number)
+        leaflets += release(device)
+    resize_paper(device, 100_000)
+    for at, code in enumerate(CODES):
+        country = {"languages": languages[at % 5 :: 5]}
+        call("writer", "PUT", f"{device}/countries/{code}", country, 204)
+
+    def write_all(are_forbidden):
+        for number in range(500):
+            texts = {it: {"text": f"{number:03}{it[-3:]}", "lines": 1} for it in languages}
+            required = CODES[: [250, 5, 10][min(number, 2)]]
+            forbidden = CODES[len(required) :] if are_forbidden else []
+            body = {"translations": texts, "required_in": required, "forbidden_in": forbidden}
+            call("writer", "PUT", f"{device}/statements/{number:x>64}", body, 204)
+
+    write_all(True)
+    release(device)
+    stock(device, leaflets)
+    assert len(release(device)) == 3
+    forecast(device, {code: 10**9 for code in CODES})
+    read_order(device)
+    write_all(False)
+    assert len(call("approver", "GET", f"{device}/plan")["lifted_bans"]) == 245 + 498 * 240
+    release(device)
+
+
 def longest_sheets():
     """One has the most blocks, under the longest names. One has the most text for JSON to escape."""
     languages = [f"{number:x>35}" for number in range(158)]
@@ -315,7 +365,7 @@ try:
     for name in ["manager", "writer", "approver", "distributor"]:
         join(name)
     cases = [hardest_packing, hardest_sharing, most_leaflets, most_text, most_bans]
-    cases += [longest_sheets, most_revisions, most_history, most_seats]
+    cases += [slowest_plan, most_memory, longest_sheets, most_revisions, most_history, most_seats]
     for case in [globals()[name] for name in sys.argv[2:]] or cases:
         slowest.clear()
         case()

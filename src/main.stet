@@ -39,10 +39,16 @@ fn add_routes(edit router: http.Router<Text>) {
   accounts.add_routes(edit router)
   devices.add_routes(edit router)
   writing.add_routes(edit router)
-  releasing.add_routes(edit router)
-  warehouse.add_routes(edit router)
-  ordering.add_routes(edit router)
-  distributing.add_routes(edit router)
+
+  // These may hold all of a device's stock, its requirements and a set. At the quotas, short texts
+  // can make that take nearly all of the usual 256 MiB.
+  router.with(http.Options { memory: 1 << 30 }, group => {
+    releasing.add_routes(edit group)
+    warehouse.add_routes(edit group)
+    ordering.add_routes(edit group)
+    distributing.add_routes(edit group)
+  })
+
   router.health("/healthz", () => true)
 }
 

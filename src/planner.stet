@@ -17,7 +17,11 @@ pub data Blocked { problems: List<Problem> }
 const max_set_bytes = 16_000_000
 
 // Where several leaflets in `stock` would do equally well, the earliest is used.
-pub fn plan(requirements: Requirements, stock: [Leaflet], max_bytes: Int = max_set_bytes) -> Plan {
+pub fn plan(
+  requirements: Requirements,
+  stock: [read Leaflet],
+  max_bytes: Int = max_set_bytes,
+) -> Plan {
   claim if succeeds { is_sound(result.assignments, requirements, stock) }
 
   rulebook = Rulebook(requirements)
@@ -50,7 +54,7 @@ pub fn plan(requirements: Requirements, stock: [Leaflet], max_bytes: Int = max_s
 pub spec fn is_sound(
   assignments: [Assignment],
   requirements: Requirements,
-  stock: [Leaflet],
+  stock: [read Leaflet],
 ) -> Bool {
   each_has_one = every code, _ in requirements.countries {
     assignments.count(assignment => assignment.countries.has(code)) == 1
@@ -72,7 +76,7 @@ pub spec fn is_sound(
   each_has_one and each_is_right and stock_comes_first
 }
 
-fn passes_check(assignments: [Assignment], rulebook: Rulebook, stock: [Leaflet]) -> Bool {
+fn passes_check(assignments: [Assignment], rulebook: Rulebook, stock: [read Leaflet]) -> Bool {
   claim result == is_sound(assignments, rulebook.requirements, stock)
 
   requirements = rulebook.requirements
@@ -105,14 +109,16 @@ fn could_stand_in(stocked: Leaflet, rulebook: Rulebook, new: [Assignment]) -> Bo
 
 // ## Leaflets in stock
 
+type Candidate { leaflet: read Leaflet, countries: List<CountryCode> }
+
 // Repeatedly takes the leaflet that serves the most countries that have none yet. Stock that can't
 // be printed again is left out of the set, though it may still be used up.
-fn assign_stock(rulebook: Rulebook, stock: [Leaflet]) -> List<Assignment> {
+fn assign_stock(rulebook: Rulebook, stock: [read Leaflet]) -> List<Assignment> {
   requirements = rulebook.requirements
   codes = requirements.countries.keys()
   var assignments = List<Assignment>()
   var candidates = stock.filter(leaflet => leaflet.can_be_printed(requirements)).map(leaflet => {
-    Assignment { leaflet, countries: leaflet.served_among(rulebook, codes) }
+    Candidate { leaflet, countries: leaflet.served_among(rulebook, codes) }
   })
 
   loop {
@@ -123,7 +129,7 @@ fn assign_stock(rulebook: Rulebook, stock: [Leaflet]) -> List<Assignment> {
       other.countries.retain(code => not chosen.countries.has(code))
     }
 
-    assignments.push(chosen)
+    assignments.push(Assignment { leaflet: chosen.leaflet, countries: chosen.countries })
   }
 }
 

@@ -2,8 +2,10 @@ import random
 import ./requirements { Country, Paper }
 import ./samples { european, printed, pump, pump_with, pump_with_new_french, translated }
 
+fn borrowed(stock: [Leaflet]) -> List<read Leaflet> { stock.map(leaflet => leaflet) }
+
 fn outline(requirements: Requirements, stock: [Leaflet]) -> Text {
-  plan(requirements, stock).assignments
+  plan(requirements, borrowed(stock)).assignments
     .map(it => "{it.countries.join("+")} on {it.leaflet.paper}")
     .join(", ")
 }
@@ -39,9 +41,11 @@ test "a problem or an oversized set blocks the plan" {
   expect plan(Requirements {}, []) fails Blocked { problems: [:no_paper] }
 
   stock = each(List<Leaflet>(), [european()])
-  bytes = plan(pump(), stock).assignments.sum(it => it.leaflet.weight())
-  expect plan(pump(), stock, max_bytes: bytes).assignments.size == 2
-  expect plan(pump(), stock, max_bytes: bytes - 1) fails Blocked { problems: [:set_too_large] }
+  bytes = plan(pump(), borrowed(stock)).assignments.sum(it => it.leaflet.weight())
+  expect plan(pump(), borrowed(stock), max_bytes: bytes).assignments.size == 2
+  expect plan(pump(), borrowed(stock), max_bytes: bytes - 1) fails Blocked {
+    problems: [:set_too_large],
+  }
 }
 
 test "the check refuses each kind of wrong plan" {
@@ -88,10 +92,10 @@ test "a plan is always found, and needs nothing new once it's in stock" (seed: u
   papers = random_requirements(edit rng).papers
   for _ in 0..4 {
     requirements = Requirements { ..random_requirements(edit rng), papers }
-    for assignment in plan(requirements, stock).assignments {
+    for assignment in plan(requirements, borrowed(stock)).assignments {
       stock.push_unique(assignment.leaflet)
     }
 
-    expect plan(requirements, stock).assignments.all(again => stock.has(again.leaflet))
+    expect plan(requirements, borrowed(stock)).assignments.all(again => stock.has(again.leaflet))
   }
 }

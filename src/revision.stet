@@ -152,8 +152,10 @@ pub fn propose(
     lists_lifted(result.lifted_bans, released, result.requirements)
   }
 
-  plentiful_first = batches.sorted_by(batch => -batch.copies).map(batch => copy batch.leaflet)
-  plan = planner.plan(requirements, plentiful_first)
+  // The stock is most of what a plan holds in memory, so this sorts borrows of it and not copies.
+  var plentiful_first: List<read Batch> = batches.map(batch => batch)
+  plentiful_first.sort_by(batch => -batch.copies)
+  plan = planner.plan(requirements, plentiful_first.map(batch => batch.leaflet))
   leaflets = plan.assignments.map(assignment => entry_for(assignment, batches, previous))
   ids = leaflets.map(entry => copy entry.id)
   contents = contents_of(ids, plan.assignments)

@@ -17,7 +17,7 @@ import ../state { database, State }
 import ../stock { Current, Disposition }
 
 pub fn add_routes(edit router: http.Router<Text>) {
-  // Planning takes several seconds for a device that's at its quotas.
+  // Planning can take half a minute for a device that's at its quotas.
   router.with(http.Options { time_limit: 2m }, group => {
     group.read("GET /devices/:device/plan", show_plan)
     group.read("GET /devices/:device/plan/print-order", show_preview)
