@@ -1107,6 +1107,34 @@ test "stock goes first to a country that can't print, and then to the one that o
   })
 }
 
+test "a claim that no country requires is used up, and isn't printed after the next release"
+    with scenarios {
+  with_server(() => {
+    var requirements = inhaler()
+    requirements.statements.swap_remove("kids")
+    requirements.statements["mri"] = saying("MRI safe.", ["IE", "US"], [])
+    var shop = new_shop(requirements)
+    shop.release("L")
+    shop.count("L", 1)
+    shop.forecast([("US", 100_000)])
+    shop.revise(it => it.statements["mri"] = saying("MRI safe.", ["IE"], []))
+    expect shop.team.plan().text_at("stock.0.action") == "keep"
+
+    shop.revise(it => it.statements["mri"] = saying("MRI safe.", [], []))
+    share = "US usable: takes L 1, prints 99999, lacks 0"
+    expect shop.outline("print-order") == [share, "print L 99999", "left none"]
+    expect shop.team.outline() == "IE+US 1"
+    plan = shop.team.plan()
+    expect plan.json_at("leaflets.0.needs_printing") == "true"
+    expect plan.json_at("leaflets.0.replaces") == json.encode([shop.ids["L"]])
+    expect plan.text_at("stock.0.action") == "use_up"
+    expect plan.json_at("stock.0.usable_in") == `["IE","US"]`
+
+    shop.release("M")
+    expect shop.outline("print-order") == [share, "print M 99999", "left none"]
+  })
+}
+
 // ## Sheets
 
 fn Team.sheet(self, id: Str) -> Reply { @writer.get("{@path}/leaflets/{id}/sheet") }
