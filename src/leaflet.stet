@@ -189,6 +189,13 @@ pub spec fn is_printable(leaflet: Leaflet, requirements: Requirements) -> Bool {
   is_all_approved and leaflet.capacity == paper.capacity and total_lines(leaflet) <= paper.capacity
 }
 
+// Some country requires each of the leaflet's statements.
+pub spec fn is_all_required(leaflet: Leaflet, requirements: Requirements) -> Bool {
+  every name, _ in leaflet.statements {
+    requirements.statements.get(name) is some(statement) and not statement.required_in.is_empty()
+  }
+}
+
 pub fn Leaflet.can_be_printed(self, requirements: Requirements) -> Bool {
   claim result == is_printable(self, requirements)
 

@@ -78,9 +78,12 @@ fn length(leaflet: Leaflet) -> Int {
   leaflet.statements.values().flat_map(it => it.values()).sum(it => Int(it.lines))
 }
 
-fn is_approved(leaflet: Leaflet, requirements: Requirements) -> Bool {
+fn can_be_printed(leaflet: Leaflet, requirements: Requirements) -> Bool {
   requirements.papers.get(leaflet.paper)?.capacity == leaflet.capacity
     and length(leaflet) <= leaflet.capacity
+    and leaflet.statements.keys().all(name => {
+      requirements.countries.keys().any(code => needs(requirements, code).any(it => it.0 == name))
+    })
     and leaflet.statements.all((name, translations) => translations.all((language, printed) => {
       requirements.statements.get(name)?.translations.get(language) == printed
     }))
@@ -134,7 +137,8 @@ pub fn Model.check_plan(self, plan: Plan) {
   expect plan.leaflets.map(entry => copy entry.id).sorted() == plan.contents.keys().sorted()
   for entry in plan.leaflets { @check_entry(entry, plan.contents[entry.id]) }
 
-  reprintable = @copies.keys().map(id => copy @leaflets[id]).filter(it => is_approved(it, @latest))
+  reprintable =
+    @copies.keys().map(id => copy @leaflets[id]).filter(it => can_be_printed(it, @latest))
   unserved = codes.filter(code => not reprintable.any(leaflet => @suits(leaflet, @latest, code)))
   new = plan.leaflets.filter(entry => entry.needs_printing)
   expect new.flat_map(entry => copy entry.countries).sorted() == unserved
@@ -176,7 +180,7 @@ pub fn Model.frees_nothing_unlisted(self, plan: Plan) -> Bool {
 fn Model.check_entry(self, entry: Entry, leaflet: Leaflet) {
   Entry { id, countries, paper, capacity, lines, needs_printing, replaces } = entry
   expect not countries.is_empty() and countries.all(code => @suits(leaflet, @latest, code))
-  expect is_approved(leaflet, @latest)
+  expect can_be_printed(leaflet, @latest)
   expect paper == leaflet.paper and capacity == leaflet.capacity and lines == length(leaflet)
   expect needs_printing == not @copies.has(id)
   expect @leaflets.all((known_id, known) => (known_id == id) == (known == leaflet))

@@ -1,6 +1,6 @@
 // A revision is a released set of leaflets, along with what becomes of the stock.
 import json { Json }
-import ./leaflet { Leaflet, is_printable, meets, total_lines }
+import ./leaflet { Leaflet, is_all_required, is_printable, meets, total_lines }
 import ./planner { Assignment }
 import ./requirements { CountryCode, Lines, Name, Requirements }
 import ./rulebook { Rulebook }
@@ -133,6 +133,11 @@ pub type Proposal {
   claim gives_each_one(@leaflets, @requirements)
   claim every entry in @leaflets {
     @contents.get(entry.id) is some(leaflet) and is_right(entry, leaflet, @requirements)
+  }
+
+  // An order prints only the set's leaflets, so none may have a claim that has been withdrawn.
+  claim every entry in @leaflets {
+    @contents.get(entry.id) is some(leaflet) and is_all_required(leaflet, @requirements)
   }
 
   // The set has no other leaflets, and none twice.
