@@ -75,8 +75,9 @@
   on the smallest paper that holds it. Ties go to the first name.
 - The leaflet in stock that serves the most countries is chosen first, and then the one with the
   most copies. A released leaflet with no copies counted gets no preference.
-- Stock whose paper, wording or lengths have changed leaves the set, since it can't be printed again.
-  It can still be used up wherever it meets the requirements.
+- Stock can't be printed again if its paper, wording or lengths have changed, or if it has a
+  statement that was deleted or that no country requires. It leaves the set at the next release, and
+  can still be used up wherever it meets the requirements.
 - The search for fewer new leaflets stops after a fixed number of steps, and `is_fewest` is then false.
 - A leaflet's id comes from its paper and content, so the same leaflet has the same id in any revision.
 - One country's problem blocks the whole release. The first 200 problems are listed.
@@ -88,8 +89,9 @@
   so it outlasts a release and its country's deletion. It's no part of a plan or of its version.
 - A print order reserves nothing and changes no count. The same data always gets the same one, and
   the preview is exactly the order that would follow a release of today's plan.
-- A print order doesn't wait for an unreleased edit to a paper or to a text's `lines`, since the
-  leaflet was approved as it stands. So it may print on a paper that has since been shrunk or deleted.
+- A print order doesn't wait for an unreleased edit to a paper or to a text's `lines`, or one that
+  stops requiring a statement, since the leaflet was approved as it stands. So it may print on a paper
+  that has since been shrunk or deleted, or print a claim whose withdrawal isn't released yet.
 - A country that the latest revision doesn't have takes no stock, and all of its demand is unmet.
   One whose own leaflet is `on_hold` or `unusable` prints nothing, but still takes usable stock.
 - A share's numbers may move with other countries' demand, requirements and stock, since they all

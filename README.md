@@ -200,6 +200,7 @@ released. A plan that failed one would get 500, and couldn't be released.
   requires and nothing that it forbids.
 - Each leaflet fits an available paper, has only approved wording and lengths, and is described
   rightly by its entry's `paper`, `capacity` and `lines`.
+- No leaflet has a statement that no country requires.
 - No country gets a new leaflet if one in stock meets its requirements and could be printed again.
 - Stock is marked `keep` exactly when that very leaflet is in the set, and an entry `needs_printing`
   exactly when it isn't in stock.

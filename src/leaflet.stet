@@ -176,8 +176,12 @@ pub fn Leaflet.lines(self) -> Int {
   total
 }
 
-// The leaflet fits a paper that's available, and each of its texts and lengths is the approved one.
 pub spec fn is_printable(leaflet: Leaflet, requirements: Requirements) -> Bool {
+  is_approved(leaflet, requirements) and is_all_required(leaflet, requirements)
+}
+
+// The leaflet fits a paper that's available, and each of its texts and lengths is the approved one.
+pub spec fn is_approved(leaflet: Leaflet, requirements: Requirements) -> Bool {
   paper = requirements.papers.get(leaflet.paper) else return false
   is_all_approved = every name, translations in leaflet.statements {
     requirements.statements.get(name) is some(statement)
@@ -203,6 +207,7 @@ pub fn Leaflet.can_be_printed(self, requirements: Requirements) -> Bool {
   if @capacity != paper.capacity or @lines() > @capacity { return false }
   for name, translations in @statements {
     statement = requirements.statements.get(name) else return false
+    if statement.required_in.is_empty() { return false }
     for language, printed in translations {
       approved = statement.translations.get(language) else return false
       if approved != printed { return false }
@@ -227,7 +232,7 @@ pub proof fn equal_leaflets_meet_alike(a: Leaflet, b: Leaflet, requirements: Req
 pub proof fn equal_leaflets_print_alike(a: Leaflet, b: Leaflet, requirements: Requirements) {
   require a == b
   claim total_lines(a) == total_lines(b)
-  claim if is_printable(b, requirements) { is_printable(a, requirements) }
+  claim if is_approved(b, requirements) { is_approved(a, requirements) }
 
   prove every name, translations in a.statements {
     b.statements.get(name) is some(others) and lines_of(translations) == lines_of(others)

@@ -73,3 +73,10 @@ test "old wording, old lengths and old paper can't be printed again" {
   expect not Leaflet { ..european(), paper: "folio" }.can_be_printed(pump())
   expect not Leaflet { ..european(), capacity: 61 }.can_be_printed(pump())
 }
+
+test "a statement can be printed again for as long as some country requires it" {
+  only_american = pump_with("latex", it => it.required_in = samples.codes(["US"]))
+  withdrawn = pump_with("latex", it => it.required_in.clear())
+  expect european().can_be_printed(only_american) and not european().can_be_printed(withdrawn)
+  expect served(european(), withdrawn) == "CH DE FR"
+}

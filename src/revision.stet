@@ -1,6 +1,6 @@
 // A revision is a released set of leaflets, along with what becomes of the stock.
 import json { Json }
-import ./leaflet { Leaflet, is_all_required, is_printable, meets, total_lines }
+import ./leaflet { Leaflet, is_all_required, is_approved, is_printable, meets, total_lines }
 import ./planner { Assignment }
 import ./requirements { CountryCode, Lines, Name, Requirements }
 import ./rulebook { Rulebook }
@@ -52,14 +52,15 @@ pub spec fn gives_each_one(entries: [Entry], requirements: Requirements) -> Bool
   every code, _ in requirements.countries { entries.count(entry => entry.countries.has(code)) == 1 }
 }
 
-// The entry describes this leaflet, which can be printed and is right for each of its countries.
+// The entry describes this leaflet, which is approved and is right for each of its countries. This
+// leaves out `is_all_required`, so that it holds of revisions that were saved before that rule.
 pub spec fn is_right(entry: Entry, leaflet: Leaflet, requirements: Requirements) -> Bool {
   is_described = entry.paper == leaflet.paper
     and entry.capacity == leaflet.capacity
     and entry.lines == total_lines(leaflet)
 
   is_described
-    and is_printable(leaflet, requirements)
+    and is_approved(leaflet, requirements)
     and not entry.countries.is_empty()
     and every code in entry.countries { meets(leaflet, requirements, code) }
 }
