@@ -69,6 +69,8 @@
   `forbidden_wording` for each `country`, required `statement` and `language`.
 - The first start on data from when bans went by name alone raises the version of each plan that
   the wording may change. Stock that it rules out stays on its distributors' lists, as `unusable`.
+- The first start on data from before bans kept their wordings raises the version of each plan that
+  lifts a ban or has changed. A leaflet with a withdrawn claim stays in its set until the next release.
 - A leaflet's length is the sum of its translations' lines, with nothing added for headings or for
   the mark. Its sheet ends with the mark if a line is free on the paper as it was released.
 - A new leaflet has each statement only in the languages of its countries that require it, and goes

@@ -66,9 +66,10 @@ call $ada POST $pump/revisions "{\"version\":$version}"
 call $dirk GET $pump/countries/DE/leaflet
 ```
 
-The first start on data from when bans went by name alone upgrades it, which takes a few seconds
-for a device at its quotas. Back it up first, since the earlier build won't start on it afterward.
-Data from before there was demand opens with none, and its build won't start on it afterward either.
+The first start on data from before bans kept their wordings upgrades it, which can take a minute
+for a device at its quotas. Back it up first, since an earlier build won't start on it afterward.
+Its bans begin with the latest release's wordings, so a wording from before that isn't recovered.
+Data from before there was demand opens with none.
 
 ## Routes
 
@@ -237,6 +238,8 @@ released. A plan that failed one would get 500, and couldn't be released.
   disk faults. `test/run.stet` releases on the built program, kills it and reads everything back.
 - Data from when bans went by name alone reads as before, with new statuses. A review of a plan that
   this changes goes stale, and no stock leaves a list. `test/upgrade.stet` opens such data.
+- Data from before bans kept their wordings reads as before, and a review of a plan goes stale just
+  if the plan has changed or lifts a ban. `test/kept_wordings.stet` opens such data.
 - The key isn't in the saved data, the log or a reply, and an empty one stops the start.
 - No route tells a distributor of another country's stock or text, or tells another team of a
   release. Those tests play one scene with and without the secret, and compare the replies. But

@@ -67,9 +67,7 @@ fn text_weight(text: Wording) -> Int { text.size + 100 }
 // no such statement.
 pub fn Requirements.statement_weight(self, name: Name) -> Int {
   statement = @statements.get(name) else return 0
-  var former = @kept.get(name) else return weight_of(statement.translations)
-  for _, translation in statement.translations { former.swap_remove(translation.text) }
-  weight_of(statement.translations) + former.map(text => text_weight(text)).sum()
+  weight_of(statement.translations) + @former_wordings(name).map(text => text_weight(text)).sum()
 }
 
 // ## Kept wordings
@@ -104,6 +102,14 @@ pub fn Requirements.wordings_of(self, name: Name) -> Set<Wording> {
   }
 
   texts
+}
+
+// The kept wordings that the statement no longer has.
+pub fn Requirements.former_wordings(self, name: Name) -> Set<Wording> {
+  var former = @kept.get(name) else return Set()
+  statement = @statements.get(name) else return former
+  for _, translation in statement.translations { former.swap_remove(translation.text) }
+  former
 }
 
 // A release leaves each statement that it forbids anywhere all of its wordings, and others none.

@@ -60,8 +60,10 @@ pub type State {
   // What each country needs for the coming period. No plan is made from it.
   pub demand: store.Table<(Text, CountryCode), Private<Copies>> = store.Table(),
 
-  // upgrade.stet sets these. The table has the ids of the stock that suited a country until then.
+  // upgrade.stet sets these. The table has the ids of the stock that suited a country until bans
+  // went by wording.
   pub readonly bans_wording: Bool = false,
+  pub readonly keeps_wordings: Bool = false,
   pub readonly once_usable: store.Table<(Text, CountryCode), Private<Set<Text>>> = store.Table(),
 }
 
@@ -80,7 +82,10 @@ pub fn State.upgrade_device(edit self, device: Str, lost: Map<CountryCode, Set<T
   for code, ids in lost { @once_usable.put((device, code), Private(device, ids)) }
 }
 
-pub fn State.finish_upgrade(edit self) { @bans_wording = true }
+pub fn State.finish_upgrade(edit self) {
+  @bans_wording = true
+  @keeps_wordings = true
+}
 
 // ## Teams
 
@@ -152,6 +157,7 @@ pub State is saved_state.Stored {
       versions,
       demand,
       bans_wording: _,
+      keeps_wordings: _,
       once_usable,
     } = after
 

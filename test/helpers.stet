@@ -44,3 +44,12 @@ pub fn release(approver: Client, device: Str) -> json.Doc {
     approver.post("/devices/{device}/revisions", :bytes("application/json", json.encode(approval)))
   json.parse(reply.body)
 }
+
+// Returns the reply's status.
+pub fn approve_version(approver: Client, device: Str, version: Int) -> Text {
+  approval = json.encode(Approval { version })
+  call = web.Request { method: "POST", body: :bytes("application/json", approval) }
+  :response(reply) =
+    approver.send("/devices/{device}/revisions", call) else panic("the server didn't reply")
+  "{reply.status}"
+}

@@ -10,7 +10,7 @@ import io
 import json
 import settings
 import web { Client }
-import ./helpers { confirm, get, put, release, sign_in, start }
+import ./helpers { approve_version, confirm, get, put, release, sign_in, start }
 
 const old_files = embed "before-wording-bans/data/"
 const old_replies: [u8] = embed "before-wording-bans/replies.json"
@@ -28,11 +28,7 @@ fn only_stock(was: json.Node, status: Str) -> Text {
 
 // Approves the plan that the earlier program showed, and returns the reply's status.
 fn Team.approve_old_plan(self, was: json.Node) -> Text {
-  approval = json.object().put("version", was.at("plan").at("version").int()).finish()
-  call = web.Request { method: "POST", body: :bytes("application/json", approval) }
-  :response(reply) = @approver.send("/devices/{was.at("id").text()}/revisions", call)
-    else panic("the server didn't reply")
-  "{reply.status}"
+  approve_version(@approver, was.at("id").text(), was.at("plan").at("version").int())
 }
 
 fn Team.check_shared(self, was: json.Node) {
