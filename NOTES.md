@@ -2,12 +2,9 @@
 
 ## Open questions
 
-- How should a leaflet that fills its paper exactly be marked? The mark takes a line, so its sheet
-  wouldn't fit, against rule 3. Today that sheet has all of its text and no mark, so its boxes still
-  carry no id. Plans could keep a line free, but that would change some plans and ids, block others,
-  and do nothing for what's already released.
-- Should a ban cover the mark? Today it doesn't, since the mark is no statement and a sheet never
-  changes. It only matters if a country forbids a text that's exactly `REF` and that leaflet's id.
+- When do kept wordings stop counting toward the 8 MB? Today they count until a release lifts the
+  ban, so one that's lifted by mistake can always be put back. But those of a deleted statement stop
+  at once, so that it can be renamed near the quota. Writing it again may then be refused.
 
 ## Rules that must always hold
 
@@ -72,7 +69,9 @@
 - The first start on data from before bans kept their wordings raises the version of each plan that
   lifts a ban or has changed. A leaflet with a withdrawn claim stays in its set until the next release.
 - A leaflet's length is the sum of its translations' lines, with nothing added for headings or for
-  the mark. Its sheet ends with the mark if a line is free on the paper as it was released.
+  the mark. Its sheet ends with the mark if a line is free on the paper as it was released. Plans keep
+  no line free for it.
+- A ban doesn't cover the mark, which is no statement.
 - A new leaflet has each statement only in the languages of its countries that require it, and goes
   on the smallest paper that holds it. Ties go to the first name.
 - The leaflet in stock that serves the most countries is chosen first, and then the one with the
