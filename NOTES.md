@@ -11,7 +11,7 @@
 1. My country's leaflet has every statement that we require, in each of our languages, in the
    approved wording.
 2. My country is never given, or told that it may ship, a leaflet with a statement that we forbid,
-   or with its exact wording, under any name or in any language.
+   or with its exact or kept wording, under any name or in any language.
 3. No leaflet has more lines than its paper holds, and nor does its sheet, mark included.
 4. I'm never told that stock is usable in a country whose current requirements it doesn't meet.
 5. A release gives every country exactly one leaflet, and never a new one if a leaflet in stock is
@@ -38,7 +38,8 @@
 19. While we go on forbidding a statement, rewording it never frees stock that its released ban ruled
     out.
 20. No release lifts a ban that its plan didn't list.
-21. A device within its quotas can always release a plan that isn't blocked.
+21. A device within its quotas can always release a plan that isn't blocked, unless that very
+    release would take it past 10,000 revisions or 1 GB.
 
 ## Other rules
 

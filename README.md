@@ -244,8 +244,8 @@ released. A plan that failed one would get 500, and couldn't be released.
 - No route tells a distributor of another country's stock or text, or tells another team of a
   release. Those tests play one scene with and without the secret, and compare the replies. But
   where countries compete for a leaflet, a share's numbers move with what the others need and have.
-- A device within its quotas can be planned and released. `test/full_stock.stet` draws devices of many
-  shapes with a full stock. One request for such a device can take about 250 MB of memory.
+- A device within its quotas can be planned and released. `test/full_stock.stet` draws two devices with
+  a full stock, or as many as `SHAPES` says. One request for such a device can take 250 MB of memory.
 - The rest of the HTTP behavior, and the quotas on text. `slow/largest.py tmp/main` fills devices
   with countries, text, stock, releases and demand. The slowest requests there are a plan, an
   approval, a preview and a share, which take 15 to 30 seconds of the two minutes they're allowed.

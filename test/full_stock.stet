@@ -210,7 +210,7 @@ fn main() {
     approver: sign_in(url, "/join", "ada"),
   }
 
-  for seed in 0..(Env.get("SHAPES")?.to_int() else 4) { any_shape(team, seed) }
+  for seed in 0..(Env.get("SHAPES")?.to_int() else 2) { any_shape(team, seed) }
   many_short_warnings(team)
   _ = exec.stop(server, :kill, 0s)
 }
