@@ -17,7 +17,7 @@ A statement that a release forbids anywhere keeps that release's wordings, for a
 release forbids it in some country. Its ban covers those as well as today's, in every country that
 forbids it, so rewording it frees no stock. `GET /requirements` doesn't show them. **A statement
 under a new name begins with none.** So if you rename one that has been reworded, keep the old one
-too, forbidden and required nowhere, or stock with its old words can become usable again.
+too, with its bans and no requirement, or stock with its old words can become usable again.
 
 ## Running it
 
