@@ -1,11 +1,5 @@
 # Notes
 
-## Open questions
-
-- When do kept wordings stop counting toward the 8 MB? Today they count until a release lifts the
-  ban, so one that's lifted by mistake can always be put back. But those of a deleted statement stop
-  at once, so that it can be renamed near the quota. Writing it again may then be refused.
-
 ## Rules that must always hold
 
 1. My country's leaflet has every statement that we require, in each of our languages, in the
@@ -110,8 +104,8 @@
 - A device's statements can take 8 MB, a set 16 MB and the leaflets in stock 48 MB, where a
   translation counts as its text plus 100 bytes. One statement's request can take 1 MB.
 - Each kept wording that a statement no longer has counts once toward the 8 MB, as a translation
-  does, until a release lifts its last ban or the statement is deleted. That can refuse an edit, but
-  never a release, or an edit that adds nothing.
+  does, until a release lifts its last ban or the statement is deleted. That can refuse an edit, such
+  as writing a deleted statement again, but never a release, or an edit that adds nothing.
 - A device's releases can take 1 GB in all, and then it can't release again. Each leaflet counts
   once. A revision counts 200 bytes for each leaflet that it lists, and 40 for each country or
   replaced id in those lists. Releases from before this quota don't count. Nothing that's released
