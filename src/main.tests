@@ -19,14 +19,11 @@ import ./samples {
   european, for_children, gloves, inhaler, pump, pump_with, pump_with_mark_banned_in,
   pump_with_new_french, saying, translated,
 }
+import ./scenes/helpers { Team, hire, new_team, pump_team, sign_up }
 import ./sheet { Sheet }
 import ./stock { Supply }
 
 fn with_server(scene: fn()) { scenarios.run(main, scene) }
-
-fn sign_up(name: Str) -> TestClient {
-  as_user(name).with_login(anonymous().post("/join", "name={name}&password={name}+password", :form))
-}
 
 test "an account can't be named by an email address" with scenarios {
   with_server(() => {
@@ -44,34 +41,6 @@ test "a device needs a name and someone who is signed in" with scenarios {
     expect ann.post("/devices", `{"name":" "}`).status() == 400
     expect anonymous().post("/devices", `{"name":"Pump"}`).status() == 401
   })
-}
-
-// `path` is the device's own, and the distributor is Germany's.
-data Team {
-  path: Text,
-  manager: TestClient,
-  writer: TestClient,
-  approver: TestClient,
-  distributor: TestClient,
-}
-
-fn new_team(name: Str) -> Team {
-  manager = sign_up(name)
-  id = manager.post("/devices", json.object().put("name", "{name}'s pump").finish()).text_at("id")
-  path = "/devices/{id}"
-  Team {
-    path,
-    manager,
-    writer: hire(manager, path, "{name}-writer", `{"role":"writer"}`),
-    approver: hire(manager, path, "{name}-approver", `{"role":"approver"}`),
-    distributor: hire(manager, path, "{name}-de", `{"role":"distributor","countries":["DE"]}`),
-  }
-}
-
-fn hire(manager: TestClient, path: Str, name: Str, seat: Str) -> TestClient {
-  member = sign_up(name)
-  expect manager.put("{path}/team/{name}", seat).status() == 204
-  member
 }
 
 test "a manager chooses the team" with scenarios {
@@ -235,33 +204,6 @@ test "a member's devices are each listed once, in replies of at most 1 MB" (seed
 
 // ## Requirements
 
-fn Team.write(self, wanted: Requirements) {
-  for name, paper in wanted.papers { @write_one("papers/{name}", json.encode(paper)) }
-  for code, country in wanted.countries { @write_one("countries/{code}", json.encode(country)) }
-  for name, it in wanted.statements { @write_one("statements/{name}", json.encode(it)) }
-}
-
-fn Team.write_one(self, part: Str, body: Str) {
-  expect @writer.put("{@path}/{part}", body).status() == 204
-}
-
-// The reply has to have these three parts, and no other.
-fn Team.read(self) -> Requirements {
-  reply = json.parse(@approver.get("{@path}/requirements").body)
-  expect reply.root().entries().count() == 3
-  Requirements {
-    papers: reply.at("papers").decode<Map<Name, Paper>>(),
-    countries: reply.at("countries").decode<Map<CountryCode, Country>>(),
-    statements: reply.at("statements").decode<Map<Name, Statement>>(),
-  }
-}
-
-fn pump_team(name: Str) -> Team {
-  team = new_team(name)
-  team.write(pump())
-  team
-}
-
 test "requirements read back, and bad ones change nothing" with scenarios {
   with_server(() => {
     team = pump_team("ann")
@@ -309,8 +251,6 @@ test "deleting something never lifts a ban" with scenarios {
 
 // ## Plans and releases
 
-fn Team.plan(self) -> Reply { @approver.get("{@path}/plan") }
-
 test "the plan follows the requirements, and says what blocks it" with scenarios {
   with_server(() => {
     team = pump_team("ann")
@@ -336,18 +276,6 @@ test "the plan's version changes with each kind of edit, but not with a repeat" 
     team.write_one("countries/CH", `{"languages":["de"]}`)
     expect team.plan().int_at("version") == version + 3
   })
-}
-
-fn Team.approval(self) -> Text {
-  json.object().put("version", @plan().int_at("version")).finish()
-}
-
-fn Team.approve(self, approval: Str) -> Reply { @approver.post("{@path}/revisions", approval) }
-
-fn Team.release(self) -> Reply {
-  reply = @approve(@approval())
-  expect reply.status() == 201
-  reply
 }
 
 test "an approver releases the set that they reviewed, or nothing" with scenarios {
@@ -423,18 +351,6 @@ test "whatever fails, an acknowledged release is kept and a retry makes no secon
 }
 
 // ## Stock
-
-fn Team.count(self, id: Str, copies: Int) {
-  body = json.object().put("copies", copies).finish()
-  expect @manager.put("{@path}/stock/{id}", body).status() == 204
-}
-
-// Releases the plan, and prints its first leaflet. Returns that one's id.
-fn Team.print_first(self) -> Text {
-  id = @release().text_at("leaflets.0.id")
-  @count(id, 500)
-  id
-}
 
 test "stock is kept, then held, used up and discarded as the wording changes" with scenarios {
   with_server(() => {
@@ -581,17 +497,6 @@ fn inhaler_team() -> Team {
   team
 }
 
-fn Team.write_statement(self, name: Name, statement: Statement) {
-  @write_one("statements/{name}", json.encode(statement))
-}
-
-// Each planned leaflet's countries and lines.
-fn Team.outline(self) -> Text {
-  plan = json.decode<Plan>(@plan().body)
-  expect plan.is_fewest
-  plan.leaflets.map(entry => "{entry.countries.join("+")} {entry.lines}").join(", ")
-}
-
 test "stock is withdrawn when its words are forbidden under a new name" with scenarios {
   with_server(() => {
     team = inhaler_team()
@@ -683,8 +588,6 @@ fn stocked_inhaler() -> Recall {
   team.forecast("US", 1_000)
   Recall { team, importer, id }
 }
-
-fn Team.delete(self, part: Str) { expect @writer.delete("{@path}/{part}").status() == 204 }
 
 // What the distributor is told of that stock, and how many copies their share prints.
 fn Recall.in_america(self) -> Text {
@@ -852,11 +755,6 @@ test "a first plan lifts no ban" with scenarios {
 
 // ## Demand
 
-fn Team.forecast(self, code: Str, copies: Int) {
-  body = json.object().put("copies", copies).finish()
-  expect @manager.put("{@path}/demand/{code}", body).status() == 204
-}
-
 test "a manager sets the demand of any well-spelled code, and it's saved" with scenarios {
   with_server(() => {
     team = pump_team("ann")
@@ -931,18 +829,6 @@ fn Shop.name_planned(edit self, letter: Str) {
 fn Shop.release(edit self, letter: Str) {
   @name_planned(letter)
   _ = @team.approve_as_previewed(@team.approval())
-}
-
-// The order has to be just what the preview was, with the revision in place of the version.
-fn Team.approve_as_previewed(self, approval: Str) -> Reply {
-  preview = @approver.get("{@path}/plan/print-order").body
-  released = @approve(approval)
-  expect released.status() == 201
-  version = `{"version":` + "{json.parse(approval).at("version").int()},"
-  revision = `{"revision":` + "{released.int_at("number")},"
-  expect preview.starts_with(version)
-  expect @approver.get("{@path}/print-order").body == preview.replace(version, revision)
-  released
 }
 
 fn Shop.count(self, letter: Str, copies: Int) { @team.count(@ids[letter], copies) }
@@ -1136,15 +1022,6 @@ test "a claim that no country requires is used up, and isn't printed after the n
 }
 
 // ## Sheets
-
-fn Team.sheet(self, id: Str) -> Reply { @writer.get("{@path}/leaflets/{id}/sheet") }
-
-// Releases a plan that has one leaflet, and returns its id.
-fn Team.release_one(self) -> Text {
-  released = @release()
-  expect released.int_at("leaflets.size") == 1
-  released.text_at("leaflets.0.id")
-}
 
 fn wording(texts: [(Language, Wording, Lines)], required_in: [CountryCode]) -> Statement {
   translations = Map.of(texts, ((language, text, lines)) => (language, Translation { text, lines }))

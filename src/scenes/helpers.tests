@@ -1,0 +1,139 @@
+// What the scenes in this folder share: a device's team, and the requests that its members send. A
+// helper that only one file needs is at the top of that file.
+import json
+import server/scenarios { Reply, TestClient, anonymous, as_user }
+import ../model { Plan }
+import ../requirements { Country, CountryCode, Name, Paper, Requirements, Statement }
+import ../samples { pump }
+
+// ## Making a team
+
+// `path` is the device's own, and the distributor is Germany's.
+pub data Team {
+  path: Text,
+  manager: TestClient,
+  writer: TestClient,
+  approver: TestClient,
+  distributor: TestClient,
+}
+
+pub fn new_team(name: Str) -> Team {
+  manager = sign_up(name)
+  id = manager.post("/devices", json.object().put("name", "{name}'s pump").finish()).text_at("id")
+  path = "/devices/{id}"
+  Team {
+    path,
+    manager,
+    writer: hire(manager, path, "{name}-writer", `{"role":"writer"}`),
+    approver: hire(manager, path, "{name}-approver", `{"role":"approver"}`),
+    distributor: hire(manager, path, "{name}-de", `{"role":"distributor","countries":["DE"]}`),
+  }
+}
+
+pub fn pump_team(name: Str) -> Team {
+  team = new_team(name)
+  team.write(pump())
+  team
+}
+
+pub fn sign_up(name: Str) -> TestClient {
+  as_user(name).with_login(anonymous().post("/join", "name={name}&password={name}+password", :form))
+}
+
+pub fn hire(manager: TestClient, path: Str, name: Str, seat: Str) -> TestClient {
+  member = sign_up(name)
+  expect manager.put("{path}/team/{name}", seat).status() == 204
+  member
+}
+
+// ## Writing
+
+pub fn Team.write(self, wanted: Requirements) {
+  for name, paper in wanted.papers { @write_one("papers/{name}", json.encode(paper)) }
+  for code, country in wanted.countries { @write_one("countries/{code}", json.encode(country)) }
+  for name, it in wanted.statements { @write_one("statements/{name}", json.encode(it)) }
+}
+
+pub fn Team.write_statement(self, name: Name, statement: Statement) {
+  @write_one("statements/{name}", json.encode(statement))
+}
+
+pub fn Team.write_one(self, part: Str, body: Str) {
+  expect @writer.put("{@path}/{part}", body).status() == 204
+}
+
+pub fn Team.delete(self, part: Str) { expect @writer.delete("{@path}/{part}").status() == 204 }
+
+// The reply has to have these three parts, and no other.
+pub fn Team.read(self) -> Requirements {
+  reply = json.parse(@approver.get("{@path}/requirements").body)
+  expect reply.root().entries().count() == 3
+  Requirements {
+    papers: reply.at("papers").decode<Map<Name, Paper>>(),
+    countries: reply.at("countries").decode<Map<CountryCode, Country>>(),
+    statements: reply.at("statements").decode<Map<Name, Statement>>(),
+  }
+}
+
+// ## Reviewing and releasing
+
+pub fn Team.plan(self) -> Reply { @approver.get("{@path}/plan") }
+
+// Each planned leaflet's countries and lines.
+pub fn Team.outline(self) -> Text {
+  plan = json.decode<Plan>(@plan().body)
+  expect plan.is_fewest
+  plan.leaflets.map(entry => "{entry.countries.join("+")} {entry.lines}").join(", ")
+}
+
+pub fn Team.approval(self) -> Text {
+  json.object().put("version", @plan().int_at("version")).finish()
+}
+
+pub fn Team.approve(self, approval: Str) -> Reply { @approver.post("{@path}/revisions", approval) }
+
+// The order has to be just what the preview was, with the revision in place of the version.
+pub fn Team.approve_as_previewed(self, approval: Str) -> Reply {
+  preview = @approver.get("{@path}/plan/print-order").body
+  released = @approve(approval)
+  expect released.status() == 201
+  version = `{"version":` + "{json.parse(approval).at("version").int()},"
+  revision = `{"revision":` + "{released.int_at("number")},"
+  expect preview.starts_with(version)
+  expect @approver.get("{@path}/print-order").body == preview.replace(version, revision)
+  released
+}
+
+pub fn Team.release(self) -> Reply {
+  reply = @approve(@approval())
+  expect reply.status() == 201
+  reply
+}
+
+// Releases a plan that has one leaflet, and returns its id.
+pub fn Team.release_one(self) -> Text {
+  released = @release()
+  expect released.int_at("leaflets.size") == 1
+  released.text_at("leaflets.0.id")
+}
+
+// Releases the plan, and prints its first leaflet. Returns that one's id.
+pub fn Team.print_first(self) -> Text {
+  id = @release().text_at("leaflets.0.id")
+  @count(id, 500)
+  id
+}
+
+pub fn Team.sheet(self, id: Str) -> Reply { @writer.get("{@path}/leaflets/{id}/sheet") }
+
+// ## Stock and demand
+
+pub fn Team.count(self, id: Str, copies: Int) {
+  body = json.object().put("copies", copies).finish()
+  expect @manager.put("{@path}/stock/{id}", body).status() == 204
+}
+
+pub fn Team.forecast(self, code: Str, copies: Int) {
+  body = json.object().put("copies", copies).finish()
+  expect @manager.put("{@path}/demand/{code}", body).status() == 204
+}
