@@ -17,7 +17,7 @@ import ./requirements {
 }
 import ./samples {
   european, for_children, gloves, inhaler, pump, pump_with, pump_with_mark_banned_in,
-  pump_with_new_french, saying, translated,
+  pump_with_new_french, saying, statement_of, translated,
 }
 import ./scenes/helpers { Team, hire, new_team, pump_team, sign_up }
 import ./sheet { Sheet }
@@ -236,16 +236,16 @@ test "requirements read back, and bad ones change nothing" with scenarios {
 
 test "deleting something never lifts a ban" with scenarios {
   with_server(() => {
-    Team { path, writer, .. } = pump_team("ann")
-    expect writer.delete("{path}/statements/latex").status() == 204
+    team = pump_team("ann")
+    Team { path, writer, .. } = team
+    team.delete("statements/latex")
     expect writer.delete("{path}/statements/latex").status() == 404
     expect writer.delete("{path}/statements/ce-mark").text_at("error") == "still_forbidden"
     expect writer.delete("{path}/countries/US").text_at("error") == "country_in_use"
 
-    lifted = `{"translations":{},"required_in":[],"forbidden_in":[]}`
-    expect writer.put("{path}/statements/ce-mark", lifted).status() == 204
-    expect writer.delete("{path}/countries/US").status() == 204
-    expect writer.delete("{path}/statements/ce-mark").status() == 204
+    team.write_statement("ce-mark", statement_of([], [], []))
+    team.delete("countries/US")
+    team.delete("statements/ce-mark")
   })
 }
 
@@ -356,7 +356,8 @@ test "stock is kept, then held, used up and discarded as the wording changes" wi
   with_server(() => {
     team = pump_team("ann")
     Team { path, manager, .. } = team
-    id = team.print_first()
+    id = team.release_first(out_of: 2)
+    team.count(id, 500)
     unchanged = team.release()
     expect unchanged.text_at("stock.0.action") == "keep"
     expect unchanged.json_at("leaflets.0.needs_printing") == "false"
@@ -383,7 +384,8 @@ test "stock is kept, then held, used up and discarded as the wording changes" wi
 test "a count has to be of a released leaflet, and outdates the plan" with scenarios {
   with_server(() => {
     team = pump_team("ann")
-    id = team.print_first()
+    id = team.release_first(out_of: 2)
+    team.count(id, 500)
     expect team.manager.put("{team.path}/stock/unknown", `{"copies":1}`).status() == 404
     expect team.manager.put("{team.path}/stock/{id}", `{"copies":-1}`).status() == 400
     expect team.writer.put("{team.path}/stock/{id}", `{"copies":1}`).status() == 403
@@ -402,7 +404,8 @@ test "a distributor gets the released leaflet of their own country alone" with s
     Team { path, distributor, writer, .. } = team
     expect distributor.get("{path}/countries/DE/leaflet").text_at("error") == "not_released"
 
-    id = team.print_first()
+    id = team.release_first(out_of: 2)
+    team.count(id, 500)
     own = distributor.get("{path}/countries/DE/leaflet")
     expect own.text_at("leaflet_id") == id and own.json_at("leaflet") == json.encode(european())
     expect own.text_at("status") == "usable" and own.text_at("stock.0.status") == "usable"
@@ -415,7 +418,8 @@ test "a distributor gets the released leaflet of their own country alone" with s
 test "a distributor hears of a new ban before its leaflet is split off" with scenarios {
   with_server(() => {
     team = pump_team("ann")
-    (id, german) = (team.print_first(), "{team.path}/countries/DE/leaflet")
+    (id, german) = (team.release_first(out_of: 2), "{team.path}/countries/DE/leaflet")
+    team.count(id, 500)
     team.write(pump_with_mark_banned_in("DE"))
 
     held = team.distributor.get(german)
@@ -436,7 +440,8 @@ test "a distributor sees stock that suits their country, or that a revision name
     american = "{team.path}/countries/US/leaflet"
     importer = hire(team.manager, team.path, "us", `{"role":"distributor","countries":["US"]}`)
     team.write(pump_with("ce-mark", it => it.forbidden_in.clear()))
-    shared = team.print_first()
+    shared = team.release_first(out_of: 1)
+    team.count(shared, 500)
     team.write(pump_with("latex", it => it.translations["en"].text = "new"))
     expect importer.get(american).text_at("stock.0.status") == "on_hold"
 
@@ -466,7 +471,7 @@ test "a distributor sees stock that suits their country, or that a revision name
 test "a distributor is told to stop using stock that was counted between revisions" with scenarios {
   with_server(() => {
     team = pump_team("ann")
-    id = team.release().text_at("leaflets.0.id")
+    id = team.release_first(out_of: 2)
 
     // Austria joins as the leaflet is reissued, and only then are the old copies counted.
     austrian = "{team.path}/countries/AT/leaflet"
@@ -500,13 +505,13 @@ fn inhaler_team() -> Team {
 test "stock is withdrawn when its words are forbidden under a new name" with scenarios {
   with_server(() => {
     team = inhaler_team()
-    Team { path, manager, writer, .. } = team
+    Team { path, manager, .. } = team
     importer = hire(manager, path, "us", `{"role":"distributor","countries":["US"]}`)
     expect team.outline() == "IE+US 2"
-    id = team.release().text_at("leaflets.0.id")
+    id = team.release_first(out_of: 1)
     team.count(id, 5_000)
 
-    expect writer.delete("{path}/statements/kids").status() == 204
+    team.delete("statements/kids")
     team.write_statement("paediatric", saying(for_children, ["IE"], ["US"]))
     expect manager.get("{path}/stock").json_at("stock.0.usable_in") == "[]"
     expect manager.get("{path}/stock").json_at("stock.0.on_hold_in") == `["IE","US"]`
@@ -528,8 +533,7 @@ test "forbidden words split a leaflet whatever their length, but only if they're
     with scenarios {
   with_server(() => {
     team = inhaler_team()
-    var paediatric = saying(for_children, [], ["US"])
-    paediatric.translations["en"].lines = 3
+    var paediatric = statement_of([("en", for_children, 3)], [], ["US"])
     team.write_statement("paediatric", paediatric)
     expect team.outline() == "IE 2, US 1"
 
@@ -546,9 +550,7 @@ test "forbidden words split a leaflet in any language, but only if they'd be pri
   with_server(() => {
     team = inhaler_team()
     team.write_one("countries/DE", `{"languages":["de"]}`)
-    var mark = saying("CE 0123", ["DE"], [])
-    mark.translations["de"] = Translation { text: "CE 0123", lines: 1 }
-    mark.translations.swap_remove("en")
+    var mark = statement_of([("de", "CE 0123", 1)], ["DE"], [])
     team.write_statement("mark", mark)
     team.write_statement("ce", saying("CE 0123", [], ["US"]))
     expect team.outline() is "DE 1, IE+US 2" | "DE+IE 3, US 1"
@@ -583,7 +585,7 @@ data Recall { team: Team, importer: TestClient, id: Text }
 fn stocked_inhaler() -> Recall {
   team = inhaler_team()
   importer = hire(team.manager, team.path, "us", `{"role":"distributor","countries":["US"]}`)
-  id = team.release_one()
+  id = team.release_first(out_of: 1)
   team.count(id, 5_000)
   team.forecast("US", 1_000)
   Recall { team, importer, id }
@@ -652,8 +654,7 @@ test "a kept wording splits a leaflet, and isn't shown in the requirements" with
 
 // A statement that US forbids, whose text weighs this many bytes.
 fn Team.write_heavy(self, name: Name, letter: Str, weight: Int) -> Reply {
-  statement = saying(letter.repeat(weight - 100), [], ["US"])
-  @writer.put("{@path}/statements/{name}", json.encode(statement))
+  @put_statement(name, saying(letter.repeat(weight - 100), [], ["US"]))
 }
 
 test "each kept wording that a statement no longer has counts once toward the 8 MB" with scenarios {
@@ -703,7 +704,7 @@ test "the plan lists each ban that it would lift, and no other reply does" with 
     team.write_statement("kids", banned)
     _ = team.release()
 
-    from_old_copy = wording([("en", for_children, 2)], ["IE"])
+    from_old_copy = statement_of([("en", for_children, 2)], ["IE"], [])
     team.write_statement("kids", from_old_copy)
     expect team.lifted_bans() == "US kids"
     team.write_statement("kids", banned)
@@ -1023,11 +1024,6 @@ test "a claim that no country requires is used up, and isn't printed after the n
 
 // ## Sheets
 
-fn wording(texts: [(Language, Wording, Lines)], required_in: [CountryCode]) -> Statement {
-  translations = Map.of(texts, ((language, text, lines)) => (language, Translation { text, lines }))
-  Statement { translations, required_in: Set.of(required_in), forbidden_in: Set() }
-}
-
 fn a5_team(name: Str, countries: [(CountryCode, Language)]) -> Team {
   team = new_team(name)
   team.write(Requirements { ..gloves(countries), statements: Map() })
@@ -1035,7 +1031,7 @@ fn a5_team(name: Str, countries: [(CountryCode, Language)]) -> Team {
 }
 
 fn Team.write_latex(self, french: Wording, lines: Lines) {
-  latex = wording([("de", "Enthält Latex.", 1), ("fr", french, lines)], ["DE", "FR"])
+  latex = statement_of([("de", "Enthält Latex.", 1), ("fr", french, lines)], ["DE", "FR"], [])
   @write_statement("latex", latex)
 }
 
@@ -1043,8 +1039,11 @@ fn Team.write_latex(self, french: Wording, lines: Lines) {
 fn catheter_team() -> Team {
   team = a5_team("ann", [("DE", "de"), ("FR", "fr")])
   team.write_latex("Contient du latex.", 2)
-  reuse =
-    wording([("de", "Nicht wiederverwenden.", 3), ("fr", "Ne pas réutiliser.", 1)], ["DE", "FR"])
+  reuse = statement_of(
+    [("de", "Nicht wiederverwenden.", 3), ("fr", "Ne pas réutiliser.", 1)],
+    ["DE", "FR"],
+    [],
+  )
   team.write_statement("reuse", reuse)
   team
 }
@@ -1055,14 +1054,14 @@ test "a released leaflet's sheet outlasts edits, releases, a restart and its pap
   with_server(() => {
     team = catheter_team()
     Team { path, writer, .. } = team
-    first = team.release_one()
+    first = team.release_first(out_of: 1)
     expect team.sheet(first).body == catheter_sheet.replace("ID", first)
     expect writer.get("{path}/revisions/1").int_at("leaflets.0.lines") == 7
 
     team.write_latex("Contient du latex naturel.", 3)
     second = team.plan().text_at("leaflets.0.id")
     expect team.sheet(second).status() == 404
-    expect team.release_one() == second
+    expect team.release_first(out_of: 1) == second
     reissued = team.sheet(second)
     expect reissued.json_at("blocks.2")
       == `{"language":"fr","text":"Contient du latex naturel.","lines":3}`
@@ -1077,7 +1076,7 @@ test "a released leaflet's sheet outlasts edits, releases, a restart and its pap
     // The order doesn't wait for an edit to the papers.
     team.forecast("DE", 1_000)
     team.write_one("papers/a4", `{"capacity":80}`)
-    expect writer.delete("{path}/papers/a5").status() == 204
+    team.delete("papers/a5")
     expect writer.get("{path}/print-order").json_at("print")
       == `[{"leaflet_id":"ID","paper":"a5","copies":1000}]`.replace("ID", second)
     expect team.sheet(second).body == reissued.body
@@ -1092,9 +1091,9 @@ test "a released leaflet's sheet outlasts edits, releases, a restart and its pap
 test "a sheet is allowed and refused as its leaflet is, and changes nothing" with scenarios {
   with_server(() => {
     (team, rival) = (catheter_team(), new_team("bo"))
-    _ = team.release_one()
+    _ = team.release_first(out_of: 1)
     team.write_latex("Contient du latex naturel.", 3)
-    id = team.release_one()
+    id = team.release_first(out_of: 1)
     (released, unknown) = ("{team.path}/leaflets/{id}", "{team.path}/leaflets/9d736f5893afdd88")
     before = stored_rows()
     for member in [team.manager, team.writer, team.approver] {
@@ -1123,25 +1122,28 @@ test "a sheet goes by language and then by name, and has only what its leaflet d
     team = a5_team("bo", [("BR", "pt-br"), ("PT", "pt")])
     team.write_statement(
       "2-use",
-      wording([("pt-br", "Use", 1), ("pt", "Utilize", 1)], ["BR", "PT"]),
+      statement_of([("pt-br", "Use", 1), ("pt", "Utilize", 1)], ["BR", "PT"], []),
     )
-    team.write_statement("10-ce", wording([("pt-br", "Marca CE", 1), ("pt", "CE", 1)], ["PT"]))
-    id = team.release_one()
+    team.write_statement(
+      "10-ce",
+      statement_of([("pt-br", "Marca CE", 1), ("pt", "CE", 1)], ["PT"], []),
+    )
+    id = team.release_first(out_of: 1)
     expect team.sheet(id).body
       == `{"leaflet_id":"ID","paper":"a5","blocks":[{"language":"pt","text":"CE","lines":1},{"language":"pt","text":"Utilize","lines":1},{"language":"pt-br","text":"Use","lines":1},{"text":"REF ID","lines":1}],"lines":4}`.replace(
         "ID",
         id,
       )
-    expect team.sheet(catheter_team().release_one()).status() == 404
+    expect team.sheet(catheter_team().release_first(out_of: 1)).status() == 404
   })
 }
 
 test "a sheet keeps a repeated text, and its line break" with scenarios {
   with_server(() => {
     team = a5_team("ann", [("GB", "en")])
-    storage = wording([("en", "Keep dry.\nKeep cool.", 2)], ["GB"])
+    storage = statement_of([("en", "Keep dry.\nKeep cool.", 2)], ["GB"], [])
     for name in ["a", "b"] { team.write_statement(name, storage) }
-    id = team.release_one()
+    id = team.release_first(out_of: 1)
     block = `{"language":"en","text":"Keep dry.\nKeep cool.","lines":2}`
     mark = `{"text":"REF ID","lines":1}`.replace("ID", id)
     expect team.sheet(id).json_at("blocks") == "[{block},{block},{mark}]"
@@ -1152,13 +1154,13 @@ test "a sheet keeps a repeated text, and its line break" with scenarios {
 test "a leaflet that fills its paper has no mark, even once that paper has grown" with scenarios {
   with_server(() => {
     team = a5_team("ann", [("GB", "en")])
-    team.write_statement("a", wording([("en", "Keep dry.", 40)], ["GB"]))
-    full = team.release_one()
+    team.write_statement("a", statement_of([("en", "Keep dry.", 40)], ["GB"], []))
+    full = team.release_first(out_of: 1)
     unmarked = `{"leaflet_id":"ID","paper":"a5","blocks":[{"language":"en","text":"Keep dry.","lines":40}],"lines":40}`
     expect team.sheet(full).body == unmarked.replace("ID", full)
 
     team.write_one("papers/a5", `{"capacity":41}`)
-    roomy = team.release_one()
+    roomy = team.release_first(out_of: 1)
     expect team.sheet(roomy).text_at("blocks.1.text") == "REF {roomy}"
     expect team.sheet(roomy).int_at("lines") == 41
     expect team.sheet(full).body == unmarked.replace("ID", full)
@@ -1216,7 +1218,7 @@ fn History.take_step(edit self) {
 }
 
 // Returns whether it was deleted.
-fn History.delete(self, part: Str, exists: Bool, is_in_use: Bool) -> Bool {
+fn History.try_delete(self, part: Str, exists: Bool, is_in_use: Bool) -> Bool {
   status = @team.writer.delete("{@team.path}/{part}").status()
   expect status == if not exists { 404 } else if is_in_use { 409 } else { 204 }
   status == 204
@@ -1225,7 +1227,7 @@ fn History.delete(self, part: Str, exists: Bool, is_in_use: Bool) -> Bool {
 fn History.edit_paper(edit self) {
   name = @pick(drawn_papers)
   if @rng.below(4) == 0 {
-    if @delete("papers/{name}", @model.latest.papers.has(name), false) {
+    if @try_delete("papers/{name}", @model.latest.papers.has(name), false) {
       @model.latest.papers.swap_remove(name)
     }
   } else {
@@ -1241,7 +1243,7 @@ fn History.edit_country(edit self) {
   is_named =
     @model.latest.statements.any((_, it) => it.required_in.has(code) or it.forbidden_in.has(code))
   if @rng.below(4) == 0 or not is_named {
-    if @delete("countries/{code}", @model.latest.countries.has(code), is_named) {
+    if @try_delete("countries/{code}", @model.latest.countries.has(code), is_named) {
       @model.latest.countries.swap_remove(code)
       return
     }
@@ -1284,7 +1286,7 @@ fn History.edit_statement(edit self) {
     }
     else => {
       exists = @model.latest.statements.has(name)
-      if @delete("statements/{name}", exists, not statement.forbidden_in.is_empty()) {
+      if @try_delete("statements/{name}", exists, not statement.forbidden_in.is_empty()) {
         @model.latest.statements.swap_remove(name)
       }
 
@@ -1292,7 +1294,7 @@ fn History.edit_statement(edit self) {
     }
   }
 
-  @team.write_one("statements/{name}", json.encode(statement))
+  @team.write_statement(name, statement)
   @model.latest.statements[name] = statement
 }
 
@@ -1301,16 +1303,16 @@ fn History.restore_draft(edit self) {
   if draft == @model.latest { return }
   @team.write(draft)
   for name in @model.latest.statements.keys().filter(it => not draft.statements.has(it)) {
-    @team.write_one("statements/{name}", `{"translations":{},"required_in":[],"forbidden_in":[]}`)
-    _ = @delete("statements/{name}", true, false)
+    @team.write_statement(name, statement_of([], [], []))
+    @team.delete("statements/{name}")
   }
 
   for code in @model.latest.countries.keys().filter(it => not draft.countries.has(it)) {
-    _ = @delete("countries/{code}", true, false)
+    @team.delete("countries/{code}")
   }
 
   for name in @model.latest.papers.keys().filter(it => not draft.papers.has(it)) {
-    _ = @delete("papers/{name}", true, false)
+    @team.delete("papers/{name}")
   }
 
   @model.latest = draft
@@ -1541,8 +1543,7 @@ test "a distributor can't tell what another country's leaflet says" with scenari
   two_worlds.run(with_server, worlds => {
     team = pump_team("ann")
     _ = worlds.secretly(owner: team.manager, outsiders: [team.distributor], () => {
-      only_america = `{"translations":{"en":{"text":"Rx only","lines":1}},"required_in":["US"],"forbidden_in":["DE"]}`
-      team.writer.put("{team.path}/statements/prescription", only_america)
+      team.put_statement("prescription", saying("Rx only", ["US"], ["DE"]))
     })
 
     released = team.release()
@@ -1556,11 +1557,11 @@ test "another team can't tell that a device has a release or stock" with scenari
   two_worlds.run(with_server, worlds => {
     (team, rival) = (pump_team("ann"), pump_team("bo"))
     _ = worlds.secretly(owner: team.manager, outsiders: [rival.manager, anonymous()], () => {
-      _ = team.print_first()
+      team.count(team.release_first(out_of: 2), 500)
       team.plan()
     })
 
-    _ = rival.print_first()
+    rival.count(rival.release_first(out_of: 2), 500)
   })
 }
 
@@ -1570,17 +1571,14 @@ test "another team can't tell that a device has a release or stock" with scenari
 fn set_up_customer(name: Str) -> Customer {
   team = pump_team(name)
   Team { path, manager, writer, approver, distributor } = team
-  maker = `{"translations":{"de":{"text":"By NAME","lines":1}},"required_in":["DE"],"forbidden_in":[]}`.replace(
-    "NAME",
-    name,
-  )
-  team.write_one("statements/maker", maker)
-  for (part, body) in [("countries/JP", `{"languages":["ja"]}`), ("statements/spare", maker[..])] {
-    team.write_one(part, body)
-    expect writer.delete("{path}/{part}").status() == 204
-  }
+  maker = statement_of([("de", "By {name}", 1)], ["DE"], [])
+  team.write_statement("maker", maker)
+  team.write_one("countries/JP", `{"languages":["ja"]}`)
+  team.delete("countries/JP")
+  team.write_statement("spare", maker)
+  team.delete("statements/spare")
 
-  _ = team.print_first()
+  team.count(team.release_first(out_of: 2), 500)
   team.forecast("DE", 800)
   spare = hire(manager, path, "{name}-spare", `{"role":"manager"}`)
   _ = hire(manager, path, "{name}-alps", `{"role":"distributor","countries":["CH","FR"]}`)

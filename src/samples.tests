@@ -1,7 +1,7 @@
 // Requirements and leaflets that several modules' tests start from.
 import ./leaflet { Leaflet }
 import ./requirements {
-  Country, CountryCode, Language, Name, Paper, Requirements, Statement, Translation, Wording,
+  Country, CountryCode, Language, Lines, Name, Paper, Requirements, Statement, Translation, Wording,
 }
 
 // Every text takes ten lines. Germany, France and Switzerland can share a leaflet of 40 lines, and
@@ -68,11 +68,18 @@ pub fn pump_with_mark_banned_in(code: CountryCode) -> Requirements {
   })
 }
 
+pub fn statement_of(
+  texts: [(Language, Wording, Lines)],
+  required_in: [CountryCode],
+  forbidden_in: [CountryCode],
+) -> Statement {
+  translations = Map.of(texts, ((language, text, lines)) => (language, Translation { text, lines }))
+  Statement { translations, required_in: codes(required_in), forbidden_in: codes(forbidden_in) }
+}
+
 // A statement that has one line of English.
 pub fn saying(text: Wording, required_in: [CountryCode], forbidden_in: [CountryCode]) -> Statement {
-  var translations = Map<Language, Translation>()
-  translations["en"] = Translation { text, lines: 1 }
-  Statement { translations, required_in: codes(required_in), forbidden_in: codes(forbidden_in) }
+  statement_of([("en", text, 1)], required_in, forbidden_in)
 }
 
 // Each of these countries has one language, and requires "latex", which takes one line.

@@ -51,11 +51,16 @@ pub fn hire(manager: TestClient, path: Str, name: Str, seat: Str) -> TestClient 
 pub fn Team.write(self, wanted: Requirements) {
   for name, paper in wanted.papers { @write_one("papers/{name}", json.encode(paper)) }
   for code, country in wanted.countries { @write_one("countries/{code}", json.encode(country)) }
-  for name, it in wanted.statements { @write_one("statements/{name}", json.encode(it)) }
+  for name, it in wanted.statements { @write_statement(name, it) }
 }
 
 pub fn Team.write_statement(self, name: Name, statement: Statement) {
-  @write_one("statements/{name}", json.encode(statement))
+  expect @put_statement(name, statement).status() == 204
+}
+
+// For a test that needs the reply, which may be a refusal.
+pub fn Team.put_statement(self, name: Name, statement: Statement) -> Reply {
+  @writer.put("{@path}/statements/{name}", json.encode(statement))
 }
 
 pub fn Team.write_one(self, part: Str, body: Str) {
@@ -110,18 +115,11 @@ pub fn Team.release(self) -> Reply {
   reply
 }
 
-// Releases a plan that has one leaflet, and returns its id.
-pub fn Team.release_one(self) -> Text {
+// Releases a plan that has this many leaflets, and returns the first one's id.
+pub fn Team.release_first(self, out_of: Int) -> Text {
   released = @release()
-  expect released.int_at("leaflets.size") == 1
+  expect released.int_at("leaflets.size") == out_of
   released.text_at("leaflets.0.id")
-}
-
-// Releases the plan, and prints its first leaflet. Returns that one's id.
-pub fn Team.print_first(self) -> Text {
-  id = @release().text_at("leaflets.0.id")
-  @count(id, 500)
-  id
 }
 
 pub fn Team.sheet(self, id: Str) -> Reply { @writer.get("{@path}/leaflets/{id}/sheet") }
