@@ -4,10 +4,7 @@ import random
 import tasks
 import server/access_test { Customer }
 import server/request_search
-import server/scenarios {
-  Reply, TestClient, anonymous, as_user, checkpoint, count_writes_containing, kill, start,
-  stored_rows,
-}
+import server/scenarios { Reply, TestClient, anonymous, kill, start, stored_rows }
 import server/two_worlds
 import ./leaflet { Leaflet }
 import ./model { Model, Plan, Shelf }
@@ -19,234 +16,14 @@ import ./samples {
   european, for_children, gloves, inhaler, pump, pump_with, pump_with_mark_banned_in,
   pump_with_new_french, saying, statement_of, translated,
 }
-import ./scenes/helpers { Team, hire, new_team, pump_team, sign_up }
+import ./scenes/helpers { Team, hire, new_team, pump_team }
 import ./sheet { Sheet }
 import ./stock { Supply }
 
-fn with_server(scene: fn()) { scenarios.run(main, scene) }
+pub fn with_server(scene: fn()) { scenarios.run(main, scene) }
 
-test "an account can't be named by an email address" with scenarios {
-  with_server(() => {
-    login = `{"name":"ann@example.com","password":"a long password"}`
-    expect anonymous().post("/join", login).text_at("error") == "bad_name"
-  })
-}
-
-// ## Devices and teams
-
-test "a device needs a name and someone who is signed in" with scenarios {
-  with_server(() => {
-    ann = sign_up("ann")
-    expect ann.post("/devices", `{"name":"Pump"}`).status() == 201
-    expect ann.post("/devices", `{"name":" "}`).status() == 400
-    expect anonymous().post("/devices", `{"name":"Pump"}`).status() == 401
-  })
-}
-
-test "a manager chooses the team" with scenarios {
-  with_server(() => {
-    Team { path, manager, writer, distributor, .. } = new_team("ann")
-    expect writer.get("{path}/team").int_at("team.size") == 4
-    expect distributor.get("/devices").text_at("devices.0.countries.0") == "DE"
-    expect distributor.get("{path}/team").status() == 403
-    expect writer.put("{path}/team/ann-writer", `{"role":"approver"}`).status() == 403
-    expect manager.put("{path}/team/nobody", `{"role":"writer"}`).status() == 404
-    expect manager.put("{path}/team/ann-de", `{"role":"distributor"}`).status() == 400
-    expect manager.put("{path}/team/ann", `{"role":"writer"}`).status() == 409
-
-    expect manager.delete("{path}/team/ann-writer").status() == 204
-    expect writer.get("{path}/team").status() == 404
-    expect writer.get("/devices").int_at("devices.size") == 0
-  })
-}
-
-test "two managers who remove each other at once leave one" with scenarios {
-  with_server(() => {
-    Team { path, manager, .. } = new_team("ann")
-    rivals = [(manager, "bo"), (hire(manager, path, "bo", `{"role":"manager"}`), "ann")]
-    statuses = simulate(only: [], () => {
-      tasks.map_index(2, at => rivals[at].0.delete("{path}/team/{rivals[at].1}").status())
-    })
-
-    expect statuses.sorted() == [204, 404]
-  })
-}
-
-fn with_keyed_server(scene: fn()) {
+pub fn with_keyed_server(scene: fn()) {
   scenarios.run(main, settings: ["DEVICE_KEY=first-key"], scene)
-}
-
-fn make_device(member: TestClient, key: Str) -> Reply {
-  member.post("/devices", json.object().put("name", "Pump").put("key", key).finish())
-}
-
-test "making a device needs the service's key, and nothing else does" with scenarios {
-  with_keyed_server(() => {
-    (eve, mia) = (sign_up("eve"), sign_up("mia"))
-    for body in [`{"name":"Pump"}`, `{"name":"Pump","key":"first"}`, ""] {
-      refused = eve.post("/devices", body)
-      expect refused.status() == 403 and refused.text_at("error") == "not_allowed"
-    }
-
-    expect eve.get("/devices").int_at("devices.size") == 0
-    expect make_device(anonymous(), "first-key").status() == 401
-    expect mia.post("/devices", `{"name":" ","key":"first-key"}`).status() == 400
-
-    made = make_device(mia, "first-key")
-    expect made.status() == 201
-    path = "/devices/{made.text_at("id")}"
-    writer = hire(mia, path, "will", `{"role":"writer"}`)
-    expect writer.put("{path}/papers/a5", `{"capacity":40}`).status() == 204
-  })
-}
-
-test "a restart can change the key or drop it, and it's never saved, logged or sent back"
-    with scenarios {
-  with_keyed_server(() => {
-    since = checkpoint()
-    (eve, mia) = (sign_up("eve"), sign_up("mia"))
-    first = make_device(mia.with_header("idempotency-key", "once"), "first-key")
-
-    start(["DEVICE_KEY=second-key"])
-    expect mia.get("/devices/{first.text_at("id")}/team").status() == 200
-    (old_key, new_key) = (make_device(mia, "first-key"), make_device(mia, "second-key"))
-    expect old_key.status() == 403 and new_key.status() == 201
-
-    // A retry is the same request under the new key, so not even a hash of the old one was saved.
-    retry = make_device(mia.with_header("idempotency-key", "once"), "second-key")
-    expect retry.status() == 201 and retry.body == first.body
-
-    expect count_writes_containing("Pump") > 0
-    for key in ["first-key", "second-key"] {
-      expect count_writes_containing(key) == 0 and since.places_reached(key).is_empty()
-      expect not since.output().contains(key)
-      expect not [first, old_key, new_key, retry].any(reply => reply.contains(key))
-    }
-
-    start(["DEVICE_KEY="])  // In a scene, this unsets it. test/run.stet tries an empty one.
-    expect eve.post("/devices", `{"name":"Pump"}`).status() == 201
-    expect make_device(eve, "anything").status() == 201
-  })
-}
-
-// What may follow the name in a body: the key, or something that could be taken for it.
-fn draw_offer(edit rng: random.Rng, key: Str, earlier_key: Str) -> (Text, Bool) {
-  at = rng.below(key.size)
-  near = [copy key[..at], "{key[..at]} {key[at..]}", "{key} ", key.upper_ascii(), copy earlier_key]
-  others = ["null", "true", "0", "\{}", "[{json.quote(key)}]"]
-  match rng.below(8) {
-    0 => ("", false)
-    1..=2 => (`,"key":` + json.quote(key), true)
-    3..=5 => (`,"key":` + json.quote(near[rng.below(near.size)]), false)
-    else => (`,"key":` + others[rng.below(others.size)], false)
-  }
-}
-
-// The member soon manages a device, and once had the key. Neither lets them make another.
-test "a device is made exactly when the service has no key or is sent that very one" (seed: u32)
-    with scenarios {
-  with_server(() => {
-    member = sign_up("eve")
-    var rng = random.new(seed), earlier_key = "never set", made = 0
-    for round in 0..4 {
-      key = "{["key", " a b ", "\"\\"][rng.below(3)]}{round}x"
-      is_set = rng.below(4) != 0
-      start(["DEVICE_KEY={if is_set { key[..] } else { "" }}"])
-      for _ in 0..8 {
-        (offer, is_right) = draw_offer(edit rng, key, earlier_key)
-        has_name = rng.below(4) != 0
-        body = `{"name":` + json.quote(if has_name { "Pump" } else { "" }) + offer + "}"
-        before = stored_rows()
-        reply = member.post("/devices", body)
-        if is_set and not is_right {
-          expect reply.status() == 403 and reply.text_at("error") == "not_allowed"
-          expect stored_rows() == before
-        } else {
-          expect reply.status() == if has_name { 201 } else { 400 }
-          if has_name { made += 1 }
-        }
-      }
-
-      expect stored_rows("devices").size == made
-      earlier_key = key
-    }
-  })
-}
-
-// No quota limits how many teams other people put a member on.
-test "a member's devices are each listed once, in replies of at most 1 MB" (seed: u32)
-    with scenarios {
-  set_time_limit(2m)
-  with_server(() => {
-    (member, stranger) = (sign_up("ann"), sign_up("bo"))
-    codes = List.filled_by(676, n => "{Char('A' + u8(n / 26))}{Char('A' + u8(n % 26))}")
-    var rng = random.new(seed), seated = List<Text>()
-    for _ in 0..rng.below(500) {
-      id = stranger.post("/devices", `{"name":"Pump"}`).text_at("id")
-      countries = codes.first_items(1 + rng.below(4_000))
-      seat = json.object().put("role", "distributor").put("countries", countries).finish()
-      expect stranger.put("/devices/{id}/team/ann", seat).status() == 204
-      seated.push(id)
-    }
-
-    var listed = List<Text>(), cursor = ""
-    loop {
-      body = member.get("/devices?from={cursor}").body
-      expect body.size <= 1_000_000
-      page = json.parse(body)
-      for device in page.at("devices").items() { listed.push(device.at("id").text()) }
-      cursor = page.at("next").opt_text() else break
-    }
-
-    expect listed == seated.sorted()
-  })
-}
-
-// ## Requirements
-
-test "requirements read back, and bad ones change nothing" with scenarios {
-  with_server(() => {
-    team = pump_team("ann")
-    Team { path, writer, approver, .. } = team
-    for (part, body) in [
-      ("papers/small", `{"capacity":0}`),
-      ("countries/DE", `{"languages":[]}`),
-      ("countries/DE", `{"languages":["de","de"]}`),
-      ("countries/DE", `{"languages":["DE"]}`),
-      ("statements/ce-mark", `{"translations":{},"required_in":[]}`),
-      ("statements/ce-mark", `{"translations":{},"required_in":["US"],"forbidden_in":["US"]}`),
-      ("statements/ce-mark", `{"translations":{},"required_in":[],"forbidden_in":["UK"]}`),
-    ] {
-      expect writer.put("{path}/{part}", body).status() == 400
-    }
-
-    for translation in [
-      `"DE":{"text":"a","lines":1}`,
-      `"de":{"text":" ","lines":1}`,
-      `"de":{"text":"a","lines":0}`,
-    ] {
-      body = `{"required_in":[],"forbidden_in":[],"translations":{` + translation + `}}`
-      expect writer.put("{path}/statements/latex", body).status() == 400
-    }
-
-    expect approver.put("{path}/papers/small", `{"capacity":5}`).status() == 403
-    expect team.read() == pump()
-  })
-}
-
-test "deleting something never lifts a ban" with scenarios {
-  with_server(() => {
-    team = pump_team("ann")
-    Team { path, writer, .. } = team
-    team.delete("statements/latex")
-    expect writer.delete("{path}/statements/latex").status() == 404
-    expect writer.delete("{path}/statements/ce-mark").text_at("error") == "still_forbidden"
-    expect writer.delete("{path}/countries/US").text_at("error") == "country_in_use"
-
-    team.write_statement("ce-mark", statement_of([], [], []))
-    team.delete("countries/US")
-    team.delete("statements/ce-mark")
-  })
 }
 
 // ## Plans and releases
