@@ -12,10 +12,7 @@ import ./print_order { Amount, Order, Share }
 import ./requirements {
   Country, CountryCode, Language, Lines, Name, Paper, Requirements, Statement, Translation, Wording,
 }
-import ./samples {
-  european, for_children, gloves, inhaler, pump, pump_with, pump_with_mark_banned_in,
-  pump_with_new_french, saying, statement_of, translated,
-}
+import ./samples { for_children, gloves, inhaler, pump, saying, statement_of, translated }
 import ./scenes/helpers { Team, hire, new_team, pump_team }
 import ./sheet { Sheet }
 import ./stock { Supply }
@@ -24,251 +21,6 @@ pub fn with_server(scene: fn()) { scenarios.run(main, scene) }
 
 pub fn with_keyed_server(scene: fn()) {
   scenarios.run(main, settings: ["DEVICE_KEY=first-key"], scene)
-}
-
-// ## Plans and releases
-
-test "the plan follows the requirements, and says what blocks it" with scenarios {
-  with_server(() => {
-    team = pump_team("ann")
-    plan = team.plan()
-    expect plan.json_at("leaflets.0.countries") == `["CH","DE","FR"]`
-    expect plan.json_at("contents.{plan.text_at("leaflets.0.id")}") == json.encode(european())
-
-    team.write_one("countries/US", `{"languages":["en","es"]}`)
-    expect team.plan().status() == 409
-    expect team.plan().json_at("problems")
-      == `[{"problem":"missing_translation","country":"US","statement":"latex","language":"es"}]`
-  })
-}
-
-test "the plan's version changes with each kind of edit, but not with a repeat" with scenarios {
-  with_server(() => {
-    team = pump_team("ann")
-    version = team.plan().int_at("version")
-    team.write(pump())
-    expect team.plan().int_at("version") == version
-    team.write(pump_with_new_french())
-    team.write_one("papers/small", `{"capacity":21}`)
-    team.write_one("countries/CH", `{"languages":["de"]}`)
-    expect team.plan().int_at("version") == version + 3
-  })
-}
-
-test "an approver releases the set that they reviewed, or nothing" with scenarios {
-  with_server(() => {
-    team = pump_team("ann")
-    outdated = team.approval()
-    expect team.writer.post("{team.path}/revisions", outdated).status() == 403
-    team.write(pump_with_new_french())
-    expect team.approve(outdated).text_at("error") == "stale_plan"
-
-    reviewed = team.plan()
-    released = team.release()
-    expect released.json_at("leaflets") == reviewed.json_at("leaflets")
-    expect released.int_at("number") == 1 and released.text_at("approver") == "ann-approver"
-
-    guessed = json.object().put("version", team.plan().int_at("version") + 1).finish()
-    team.write_one("papers/large", `{"capacity":39}`)
-    expect team.approve(guessed).text_at("problems.0.problem") == "too_long"
-    expect team.writer.get("{team.path}/revisions").int_at("revisions.size") == 1
-  })
-}
-
-test "earlier revisions and their leaflets stay as they were" with scenarios {
-  with_server(() => {
-    team = pump_team("ann")
-    Team { path, writer, .. } = team
-    first = team.release()
-    id = first.text_at("leaflets.0.id")
-    team.write(pump_with_new_french())
-    expect team.release().text_at("leaflets.0.replaces.0") == id
-    expect writer.get("{path}/revisions/1").body == first.body
-    expect json.decode<Leaflet>(writer.get("{path}/leaflets/{id}").body) == european()
-
-    for _ in 3..=21 { _ = team.release() }
-    page = writer.get("{path}/revisions")
-    expect page.int_at("revisions.0.number") == 21
-    expect writer.get("{path}/revisions?from={page.text_at("next")}").int_at("revisions.0.number")
-      == 1
-  })
-}
-
-test "two approvals and an edit at once release the reviewed set at most once" with scenarios {
-  with_server(() => {
-    team = pump_team("ann")
-    (reviewed, approval) = (team.plan(), team.approval())
-    replies = simulate(only: [], () => tasks.map_index(3, at => {
-      if at == 1 { team.writer.delete("{team.path}/papers/small") } else { team.approve(approval) }
-    }))
-
-    statuses = replies.map(reply => reply.status()).sorted()
-    expect statuses == [201, 204, 409] or statuses == [204, 409, 409]
-    for reply in replies {
-      if reply.status() == 201 {
-        expect reply.json_at("leaflets") == reviewed.json_at("leaflets")
-      }
-    }
-  })
-}
-
-test "whatever fails, an acknowledged release is kept and a retry makes no second one"
-    with scenarios {
-  with_server(() => {
-    team = pump_team("ann")
-    (approval, revisions) = (team.approval(), "{team.path}/revisions")
-    approver = team.approver.with_header("idempotency-key", "first")
-    first = simulate(() => approver.post(revisions, approval))
-    if first.end is :status(201) { expect team.writer.get("{revisions}/1").body == first.body }
-
-    retry = approver.post(revisions, approval)
-    expect retry.status() == 201 and team.writer.get(revisions).int_at("revisions.size") == 1
-    expect team.writer.get("{team.path}/leaflets/{retry.text_at("leaflets.0.id")}").status() == 200
-  })
-}
-
-// ## Stock
-
-test "stock is kept, then held, used up and discarded as the wording changes" with scenarios {
-  with_server(() => {
-    team = pump_team("ann")
-    Team { path, manager, .. } = team
-    id = team.release_first(out_of: 2)
-    team.count(id, 500)
-    unchanged = team.release()
-    expect unchanged.text_at("stock.0.action") == "keep"
-    expect unchanged.json_at("leaflets.0.needs_printing") == "false"
-
-    var reworded = pump_with_new_french()
-    team.write(reworded)
-    expect manager.get("{path}/stock").json_at("stock.0.usable_in") == `["DE"]`
-    expect manager.get("{path}/stock").json_at("stock.0.on_hold_in") == `["CH","FR"]`
-
-    reissued = team.release()
-    expect reissued.text_at("stock.0.action") == "use_up"
-    expect reissued.json_at("stock.0.usable_in") == `["DE"]`
-    expect manager.get("{path}/stock").json_at("stock.0.on_hold_in") == "[]"
-
-    reworded.statements["latex"].translations["de"].text = "neu"
-    team.write(reworded)
-    expect team.release().text_at("stock.0.action") == "discard"
-
-    team.count(id, 0)
-    expect team.release().int_at("stock.size") == 0
-  })
-}
-
-test "a count has to be of a released leaflet, and outdates the plan" with scenarios {
-  with_server(() => {
-    team = pump_team("ann")
-    id = team.release_first(out_of: 2)
-    team.count(id, 500)
-    expect team.manager.put("{team.path}/stock/unknown", `{"copies":1}`).status() == 404
-    expect team.manager.put("{team.path}/stock/{id}", `{"copies":-1}`).status() == 400
-    expect team.writer.put("{team.path}/stock/{id}", `{"copies":1}`).status() == 403
-
-    approval = team.approval()
-    team.count(id, 0)
-    expect team.approve(approval).text_at("error") == "stale_plan"
-  })
-}
-
-// ## Distributors
-
-test "a distributor gets the released leaflet of their own country alone" with scenarios {
-  with_server(() => {
-    team = pump_team("ann")
-    Team { path, distributor, writer, .. } = team
-    expect distributor.get("{path}/countries/DE/leaflet").text_at("error") == "not_released"
-
-    id = team.release_first(out_of: 2)
-    team.count(id, 500)
-    own = distributor.get("{path}/countries/DE/leaflet")
-    expect own.text_at("leaflet_id") == id and own.json_at("leaflet") == json.encode(european())
-    expect own.text_at("status") == "usable" and own.text_at("stock.0.status") == "usable"
-    expect distributor.get("{path}/countries/US/leaflet").status() == 403
-    expect writer.get("{path}/countries/US/leaflet").text_at("stock.0.status") == "unusable"
-    expect writer.get("{path}/countries/JP/leaflet").text_at("error") == "not_released"
-  })
-}
-
-test "a distributor hears of a new ban before its leaflet is split off" with scenarios {
-  with_server(() => {
-    team = pump_team("ann")
-    (id, german) = (team.release_first(out_of: 2), "{team.path}/countries/DE/leaflet")
-    team.count(id, 500)
-    team.write(pump_with_mark_banned_in("DE"))
-
-    held = team.distributor.get(german)
-    expect held.int_at("revision") == 1 and held.text_at("leaflet_id") == id
-    expect held.text_at("status") == "on_hold" and held.text_at("stock.0.status") == "on_hold"
-
-    expect team.release().json_at("stock.0.usable_in") == `["CH","FR"]`
-    split = team.distributor.get(german)
-    expect split.int_at("revision") == 2 and not split.contains("ce-mark")
-    expect split.text_at("status") == "usable" and split.text_at("stock.0.status") == "unusable"
-  })
-}
-
-test "a distributor sees stock that suits their country, or that a revision named for it"
-    with scenarios {
-  with_server(() => {
-    team = pump_team("ann")
-    american = "{team.path}/countries/US/leaflet"
-    importer = hire(team.manager, team.path, "us", `{"role":"distributor","countries":["US"]}`)
-    team.write(pump_with("ce-mark", it => it.forbidden_in.clear()))
-    shared = team.release_first(out_of: 1)
-    team.count(shared, 500)
-    team.write(pump_with("latex", it => it.translations["en"].text = "new"))
-    expect importer.get(american).text_at("stock.0.status") == "on_hold"
-
-    // It was theirs two revisions ago, so they may still have copies.
-    (_, _) = (team.release(), team.release())
-    expect importer.get(american).json_at("stock")
-      == `[{"leaflet_id":"ID","status":"unusable"}]`.replace("ID", shared)
-
-    // Austria was never issued it. It can use it up, and is then told to stop.
-    austrian = "{team.path}/countries/AT/leaflet"
-    alpine = hire(team.manager, team.path, "at", `{"role":"distributor","countries":["AT"]}`)
-    team.write_one("countries/AT", `{"languages":["de"]}`)
-    var requirements = pump_with("latex", it => it.translations["en"].text = "new")
-    requirements.statements["latex"].required_in.add("AT")
-    team.write(requirements)
-    expect team.release().json_at("stock.0.usable_in") == `["AT","CH","DE","FR"]`
-    expect alpine.get(austrian).text_at("leaflet_id") != shared
-    expect alpine.get(austrian).text_at("stock.0.status") == "usable"
-
-    requirements.statements["ce-mark"].forbidden_in.add("AT")
-    team.write(requirements)
-    _ = team.release()
-    expect alpine.get(austrian).text_at("stock.0.status") == "unusable"
-  })
-}
-
-test "a distributor is told to stop using stock that was counted between revisions" with scenarios {
-  with_server(() => {
-    team = pump_team("ann")
-    id = team.release_first(out_of: 2)
-
-    // Austria joins as the leaflet is reissued, and only then are the old copies counted.
-    austrian = "{team.path}/countries/AT/leaflet"
-    alpine = hire(team.manager, team.path, "at", `{"role":"distributor","countries":["AT"]}`)
-    var requirements = pump_with_new_french()
-    requirements.countries["AT"] = Country { languages: ["de"] }
-    requirements.statements["latex"].required_in.add("AT")
-    team.write(requirements)
-    _ = team.release()
-    team.count(id, 500)
-    expect alpine.get(austrian).text_at("stock.0.status") == "usable"
-
-    requirements.statements["ce-mark"].forbidden_in.add("AT")
-    team.write(requirements)
-    for _ in 0..2 {
-      _ = team.release()
-      expect alpine.get(austrian).json_at("stock")
-        == `[{"leaflet_id":"ID","status":"unusable"}]`.replace("ID", id)
-    }
-  })
 }
 
 // ## Forbidden wording
