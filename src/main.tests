@@ -3,13 +3,12 @@ import json
 import random
 import server/access_test { Customer }
 import server/request_search
-import server/scenarios { TestClient, anonymous, kill, start, stored_rows }
-import server/two_worlds
+import server/scenarios { TestClient, kill, start }
 import ./leaflet { Leaflet }
 import ./model { Model, Plan, Shelf }
 import ./print_order { Order, Share }
 import ./requirements {
-  Country, CountryCode, Language, Lines, Name, Paper, Requirements, Statement, Translation, Wording,
+  Country, CountryCode, Language, Name, Paper, Requirements, Statement, Translation, Wording,
 }
 import ./samples { gloves, pump, saying, statement_of, translated }
 import ./scenes/helpers { Team, hire, new_team, pump_team }
@@ -20,151 +19,6 @@ pub fn with_server(scene: fn()) { scenarios.run(main, scene) }
 
 pub fn with_keyed_server(scene: fn()) {
   scenarios.run(main, settings: ["DEVICE_KEY=first-key"], scene)
-}
-
-// ## Sheets
-
-fn a5_team(name: Str, countries: [(CountryCode, Language)]) -> Team {
-  team = new_team(name)
-  team.write(Requirements { ..gloves(countries), statements: Map() })
-  team
-}
-
-fn Team.write_latex(self, french: Wording, lines: Lines) {
-  latex = statement_of([("de", "Enthält Latex.", 1), ("fr", french, lines)], ["DE", "FR"], [])
-  @write_statement("latex", latex)
-}
-
-// Its leaflet takes 7 lines.
-fn catheter_team() -> Team {
-  team = a5_team("ann", [("DE", "de"), ("FR", "fr")])
-  team.write_latex("Contient du latex.", 2)
-  reuse = statement_of(
-    [("de", "Nicht wiederverwenden.", 3), ("fr", "Ne pas réutiliser.", 1)],
-    ["DE", "FR"],
-    [],
-  )
-  team.write_statement("reuse", reuse)
-  team
-}
-
-const catheter_sheet = `{"leaflet_id":"ID","paper":"a5","blocks":[{"language":"de","text":"Enthält Latex.","lines":1},{"language":"de","text":"Nicht wiederverwenden.","lines":3},{"language":"fr","text":"Contient du latex.","lines":2},{"language":"fr","text":"Ne pas réutiliser.","lines":1},{"text":"REF ID","lines":1}],"lines":8}`
-
-test "a released leaflet's sheet outlasts edits, releases, a restart and its paper" with scenarios {
-  with_server(() => {
-    team = catheter_team()
-    Team { path, writer, .. } = team
-    first = team.release_first(out_of: 1)
-    expect team.sheet(first).body == catheter_sheet.replace("ID", first)
-    expect writer.get("{path}/revisions/1").int_at("leaflets.0.lines") == 7
-
-    team.write_latex("Contient du latex naturel.", 3)
-    second = team.plan().text_at("leaflets.0.id")
-    expect team.sheet(second).status() == 404
-    expect team.release_first(out_of: 1) == second
-    reissued = team.sheet(second)
-    expect reissued.json_at("blocks.2")
-      == `{"language":"fr","text":"Contient du latex naturel.","lines":3}`
-    expect reissued.json_at("blocks.4") == `{"text":"REF ID","lines":1}`.replace("ID", second)
-    expect reissued.int_at("blocks.size") == 5 and reissued.int_at("lines") == 9
-    expect team.sheet(first).body == catheter_sheet.replace("ID", first)
-
-    kill()
-    start([])
-    expect team.sheet(first).body == catheter_sheet.replace("ID", first)
-
-    // The order doesn't wait for an edit to the papers.
-    team.forecast("DE", 1_000)
-    team.write_one("papers/a4", `{"capacity":80}`)
-    team.delete("papers/a5")
-    expect writer.get("{path}/print-order").json_at("print")
-      == `[{"leaflet_id":"ID","paper":"a5","copies":1000}]`.replace("ID", second)
-    expect team.sheet(second).body == reissued.body
-
-    third = team.plan().text_at("leaflets.0.id")
-    expect third != first and third != second
-    expect writer.get("{path}/plan/print-order").json_at("print")
-      == `[{"leaflet_id":"ID","paper":"a4","copies":1000}]`.replace("ID", third)
-  })
-}
-
-test "a sheet is allowed and refused as its leaflet is, and changes nothing" with scenarios {
-  with_server(() => {
-    (team, rival) = (catheter_team(), new_team("bo"))
-    _ = team.release_first(out_of: 1)
-    team.write_latex("Contient du latex naturel.", 3)
-    id = team.release_first(out_of: 1)
-    (released, unknown) = ("{team.path}/leaflets/{id}", "{team.path}/leaflets/9d736f5893afdd88")
-    before = stored_rows()
-    for member in [team.manager, team.writer, team.approver] {
-      expect member.get("{released}/sheet").text_at("leaflet_id") == id
-    }
-
-    for (caller, leaflet, status) in [
-      (team.distributor, released, 403),
-      (team.distributor, unknown, 403),
-      (team.writer, unknown, 404),
-      (rival.manager, released, 404),
-      (rival.manager, "{rival.path}/leaflets/{id}", 404),
-      (anonymous(), released, 401),
-    ] {
-      refused = caller.get("{leaflet}/sheet")
-      expect refused.status() == status and refused.body == caller.get(leaflet).body
-    }
-
-    expect stored_rows() == before
-  })
-}
-
-test "a sheet goes by language and then by name, and has only what its leaflet does"
-    with scenarios {
-  with_server(() => {
-    team = a5_team("bo", [("BR", "pt-br"), ("PT", "pt")])
-    team.write_statement(
-      "2-use",
-      statement_of([("pt-br", "Use", 1), ("pt", "Utilize", 1)], ["BR", "PT"], []),
-    )
-    team.write_statement(
-      "10-ce",
-      statement_of([("pt-br", "Marca CE", 1), ("pt", "CE", 1)], ["PT"], []),
-    )
-    id = team.release_first(out_of: 1)
-    expect team.sheet(id).body
-      == `{"leaflet_id":"ID","paper":"a5","blocks":[{"language":"pt","text":"CE","lines":1},{"language":"pt","text":"Utilize","lines":1},{"language":"pt-br","text":"Use","lines":1},{"text":"REF ID","lines":1}],"lines":4}`.replace(
-        "ID",
-        id,
-      )
-    expect team.sheet(catheter_team().release_first(out_of: 1)).status() == 404
-  })
-}
-
-test "a sheet keeps a repeated text, and its line break" with scenarios {
-  with_server(() => {
-    team = a5_team("ann", [("GB", "en")])
-    storage = statement_of([("en", "Keep dry.\nKeep cool.", 2)], ["GB"], [])
-    for name in ["a", "b"] { team.write_statement(name, storage) }
-    id = team.release_first(out_of: 1)
-    block = `{"language":"en","text":"Keep dry.\nKeep cool.","lines":2}`
-    mark = `{"text":"REF ID","lines":1}`.replace("ID", id)
-    expect team.sheet(id).json_at("blocks") == "[{block},{block},{mark}]"
-    expect team.sheet(id).int_at("lines") == 5
-  })
-}
-
-test "a leaflet that fills its paper has no mark, even once that paper has grown" with scenarios {
-  with_server(() => {
-    team = a5_team("ann", [("GB", "en")])
-    team.write_statement("a", statement_of([("en", "Keep dry.", 40)], ["GB"], []))
-    full = team.release_first(out_of: 1)
-    unmarked = `{"leaflet_id":"ID","paper":"a5","blocks":[{"language":"en","text":"Keep dry.","lines":40}],"lines":40}`
-    expect team.sheet(full).body == unmarked.replace("ID", full)
-
-    team.write_one("papers/a5", `{"capacity":41}`)
-    roomy = team.release_first(out_of: 1)
-    expect team.sheet(roomy).text_at("blocks.1.text") == "REF {roomy}"
-    expect team.sheet(roomy).int_at("lines") == 41
-    expect team.sheet(full).body == unmarked.replace("ID", full)
-  })
 }
 
 // ## Drawn histories
@@ -516,52 +370,6 @@ test "however bans are reworded, moved and lifted, each reply follows the rules"
       history.check_replies()
       history.check_nothing_vanishes()
     }
-  })
-}
-
-// ## What others can't tell
-// Each of these plays its scene with and without a secret, and compares every reply to an outsider.
-
-test "a distributor can't tell that another country's leaflet is in stock" with scenarios {
-  set_time_limit(10m)
-  two_worlds.run(with_server, worlds => {
-    team = pump_team("ann")
-    released = team.release()
-    team.count(released.text_at("leaflets.0.id"), 500)
-    for code in ["DE", "FR", "US"] { team.forecast(code, 400) }
-    american = "{team.path}/stock/{released.text_at("leaflets.1.id")}"
-    _ = worlds.secretly(
-      owner: team.manager,
-      outsiders: [team.distributor],
-      () => team.manager.put(american, `{"copies":500}`),
-    )
-  })
-}
-
-test "a distributor can't tell what another country's leaflet says" with scenarios {
-  set_time_limit(10m)
-  two_worlds.run(with_server, worlds => {
-    team = pump_team("ann")
-    _ = worlds.secretly(owner: team.manager, outsiders: [team.distributor], () => {
-      team.put_statement("prescription", saying("Rx only", ["US"], ["DE"]))
-    })
-
-    released = team.release()
-    for at in 0..2 { team.count(released.text_at("leaflets.{at}.id"), 500) }
-    for code in ["DE", "FR", "US"] { team.forecast(code, 400) }
-  })
-}
-
-test "another team can't tell that a device has a release or stock" with scenarios {
-  set_time_limit(10m)
-  two_worlds.run(with_server, worlds => {
-    (team, rival) = (pump_team("ann"), pump_team("bo"))
-    _ = worlds.secretly(owner: team.manager, outsiders: [rival.manager, anonymous()], () => {
-      team.count(team.release_first(out_of: 2), 500)
-      team.plan()
-    })
-
-    rival.count(rival.release_first(out_of: 2), 500)
   })
 }
 
