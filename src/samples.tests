@@ -97,15 +97,22 @@ pub fn gloves(countries: [(CountryCode, Language)]) -> Requirements {
   requirements
 }
 
+pub const intro: Wording = "Read this first."
 pub const for_children: Wording = "Safe for children."
 
-// Ireland and the United States can share a leaflet, though only Ireland requires "kids".
-pub fn inhaler() -> Requirements {
+// Ireland and the United States both require "intro", and nothing else.
+pub fn bandage() -> Requirements {
   var requirements = Requirements {}
   requirements.papers["a5"] = Paper { capacity: 40 }
   requirements.countries["IE"] = Country { languages: ["en"] }
   requirements.countries["US"] = Country { languages: ["en"] }
-  requirements.statements["intro"] = saying("Read this first.", ["IE", "US"], [])
+  requirements.statements["intro"] = saying(intro, ["IE", "US"], [])
+  requirements
+}
+
+// The two countries can still share a leaflet, though only Ireland requires "kids".
+pub fn inhaler() -> Requirements {
+  var requirements = bandage()
   requirements.statements["kids"] = saying(for_children, ["IE"], [])
   requirements
 }

@@ -1,31 +1,13 @@
 // What a ban covers, for how long, and what the plan says when one is lifted.
 import json
-import server/scenarios { Reply, TestClient, kill, start }
+import server/scenarios { Reply, kill, start }
 import ../main { with_server }
 import ../requirements { Name, Translation, Wording }
-import ../samples { for_children, inhaler, saying, statement_of }
-import ./helpers { Team, hire, new_team, pump_team }
+import ../samples { bandage, for_children, inhaler, intro, saying, statement_of }
+import ./helpers { Stocked, Team, hire, pump_team, stocked, team_with }
 
-fn inhaler_team() -> Team {
-  team = new_team("ann")
-  team.write(inhaler())
-  team
-}
-
-// The inhaler's one leaflet is released, and 5,000 are in stock. `importer` distributes in US.
-data Recall { team: Team, importer: TestClient, id: Text }
-
-fn stocked_inhaler() -> Recall {
-  team = inhaler_team()
-  importer = hire(team.manager, team.path, "us", `{"role":"distributor","countries":["US"]}`)
-  id = team.release_first(out_of: 1)
-  team.count(id, 5_000)
-  team.forecast("US", 1_000)
-  Recall { team, importer, id }
-}
-
-// What the distributor is told of that stock, and how many copies their share prints.
-fn Recall.in_america(self) -> Text {
+// What the distributor is told of the stock, and how many copies their share prints.
+fn Stocked.in_america(self) -> Text {
   supply = @importer.get("{@team.path}/countries/US/leaflet")
   share = @importer.get("{@team.path}/countries/US/share")
   expect supply.text_at("stock.0.leaflet_id") == @id
@@ -51,7 +33,7 @@ fn Team.lifted_bans(self) -> Text {
 
 test "stock is withdrawn when its words are forbidden under a new name" with scenarios {
   with_server(() => {
-    team = inhaler_team()
+    team = team_with(inhaler())
     Team { path, manager, .. } = team
     importer = hire(manager, path, "us", `{"role":"distributor","countries":["US"]}`)
     expect team.outline() == "IE+US 2"
@@ -79,7 +61,7 @@ test "stock is withdrawn when its words are forbidden under a new name" with sce
 test "forbidden words split a leaflet whatever their length, but only if they're exact"
     with scenarios {
   with_server(() => {
-    team = inhaler_team()
+    team = team_with(inhaler())
     var paediatric = statement_of([("en", for_children, 3)], [], ["US"])
     team.write_statement("paediatric", paediatric)
     expect team.outline() == "IE 2, US 1"
@@ -95,7 +77,7 @@ test "forbidden words split a leaflet whatever their length, but only if they're
 test "forbidden words split a leaflet in any language, but only if they'd be printed"
     with scenarios {
   with_server(() => {
-    team = inhaler_team()
+    team = team_with(inhaler())
     team.write_one("countries/DE", `{"languages":["de"]}`)
     var mark = statement_of([("de", "CE 0123", 1)], ["DE"], [])
     team.write_statement("mark", mark)
@@ -111,7 +93,7 @@ test "forbidden words split a leaflet in any language, but only if they'd be pri
 
 test "a country that needs words that it forbids blocks the plan and the release" with scenarios {
   with_server(() => {
-    team = inhaler_team()
+    team = team_with(inhaler())
     approval = json.object().put("version", team.plan().int_at("version") + 3).finish()
     team.write_statement("kids", saying(for_children, ["IE", "US"], []))
     team.write_statement("paediatric", saying(for_children, [], ["US"]))
@@ -124,12 +106,37 @@ test "a country that needs words that it forbids blocks the plan and the release
   })
 }
 
+test "a ban misses a text whose accent is encoded another way" with scenarios {
+  with_server(() => {
+    team = team_with(bandage())
+    team.write_statement("latex", saying("Sin l\u{e1}tex.", [], ["US"]))
+    team.write_statement("rubber", saying("Sin la\u{301}tex.", ["IE"], []))
+    expect team.outline() == "IE+US 2"
+    team.write_statement("rubber", saying("Sin l\u{e1}tex.", ["IE"], []))
+    expect team.outline() == "IE 2, US 1"
+  })
+}
+
+test "a ban doesn't cover a leaflet's mark" with scenarios {
+  with_server(() => {
+    device = stocked(team_with(bandage()))
+    Stocked { team, id, .. } = device
+    sheet = team.sheet(id)
+    team.write_statement("mark", saying("REF {id}", [], ["US"]))
+    released = team.release()
+    expect released.text_at("stock.0.action") == "keep"
+    expect released.json_at("stock.0.usable_in") == `["IE","US"]`
+    expect team.sheet(id).body == sheet.body
+    expect device.share() == "usable: takes 1000, prints 0, lacks 0"
+  })
+}
+
 // ## Kept wordings
 
 test "recalled stock stays recalled as its statement is reworded, until the ban is lifted"
     with scenarios {
   with_server(() => {
-    recall = stocked_inhaler()
+    recall = stocked(team_with(inhaler()))
     team = recall.team
     team.delete("statements/kids")
     for text in [for_children[..], "Safe for children over 3.", "Safe for children over 6."] {
@@ -162,7 +169,7 @@ test "recalled stock stays recalled as its statement is reworded, until the ban 
 
 test "a kept wording splits a leaflet, and isn't shown in the requirements" with scenarios {
   with_server(() => {
-    team = stocked_inhaler().team
+    team = stocked(team_with(inhaler())).team
     var requirements = inhaler()
     requirements.statements["kids"] = saying(for_children, ["IE"], ["US"])
     team.write(requirements)
@@ -181,7 +188,7 @@ test "a kept wording splits a leaflet, and isn't shown in the requirements" with
 test "each kept wording that a statement no longer has counts once toward the 8 MB" with scenarios {
   set_time_limit(2m)
   with_server(() => {
-    team = inhaler_team()
+    team = team_with(inhaler())
     var twice = saying("a".repeat(400_000 - 100), [], ["US"])
     twice.translations["fr"] = twice.translations["en"]
     team.write_statement("heavy", twice)
@@ -211,7 +218,7 @@ test "each kept wording that a statement no longer has counts once toward the 8 
 
 test "the plan lists each ban that it would lift, and no other reply does" with scenarios {
   with_server(() => {
-    team = stocked_inhaler().team
+    team = stocked(team_with(inhaler())).team
     banned = saying(for_children, ["IE"], ["US"])
     team.write_statement("kids", banned)
     _ = team.release()
@@ -226,7 +233,7 @@ test "the plan lists each ban that it would lift, and no other reply does" with 
     _ = team.release()
     team.write_statement("kids", saying(for_children, ["IE"], []))
     team.write_statement("zinc", saying("Contains zinc.", [], []))
-    team.write_statement("intro", saying("Read this first.", ["IE"], []))
+    team.write_statement("intro", saying(intro, ["IE"], []))
     team.delete("statements/zinc")
     team.delete("countries/US")
     expect team.lifted_bans() == "IE zinc, US kids, US zinc"
@@ -239,7 +246,7 @@ test "the plan lists each ban that it would lift, and no other reply does" with 
 
 test "renaming a forbidden statement lifts its ban, and loses its kept wordings" with scenarios {
   with_server(() => {
-    team = stocked_inhaler().team
+    team = stocked(team_with(inhaler())).team
     over_three: Wording = "Safe for children over 3."
     for text in [for_children, over_three] {
       team.write_statement("kids", saying(text, ["IE"], ["US"]))
@@ -257,6 +264,24 @@ test "renaming a forbidden statement lifts its ban, and loses its kept wordings"
     team.write_statement("kids", saying("Not for children.", [], ["US"]))
     team.write_statement("claim", saying(for_children, ["US"], []))
     expect team.plan().text_at("problems.0.problem") == "forbidden_wording"
+  })
+}
+
+test "a renamed statement's stock stays recalled if the old name keeps its ban" with scenarios {
+  with_server(() => {
+    device = stocked(team_with(inhaler()))
+    team = device.team
+    over_three: Wording = "Safe for children over 3."
+    for text in [for_children, over_three] {
+      team.write_statement("kids", saying(text, ["IE"], ["US"]))
+      _ = team.release()
+    }
+
+    team.write_statement("children", saying(over_three, ["IE"], ["US"]))
+    team.write_statement("kids", saying(over_three, [], ["US"]))
+    expect team.plan().json_at("lifted_bans") == "[]"
+    expect team.release().text_at("stock.0.action") == "discard"
+    expect device.share() == "usable: takes 0, prints 1000, lacks 0"
   })
 }
 

@@ -3,6 +3,7 @@
 import json
 import server/scenarios { Reply, TestClient, anonymous, as_user }
 import ../model { Plan }
+import ../print_order { Share }
 import ../requirements { Country, CountryCode, Name, Paper, Requirements, Statement }
 import ../samples { pump }
 
@@ -30,14 +31,20 @@ pub fn new_team(name: Str) -> Team {
   }
 }
 
-pub fn pump_team(name: Str) -> Team {
+pub fn team_with(requirements: Requirements, name: Str = "ann") -> Team {
   team = new_team(name)
-  team.write(pump())
+  team.write(requirements)
   team
 }
 
-pub fn sign_up(name: Str) -> TestClient {
-  as_user(name).with_login(anonymous().post("/join", "name={name}&password={name}+password", :form))
+pub fn pump_team(name: Str) -> Team { team_with(pump(), name) }
+
+pub fn sign_up(name: Str) -> TestClient { sign_in("/join", name) }
+
+pub fn log_in(name: Str) -> TestClient { sign_in("/login", name) }
+
+fn sign_in(route: Str, name: Str) -> TestClient {
+  as_user(name).with_login(anonymous().post(route, "name={name}&password={name}+password", :form))
 }
 
 pub fn hire(manager: TestClient, path: Str, name: Str, seat: Str) -> TestClient {
@@ -134,4 +141,28 @@ pub fn Team.count(self, id: Str, copies: Int) {
 pub fn Team.forecast(self, code: Str, copies: Int) {
   body = json.object().put("copies", copies).finish()
   expect @manager.put("{@path}/demand/{code}", body).status() == 204
+}
+
+// ## A leaflet that's in use
+
+// The device's one leaflet is released, 5,000 are in stock, and US needs 1,000. `importer`
+// distributes there.
+pub data Stocked { team: Team, importer: TestClient, id: Text }
+
+pub fn stocked(take team: Team) -> Stocked {
+  importer = hire(team.manager, team.path, "us", `{"role":"distributor","countries":["US"]}`)
+  id = team.release_first(out_of: 1)
+  team.count(id, 5_000)
+  team.forecast("US", 1_000)
+  Stocked { team, importer, id }
+}
+
+// The US share in a few words, or its refusal. It may take no other leaflet.
+pub fn Stocked.share(self) -> Text {
+  reply = @importer.get("{@team.path}/countries/US/share")
+  if reply.status() != 200 { return "{reply.status()} {reply.text_at("error")}" }
+  share = json.decode<Share>(reply.body)
+  expect share.from_stock.all(amount => amount.leaflet_id == @id)
+  taken = share.from_stock.sum(amount => amount.copies)
+  "{share.status.name}: takes {taken}, prints {share.to_print}, lacks {share.unmet}"
 }

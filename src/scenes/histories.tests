@@ -14,7 +14,7 @@ import ../requirements {
 import ../samples { gloves, pump, saying, statement_of, translated }
 import ../sheet { Sheet }
 import ../stock { Supply }
-import ./helpers { Team, hire, new_team }
+import ./helpers { Team, hire, team_with }
 
 const drawn_codes: List<CountryCode> = ["CH", "DE", "FR", "US"]
 const drawn_languages: List<Language> = ["de", "en", "fr"]
@@ -36,8 +36,7 @@ type History {
 }
 
 fn new_history(requirements: Requirements, seed: u32) -> History {
-  team = new_team("ann")
-  team.write(requirements)
+  team = team_with(requirements)
   everywhere = `{"role":"distributor","countries":["CH","DE","FR","US"]}`
   exporter = hire(team.manager, team.path, "exporter", everywhere)
   History { team, exporter, rng: random.new(seed), model: Model { latest: requirements } }

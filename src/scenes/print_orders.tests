@@ -5,16 +5,14 @@ import ../main { with_server }
 import ../model { Plan }
 import ../print_order { Amount, Order }
 import ../requirements { Country, Language, Requirements, Wording }
-import ../samples { for_children, gloves, inhaler, saying }
-import ./helpers { Team, new_team }
+import ../samples { bandage, for_children, gloves, saying }
+import ./helpers { Team, team_with }
 
 // A device whose leaflets a test knows by letter.
 type Shop { team: Team, requirements: Requirements, ids: Map<Text, Text> = Map() }
 
 fn new_shop(requirements: Requirements) -> Shop {
-  team = new_team("ann")
-  team.write(requirements)
-  Shop { team, requirements }
+  Shop { team: team_with(requirements), requirements }
 }
 
 fn Shop.revise(edit self, change: fn(edit Requirements)) {
@@ -160,10 +158,9 @@ test "old batches that suit different countries are shared so that none is waste
 test "stock goes first to a country that can't print, and then to the one that owns it"
     with scenarios {
   with_server(() => {
-    var requirements = inhaler()
+    var requirements = bandage()
     requirements.countries["GB"] = Country { languages: ["en"] }
     requirements.statements["intro"].required_in.add("GB")
-    requirements.statements.swap_remove("kids")
     var shop = new_shop(requirements)
     shop.release("P")
     shop.revise(it => it.statements["kids"] = saying(for_children, ["IE"], []))
@@ -203,8 +200,7 @@ test "stock goes first to a country that can't print, and then to the one that o
 test "a claim that no country requires is used up, and isn't printed after the next release"
     with scenarios {
   with_server(() => {
-    var requirements = inhaler()
-    requirements.statements.swap_remove("kids")
+    var requirements = bandage()
     requirements.statements["mri"] = saying("MRI safe.", ["IE", "US"], [])
     var shop = new_shop(requirements)
     shop.release("L")

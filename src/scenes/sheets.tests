@@ -3,12 +3,10 @@ import server/scenarios { anonymous, kill, start, stored_rows }
 import ../main { with_server }
 import ../requirements { CountryCode, Language, Lines, Requirements, Wording }
 import ../samples { gloves, statement_of }
-import ./helpers { Team, new_team }
+import ./helpers { Team, new_team, team_with }
 
 fn a5_team(name: Str, countries: [(CountryCode, Language)]) -> Team {
-  team = new_team(name)
-  team.write(Requirements { ..gloves(countries), statements: Map() })
-  team
+  team_with(Requirements { ..gloves(countries), statements: Map() }, name)
 }
 
 fn Team.write_latex(self, french: Wording, lines: Lines) {
