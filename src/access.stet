@@ -9,10 +9,10 @@ import ./leaflet { Leaflet, meets, total_lines }
 import ./print_order { Basis, Share }
 import ./requirements { CountryCode, Requirements }
 import ./revision { Revision }
-import ./state { Holding, Role, Seat, State, contents_of, is_loaded }
+import ./state { Holding, Role, Seat, State, row_value, is_loaded }
 import ./stock { Batch, Copies, Current, Supply }
 
-pub type Action =
+pub type Permission =
   | see_device
   | see_everything
   | change_team
@@ -21,7 +21,7 @@ pub type Action =
   | change_requirements
   | release
 
-table may(role: Role, action: Action) -> Bool {
+table may(role: Role, permission: Permission) -> Bool {
   _            | :see_device          => true
   :distributor | _                    => false
   _            | :see_everything      => true
@@ -39,21 +39,21 @@ pub check Viewer { reader: Reader, seat: Seat }
 pub spec fn Viewer.device(self) -> Str { @reader.owner }
 
 // An outsider gets 404, as if the device didn't exist. A member with the wrong role gets 403.
-pub fn viewer_for(state: State, caller: SignedIn<Text>, device: Str, action: Action) -> Viewer {
+pub fn viewer_for(state: State, caller: SignedIn<Text>, device: Str, needed: Permission) -> Viewer {
   claim if succeeds { state.seat(result.reader.owner, caller.id) == result.seat }
   claim if succeeds { result.device() == device }
-  claim if action is :see_device { succeeds == (state.seat(device, caller.id) is not none) }
+  claim if needed is :see_device { succeeds == (state.seat(device, caller.id) is not none) }
 
-  seat = seat_for(state, caller.id, device, action)
+  seat = seat_for(state, caller.id, device, needed)
   Viewer { reader: private_rows.read_as(device), seat }
 }
 
 // The same, inside a change.
-pub fn editor_for(state: State, tx: Tx, device: Str, action: Action) -> Viewer {
+pub fn editor_for(state: State, tx: Tx, device: Str, needed: Permission) -> Viewer {
   claim if succeeds { state.seat(result.reader.owner, tx.user_id) == result.seat }
   claim if succeeds { result.device() == device }
 
-  seat = seat_for(state, tx.user_id, device, action)
+  seat = seat_for(state, tx.user_id, device, needed)
   Viewer { reader: private_rows.read_as(device), seat }
 }
 
@@ -64,13 +64,13 @@ pub fn viewer_for_upgrade(device: Str) -> Viewer {
 }
 
 // For a change that reads no private row.
-pub fn permit(state: State, tx: Tx, device: Str, action: Action) {
-  _ = seat_for(state, tx.user_id, device, action)
+pub fn permit(state: State, tx: Tx, device: Str, needed: Permission) {
+  _ = seat_for(state, tx.user_id, device, needed)
 }
 
-fn seat_for(state: State, member: Str, device: Str, action: Action) -> Seat {
+fn seat_for(state: State, member: Str, device: Str, needed: Permission) -> Seat {
   seat = error.found(state.seat(device, member))
-  if not may(seat.role, action) { fail not_allowed() }
+  if not may(seat.role, needed) { fail not_allowed() }
   seat
 }
 
@@ -385,7 +385,7 @@ fn Viewer.rows_in<K: store.SavedKey + Key, T: Copy + Owned>(
   for row in rows.all().under(@reader.owner) {
     invariant every key: K {
       if _rest.rows_left().get((@reader.owner, key)) is none {
-        identical(found.get(key), contents_of(rows.row((@reader.owner, key)), @reader.owner))
+        identical(found.get(key), row_value(rows.row((@reader.owner, key)), @reader.owner))
       }
     }
 

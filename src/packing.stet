@@ -1,11 +1,11 @@
-// Divides countries among as few sheets as it can. This is bin packing, except that some countries
-// can't share a sheet, and that a passage (one statement in one language) is printed only once
-// however many of a sheet's countries need it. Countries and passages are just numbers here.
+// Divides countries among as few leaflets as it can. This is bin packing, except that some
+// countries can't share a bin, and that a passage (one statement in one language) is printed only
+// once however many of a bin's countries need it. Countries and passages are just numbers here.
 
 pub data Puzzle {
   capacity: Int,
   lengths: List<Int>,         // each passage's lines
-  needs: List<List<Size>>,    // each country's passages, which are distinct and fit on one sheet
+  needs: List<List<Size>>,    // each country's passages, which are distinct and fit in one bin
   clashes: List<List<Size>>,  // the countries that each can't share with, listed on both sides
 }
 
@@ -22,7 +22,7 @@ pub fn pack(puzzle: Puzzle, effort: Int = usual_effort) -> Packing {
     for passage in passages { needed_by[passage].push(country) }
   }
 
-  blank = Sheet {
+  blank = Bin {
     has_passage: List.filled(puzzle.lengths.size, false),
     extra_lines: puzzle.needs.map(passages => passages.sum(passage => puzzle.lengths[passage])),
     is_barred: List.filled(puzzle.needs.size, false),
@@ -39,7 +39,8 @@ pub fn pack(puzzle: Puzzle, effort: Int = usual_effort) -> Packing {
   }
 }
 
-type Sheet {
+// A group of countries that's being packed onto one leaflet.
+type Bin {
   countries: List<Size> = [],
   lines: Int = 0,
   has_passage: List<Bool>,
@@ -50,46 +51,46 @@ type Sheet {
 type Search {
   puzzle: read Puzzle,
   needed_by: List<List<Size>>,  // each passage's countries
-  blank: Sheet,
+  blank: Bin,
   effort_left: Int,
   gave_up: Bool = false,
-  sheets: List<Sheet> = [],  // the arrangement that's being tried
+  bins: List<Bin> = [],  // the arrangement that's being tried
   best: List<List<Size>> = [],
 }
 
-fn Search.fits(self, sheet: Sheet, country: Size) -> Bool {
-  not sheet.is_barred[country] and sheet.lines + sheet.extra_lines[country] <= @puzzle.capacity
+fn Search.fits(self, bin: Bin, country: Size) -> Bool {
+  not bin.is_barred[country] and bin.lines + bin.extra_lines[country] <= @puzzle.capacity
 }
 
-fn Search.joined(edit self, take sheet: Sheet, country: Size) -> Sheet {
-  sheet.countries.push(country)
-  sheet.lines += sheet.extra_lines[country]
-  for other in @puzzle.clashes[country] { sheet.is_barred[other] = true }
+fn Search.joined(edit self, take bin: Bin, country: Size) -> Bin {
+  bin.countries.push(country)
+  bin.lines += bin.extra_lines[country]
+  for other in @puzzle.clashes[country] { bin.is_barred[other] = true }
   for passage in @puzzle.needs[country] {
-    if sheet.has_passage[passage] { continue }
-    sheet.has_passage[passage] = true
-    for other in @needed_by[passage] { sheet.extra_lines[other] -= @puzzle.lengths[passage] }
+    if bin.has_passage[passage] { continue }
+    bin.has_passage[passage] = true
+    for other in @needed_by[passage] { bin.extra_lines[other] -= @puzzle.lengths[passage] }
     @effort_left -= @needed_by[passage].size
   }
 
   @effort_left -= @puzzle.lengths.size + @puzzle.needs.size
-  sheet
+  bin
 }
 
-// Fills one sheet at a time. Each begins with the longest country that's left, and then takes
+// Fills one bin at a time. Each begins with the longest country that's left, and then takes
 // whichever adds the fewest lines.
 fn Search.fill_greedily(edit self, longest_first: [Size]) -> List<List<Size>> {
   var groups = List<List<Size>>(), waiting = copy longest_first
   while not waiting.is_empty() {
-    var sheet = @joined(@blank, waiting.remove(0))
+    var bin = @joined(@blank, waiting.remove(0))
     loop {
-      fitting = waiting.filter(country => @fits(sheet, country))
-      next = fitting.min_by(country => sheet.extra_lines[country]) else break
-      sheet = @joined(sheet, next)
+      fitting = waiting.filter(country => @fits(bin, country))
+      next = fitting.min_by(country => bin.extra_lines[country]) else break
+      bin = @joined(bin, next)
       waiting.retain(country => country != next)
     }
 
-    groups.push(sheet.countries)
+    groups.push(bin.countries)
   }
 
   groups
@@ -101,32 +102,32 @@ fn Search.improve(edit self, waiting: [Size]) {
   claim terminates
   decreases waiting.size
 
-  if @sheets.size >= @best.size { return }
+  if @bins.size >= @best.size { return }
   if @effort_left <= 0 {
     @gave_up = true
     return
   }
 
-  @effort_left -= waiting.size * @sheets.size
-  next = waiting.min_by(country => @sheets.count(sheet => @fits(sheet, country))) else {
-    @best = @sheets.map(sheet => copy sheet.countries)
+  @effort_left -= waiting.size * @bins.size
+  next = waiting.min_by(country => @bins.count(bin => @fits(bin, country))) else {
+    @best = @bins.map(bin => copy bin.countries)
     return
   }
 
   rest = waiting.filter(country => country != next)
-  choices = List.filled_by(@sheets.size, at => at).filter(at => @fits(@sheets[at], next))
-  for at in choices.sorted_by(choice => @sheets[choice].extra_lines[next]) {
-    fuller = @joined(@sheets[at], next)
-    before = replace(edit @sheets[at], fuller)
+  choices = List.filled_by(@bins.size, at => at).filter(at => @fits(@bins[at], next))
+  for at in choices.sorted_by(choice => @bins[choice].extra_lines[next]) {
+    fuller = @joined(@bins[at], next)
+    before = replace(edit @bins[at], fuller)
 
     // allow(deep-input): each level places one country, and there are only 676 two-letter codes
     @improve(rest)
-    @sheets[at] = before
+    @bins[at] = before
     if @gave_up { return }
   }
 
   fresh = @joined(@blank, next)
-  @sheets.push(fresh)
+  @bins.push(fresh)
   @improve(rest)
-  _ = @sheets.pop()
+  _ = @bins.pop()
 }

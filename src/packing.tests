@@ -10,7 +10,7 @@ fn unrelated(capacity: Int, lengths: [Int]) -> Puzzle {
   }
 }
 
-test "no countries need no sheets" {
+test "no countries need no groups" {
   expect pack(unrelated(10, [])) == Packing { groups: [], is_fewest: true }
 }
 

@@ -3,23 +3,24 @@ part of state
 
 // ## What's saved, for claims
 
-pub spec fn contents_of<T: Copy>(stored: Private<T>?, device: Str) -> T? {
+// What's inside a private row. Returns none if there's no row, or it's another device's.
+pub spec fn row_value<T: Copy>(stored: Private<T>?, device: Str) -> T? {
   (try stored).read(private_rows.read_as(device))
 }
 
 pub spec fn State.saved_leaflet(self, device: Str, id: Str) -> Leaflet? {
-  contents_of(@leaflets.row((device, id)), device)
+  row_value(@leaflets.row((device, id)), device)
 }
 
 pub spec fn State.revision_count(self, device: Str) -> Int { @revisions.count_in(:under(device)) }
 
 pub spec fn State.saved_revision(self, device: Str, number: Int) -> Revision? {
   if not (Int.min_value() <= number <= Int.max_value()) { return none }
-  contents_of(@revisions.row((device, number)), device)
+  row_value(@revisions.row((device, number)), device)
 }
 
 pub spec fn State.saved_release(self, device: Str) -> Requirements? {
-  contents_of(@released.row(device), device)
+  row_value(@released.row(device), device)
 }
 
 // Whether these are the requirements as the writers have them now, with what the latest release
@@ -43,19 +44,19 @@ pub spec fn is_loaded<K: store.SavedKey + Key, T: Copy + Owned>(
   device: Str,
 ) -> Bool {
   every key: K {
-    identical(map.get(key), contents_of(rows.row((device, key)), device))
+    identical(map.get(key), row_value(rows.row((device, key)), device))
   }
 }
 
 pub spec fn State.is_in_stock(self, device: Str, batch: Batch) -> Bool {
-  contents_of(@holdings.row((device, batch.id)), device)?.copies == batch.copies
+  row_value(@holdings.row((device, batch.id)), device)?.copies == batch.copies
     and identical(@saved_leaflet(device, batch.id), some(batch.leaflet))
 }
 
 // Each batch is in stock as it says, and each leaflet that's in stock has one batch.
 pub spec fn State.has_stock(self, device: Str, batches: [Batch]) -> Bool {
   has_each = every id: Text {
-    if contents_of(@holdings.row((device, id)), device) is not none {
+    if row_value(@holdings.row((device, id)), device) is not none {
       batches.any(batch => batch.id == id)
     }
   }
@@ -105,7 +106,7 @@ pub spec fn State.has_named(self, device: Str, id: Text, code: CountryCode) -> B
 
 // Whether this stock suited the country until bans went by wording.
 pub spec fn State.was_once_usable(self, device: Str, id: Text, code: CountryCode) -> Bool {
-  contents_of(@once_usable.row((device, code)), device) is some(ids) and ids.has(id)
+  row_value(@once_usable.row((device, code)), device) is some(ids) and ids.has(id)
 }
 
 // ## Valid states
@@ -176,7 +177,7 @@ fn save_leaflets(
   contents: Map<Text, Leaflet>,
 ) {
   claim every id, leaflet in contents {
-    contents_of(rows.row((device, id)), device) is some(saved) and saved == leaflet
+    row_value(rows.row((device, id)), device) is some(saved) and saved == leaflet
   }
 
   claim every key: (Text, Text) {
@@ -188,7 +189,7 @@ fn save_leaflets(
   for id, leaflet in contents {
     invariant every done, content in contents {
       _rest.has(done)
-        or (contents_of(rows.row((device, done)), device) is some(saved) and saved == content)
+        or (row_value(rows.row((device, done)), device) is some(saved) and saved == content)
     }
 
     row = Private(device, leaflet)

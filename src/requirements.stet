@@ -5,6 +5,15 @@ import json { Json }
 pub type CountryCode = Text
   where it.size == 2 and it.bytes.all(c => c is 'A'..='Z'), "must be two capital letters"
 
+pub const code_count = 26 * 26
+
+// Counts from 0, in byte order: AA, AB and so on to ZZ.
+pub fn nth_code(n: Int) -> CountryCode {
+  require 0 <= n < code_count
+
+  "{Char('A' + u8(n / 26))}{Char('A' + u8(n % 26))}"
+}
+
 pub type Language = Text
   where is_slug(it) and it.size <= 35, "must be a language tag in lower case, such as de or pt-br"
 

@@ -164,7 +164,7 @@ pub fn propose(
   plan = planner.plan(requirements, plentiful_first.map(batch => batch.leaflet))
   leaflets = plan.assignments.map(assignment => entry_for(assignment, batches, previous))
   ids = leaflets.map(entry => copy entry.id)
-  contents = contents_of(ids, plan.assignments)
+  contents = leaflets_by_id(ids, plan.assignments)
 
   // A batch that's in the set is the leaflet that was checked, so it's usable somewhere.
   prove every at, entry in leaflets {
@@ -288,7 +288,7 @@ fn entry_for(assignment: Assignment, batches: [Batch], previous: [Entry]) -> Ent
   }
 }
 
-fn contents_of(ids: [Text], assignments: [Assignment]) -> Map<Text, Leaflet> {
+fn leaflets_by_id(ids: [Text], assignments: [Assignment]) -> Map<Text, Leaflet> {
   require ids.size == assignments.size
   claim result.keys() == ids
   claim every at, id in ids { identical(result.get(id), some(assignments[at].leaflet)) }

@@ -1,6 +1,7 @@
 import random
 
-// The ticket's four aims in turn, where less is better.
+// Copies unmet, copies printed, copies taken of retired lots, and copies that countries take of
+// their own leaflets. The last two are negative, so that less is always better.
 type Score = (Int, Int, Int, Int)
 
 fn score(puzzle: Puzzle, taken: Taken) -> Score {

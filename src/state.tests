@@ -2,6 +2,7 @@
 // would notice if one were weakened.
 import json
 import random
+import ./requirements { nth_code }
 import ./samples { pump, pump_with_new_french }
 
 // The device "pump" has one member in each role, whose id is that role's name, and one revision of
@@ -79,15 +80,13 @@ test "only a writer changes the requirements, up to each quota" {
   })
 
   expect allowed == who_may(state => {
-    for n in 0..250 + excess { state.countries.put(("pump", code_number(n)), country) }
+    for n in 0..250 + excess { state.countries.put(("pump", nth_code(n)), country) }
   })
 
   expect allowed == who_may(state => {
     for n in 0..500 + excess { state.statements.put(("pump", "{n}"), statement) }
   })
 }
-
-fn code_number(n: Int) -> CountryCode { "{Char('A' + u8(n / 26))}{Char('A' + u8(n % 26))}" }
 
 fn release(edit state: State, number: Int, requirements: Requirements) {
   state.revisions.put(("pump", number), revision_by("bo"))

@@ -4,7 +4,7 @@
 import server/rules
 import ./access
 import ./planner { Blocked }
-import ./requirements { CountryCode, Requirements }
+import ./requirements { CountryCode, Requirements, code_count, nth_code }
 import ./revision { Entry }
 import ./rulebook { Rulebook }
 import ./state { database }
@@ -89,8 +89,7 @@ fn outline(
 // Requirements that get the plan that the earlier program made of these. Nothing is kept, and a
 // country that the device doesn't have requires every statement, so each can be printed again.
 fn as_once_read(take latest: Requirements) -> Requirements {
-  codes: List<CountryCode> =
-    List.filled_by(676, n => "{Char('A' + u8(n / 26))}{Char('A' + u8(n % 26))}")
+  codes = List.filled_by(code_count, n => nth_code(n))
   outsider = codes.first_where(code => not latest.countries.has(code))
     else panic("a device has at most 250 countries")
   for _, edit statement in latest.statements { statement.required_in.add(outsider) }

@@ -5,6 +5,7 @@ import json { Json }
 import random
 import settings
 import web { Client }
+import /src/requirements { nth_code }
 import ./helpers { confirm, get, put, release, sign_in, start }
 
 data Created is Json { id: Text }
@@ -64,15 +65,13 @@ fn Device.outline(self) -> Text {
   entries.join(", ")
 }
 
-fn code_number(n: Int) -> Text { "{Char('A' + u8(n / 26))}{Char('A' + u8(n % 26))}" }
-
 // ## A device that was reported
 
 // Each release adds a statement in nine languages, until the stock takes 47.4 MB.
 fn many_short_warnings(team: Team) {
   device = team.new_device()
-  codes = List.filled_by(100, n => code_number(n))
-  languages = List.filled_by(9, n => code_number(n).lower_ascii())
+  codes = List.filled_by(100, n => nth_code(n))
+  languages = List.filled_by(9, n => nth_code(n).lower_ascii())
   device.write_paper("sheet", 5_000)
   for at, code in codes { device.write_country(code, [copy languages[at % 9]]) }
 
@@ -130,7 +129,7 @@ fn draw_shape(edit rng: random.Rng) -> Shape {
 // leaflet with those. So the set has each text twice. The last country needs none of them.
 fn Device.write_shape(self, shape: Shape, is_forbidden: Bool) {
   Shape { names, languages, text_size, padding } = shape
-  codes = List.filled_by(11, n => code_number(n))
+  codes = List.filled_by(11, n => nth_code(n))
   for at, code in codes {
     first = at % min(5, languages.size)
     @write_country(

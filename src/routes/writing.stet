@@ -1,4 +1,7 @@
 // The writers' routes, which edit a device's papers, countries and statements.
+//
+// A body is read into NewPaper, NewCountry or NewStatement, even where the saved type has the same
+// fields. Otherwise a caller could set any field that's later added to the saved one.
 import error
 import json { Json }
 import server/http { Request, Response, SignedIn }

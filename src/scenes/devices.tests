@@ -4,6 +4,7 @@ import random
 import tasks
 import server/scenarios { anonymous }
 import ../main { with_server }
+import ../requirements { code_count, nth_code }
 import ./helpers { Team, hire, new_team, sign_up }
 
 test "a device needs a name and someone who is signed in" with scenarios {
@@ -50,7 +51,7 @@ test "a member's devices are each listed once, in replies of at most 1 MB" (seed
   set_time_limit(2m)
   with_server(() => {
     (member, stranger) = (sign_up("ann"), sign_up("bo"))
-    codes = List.filled_by(676, n => "{Char('A' + u8(n / 26))}{Char('A' + u8(n % 26))}")
+    codes = List.filled_by(code_count, n => nth_code(n))
     var rng = random.new(seed), seated = List<Text>()
     for _ in 0..rng.below(500) {
       id = stranger.post("/devices", `{"name":"Pump"}`).text_at("id")
