@@ -60,10 +60,11 @@ pub type State {
   // What each country needs for the coming period. No plan is made from it.
   pub demand: store.Table<(Text, CountryCode), Private<Copies>> = store.Table(),
 
-  // upgrade.stet sets these. The table has the ids of the stock that suited a country until bans
-  // went by wording.
+  // Each flag says that an upgrade is done (upgrade.stet).
   pub readonly bans_wording: Bool = false,
   pub readonly keeps_wordings: Bool = false,
+
+  // The ids of the stock that suited a country until bans went by wording.
   pub readonly once_usable: store.Table<(Text, CountryCode), Private<Set<Text>>> = store.Table(),
 }
 
@@ -77,12 +78,14 @@ pub fn State.version(self, device: Str) -> Int { @versions.get(device) else 0 }
 // Returns 0 before the first release.
 pub fn State.latest_number(self, device: Str) -> Int { @revisions.count_under(device) }
 
-pub fn State.upgrade_device(edit self, device: Str, lost: Map<CountryCode, Set<Text>>) {
+// ## Upgrades
+
+pub fn State.repair_device(edit self, device: Str, once_usable: Map<CountryCode, Set<Text>>) {
   @versions.put(device, @version(device) + 1)
-  for code, ids in lost { @once_usable.put((device, code), Private(device, ids)) }
+  for code, ids in once_usable { @once_usable.put((device, code), Private(device, ids)) }
 }
 
-pub fn State.finish_upgrade(edit self) {
+pub fn State.finish_upgrades(edit self) {
   @bans_wording = true
   @keeps_wordings = true
 }

@@ -211,7 +211,7 @@ test "only a manager sets the demand" {
 test "once the upgrade is done, nobody changes what was once usable" {
   ids: Set<Text> = Set.of(["first"])
   var upgraded = staffed()
-  upgraded.finish_upgrade()
+  upgraded.finish_upgrades()
   expect who_may_from(
     upgraded,
     state => state.once_usable.put(("pump", "US"), Private("pump", ids)),

@@ -1,29 +1,6 @@
-// test/upgrade.stet and test/kept_wordings.stet try the whole upgrade, on data that earlier
-// programs saved.
-import ./leaflet { Leaflet }
-import ./samples { european, printed, pump, pump_with, saying }
-
-fn in_stock() -> List<Batch> { [Batch { id: "old", leaflet: european(), copies: 1 }] }
-
-test "bans that agree with their names change nothing" {
-  expect ruled_out(in_stock(), pump()).is_empty() and not changes_next_set(in_stock(), pump())
-}
-
-test "stock is only ruled out where it suited the country by name" {
-  var requirements = pump()
-  requirements.statements["other"] = saying("latex in fr", [], ["DE", "US"])
-  lost = ruled_out(in_stock(), requirements)
-  expect lost.keys() == ["DE"] and lost["DE"].keys() == ["old"]
-}
-
-test "the next set changes if a statement has forbidden words, or if only the stock does" {
-  var requirements = pump()
-  requirements.statements["other"] = saying("latex in fr", [], ["DE"])
-  expect changes_next_set([], requirements)
-
-  requirements.statements["latex"].translations["fr"].text = "nouveau"
-  expect changes_next_set(in_stock(), requirements) and not changes_next_set([], requirements)
-}
+// test/upgrade_kept_wordings.stet tries the whole upgrade, on data that the earlier program saved.
+import ../leaflet { Leaflet }
+import ../samples { european, printed, pump, pump_with, saying }
 
 fn stock_of(leaflets: [Leaflet]) -> List<Batch> {
   leaflets.map(leaflet => Batch { id: leaflet.id(), leaflet, copies: 1 })
