@@ -6,7 +6,7 @@ import web { Client }
 
 data Login is Json { name: Text, password: Text }
 data Joined is Json { token: Text }
-data Approval is Json { version: Int }
+pub data Approval is Json { version: Int }
 
 // Starts the server, and waits until it says that it's ready.
 pub fn start() -> exec.Child {
@@ -43,13 +43,4 @@ pub fn release(approver: Client, device: Str) -> json.Doc {
   reply =
     approver.post("/devices/{device}/revisions", :bytes("application/json", json.encode(approval)))
   json.parse(reply.body)
-}
-
-// Returns the reply's status.
-pub fn approve_version(approver: Client, device: Str, version: Int) -> Text {
-  approval = json.encode(Approval { version })
-  call = web.Request { method: "POST", body: :bytes("application/json", approval) }
-  :response(reply) =
-    approver.send("/devices/{device}/revisions", call) else panic("the server didn't reply")
-  "{reply.status}"
 }

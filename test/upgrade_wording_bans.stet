@@ -6,11 +6,11 @@
 //   counted after the last release, so no revision names it for US. The other isn't counted yet.
 // - "plain": US forbids "kids" itself.
 import exec
-import io
 import json
 import settings
 import web { Client }
-import ./helpers { approve_version, confirm, get, put, release, sign_in, start }
+import ./helpers { confirm, get, put, release, sign_in, start }
+import ./old_data { approve_old_plan, plan_of, start_on }
 
 const old_files = embed "before-wording-bans/data/"
 const old_replies: [u8] = embed "before-wording-bans/replies.json"
@@ -24,11 +24,6 @@ fn supply(client: Client, was: json.Node, code: Str) -> json.Doc {
 fn only_stock(was: json.Node, status: Str) -> Text {
   verdict = json.object().put("leaflet_id", was.at("leaflet_id").text()).put("status", status)
   "[{verdict.finish()}]"
-}
-
-// Approves the plan that the earlier program showed, and returns the reply's status.
-fn Team.approve_old_plan(self, was: json.Node) -> Text {
-  approve_version(@approver, was.at("id").text(), was.at("plan").at("version").int())
 }
 
 fn Team.check_shared(self, was: json.Node) {
@@ -54,7 +49,7 @@ fn Team.check_shared(self, was: json.Node) {
   nothing = `{"revision":1,"country":"US","demand":700,"status":"unusable","from_stock":[],"to_print":0,"unmet":700}`
   confirm("the share for US", share, nothing)
 
-  plan = get(@approver, "/devices/{device}/plan")
+  plan = plan_of(@approver, was)
   (irish, american) = (plan.at("leaflets").item(0), plan.at("leaflets").item(1))
   confirm("the next leaflet for IE", irish.at("id").text(), id)
   confirm("the stock's fate", plan.at("stock").item(0).at("action").text(), "keep")
@@ -62,7 +57,8 @@ fn Team.check_shared(self, was: json.Node) {
   confirm("the other leaflet's countries", american.at("countries").json(), `["US"]`)
   confirm("its lines", american.at("lines").json(), "1")
   confirm("whether it's new", american.at("needs_printing").json(), "true")
-  confirm("approving the plan that was reviewed", @approve_old_plan(was), "409")
+  confirm("the version", plan.at("version").json(), "{was.at("plan").at("version").int() + 1}")
+  confirm("approving the plan that was reviewed", approve_old_plan(@approver, was), "409")
 }
 
 fn Team.check_late(self, was: json.Node) {
@@ -78,20 +74,18 @@ fn Team.check_late(self, was: json.Node) {
 }
 
 fn Team.check_plain(self, was: json.Node) {
-  plan = get(@approver, "/devices/{was.at("id").text()}/plan")
+  plan = plan_of(@approver, was)
   as_before = was.at("plan").json().trim_suffix("}") + `,"lifted_bans":[]}`
   confirm("a plan that's unaffected", plan.root().json(), as_before)
   confirm("its supply", supply(@distributor, was, "US").root().json(), was.at("supply").json())
   demand = get(@manager, "/devices/{was.at("id").text()}/demand")
   confirm("its demand", demand.at("demand").json(), `{}`)
-  confirm("approving it", @approve_old_plan(was), "201")
+  confirm("approving it", approve_old_plan(@approver, was), "201")
 }
 
 fn main() {
-  io.make_folders("data")
-  for (name, bytes) in old_files { io.save("data/{name}", bytes) }
   (url, was) = (settings.url("URL") else panic("URL isn't set"), json.parse(old_replies))
-  var server = start()
+  var server = start_on(old_files)
   team = Team {
     manager: sign_in(url, "/login", "mia"),
     approver: sign_in(url, "/login", "ada"),
@@ -102,11 +96,11 @@ fn main() {
   team.check_shared(was.at("shared"))
 
   // Another start changes nothing more.
-  path: Url = "/devices/{was.at("shared").at("id").text()}/plan"
-  plan = get(team.approver, path)
+  plan = plan_of(team.approver, was.at("shared"))
   _ = exec.stop(server, :kill, 0s)
   server = start()
-  confirm("the plan after a restart", get(team.approver, path).root().json(), plan.root().json())
+  restarted = plan_of(team.approver, was.at("shared"))
+  confirm("the plan after a restart", restarted.root().json(), plan.root().json())
 
   team.check_late(was.at("late"))
   _ = exec.stop(server, :kill, 0s)

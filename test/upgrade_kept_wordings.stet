@@ -6,11 +6,11 @@
 // - "lifted": US forbade "kids", and now doesn't.
 // - "unaffected": US forbade "kids", which is now reworded and required nowhere.
 import exec
-import io
 import json
 import settings
 import web { Client }
-import ./helpers { approve_version, confirm, get, release, sign_in, start }
+import ./helpers { confirm, get, release, sign_in, start }
+import ./old_data { approve_old_plan, plan_of, start_on }
 
 const old_files = embed "before-kept-wordings/data/"
 const old_replies: [u8] = embed "before-kept-wordings/replies.json"
@@ -26,14 +26,6 @@ fn check_reads_as_before(approver: Client, was: json.Node) {
   for (name, path) in replies {
     confirm("the {name}", get(approver, path).root().json(), was.at(name).json())
   }
-}
-
-fn plan_of(approver: Client, was: json.Node) -> json.Doc {
-  get(approver, "/devices/{was.at("id").text()}/plan")
-}
-
-fn approve_old_plan(approver: Client, was: json.Node) -> Text {
-  approve_version(approver, was.at("id").text(), was.at("plan").at("version").int())
 }
 
 fn check_withdrawn(approver: Client, was: json.Node) {
@@ -58,10 +50,8 @@ fn check_reworded(approver: Client, was: json.Node) {
 }
 
 fn main() {
-  io.make_folders("data")
-  for (name, bytes) in old_files { io.save("data/{name}", bytes) }
   (url, was) = (settings.url("URL") else panic("URL isn't set"), json.parse(old_replies))
-  var server = start()
+  var server = start_on(old_files)
   approver = sign_in(url, "/login", "ada")
   for (name, status) in [
     ("withdrawn", "409"),
