@@ -10,7 +10,8 @@ import ./print_order { Basis, Share }
 import ./requirements { CountryCode, Requirements }
 import ./revision { Revision }
 import ./state { Holding, Role, Seat, State, row_value, is_loaded }
-import ./stock { Batch, Copies, Current, Supply }
+import ./status { Current, is_usable }
+import ./stock { Batch, Copies, Supply }
 
 pub type Permission =
   | see_device
@@ -164,7 +165,7 @@ pub fn Viewer.share(self, state: State, code: CountryCode) -> Share {
   prove identical(@read_current(state), some(basis.current))
   prove identical(@read_batches(state), basis.batches)
   prove every batch in basis.batches {
-    if stock.is_usable(batch.leaflet, basis.current, code) {
+    if is_usable(batch.leaflet, basis.current, code) {
       any shown in visible { identical(shown, batch) }
     }
   }

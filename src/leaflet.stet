@@ -72,6 +72,9 @@ pub fn Leaflet.served_among(self, rulebook: Rulebook, codes: [CountryCode]) -> L
     result.has(code) == (codes.has(code) and meets(self, rulebook.requirements, code))
   }
 
+  // For one country, the names often settle it before any wording is read.
+  if codes.size <= 1 { return codes.filter(code => @serves(rulebook, code)) }
+
   barred = @barred_in(rulebook)
   codes.filter(code => not barred.has(code) and @serves_by_name(rulebook.requirements, code))
 }

@@ -6,7 +6,8 @@ import ./print_order { Amount, Order, Run }
 import ./requirements { CountryCode, Language, Name, Requirements }
 import ./revision { Ban, Entry }
 import ./sheet { Block, Sheet }
-import ./stock { Disposition, Status, Verdict }
+import ./status { Status }
+import ./stock { Disposition, Verdict }
 
 // The replies of the plan and stock routes.
 pub data Plan is Json {
@@ -333,8 +334,7 @@ pub fn Model.check_order(self, order: Order) {
   for share in order.countries {
     code = share.country
     expect share.demand == @demand[code]
-    expect share.status.name
-      == (@issued_to(code).map(id => @status(id, code).name) else "not_released")
+    expect share.status == (@issued_to(code).map(id => @status(id, code)) else :not_released)
 
     ids = share.from_stock.map(amount => copy amount.leaflet_id)
     expect ids == Set.of(ids).keys().sorted()

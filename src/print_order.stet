@@ -3,9 +3,9 @@ import json { Json }
 import ./leaflet { Leaflet }
 import ./requirements { CountryCode, Name }
 import ./revision { Entry }
-import ./rulebook { Rulebook }
 import ./sharing { Fit, Lot, Need, Puzzle, Taken, is_sharing }
-import ./stock { Batch, Copies, Current, Reach, is_usable }
+import ./status { Current, Judge, Reach, Status, is_usable }
+import ./stock { Batch, Copies }
 
 // All that an order is made from. `entries` is a revision's set, and `contents` has its leaflets by
 // id. The order lists countries and stock in the order that they have here.
@@ -19,18 +19,15 @@ pub data Basis {
 
 pub data Order is Json { countries: List<Share>, print: List<Run>, left_over: List<Amount> }
 
-// How one country's demand is met.
+// How one country's demand is met. `status` is that of its own leaflet.
 pub data Share is Json {
   country: CountryCode,
   demand: Int,
-  status: Standing,
+  status: Status,
   from_stock: List<Amount>,
   to_print: Int,
   unmet: Int,
 }
-
-// The status of a country's own leaflet, if it has one.
-pub type Standing = usable | on_hold | unusable | not_released
 
 pub data Amount { leaflet_id: Text, copies: Int }
 pub data Run { leaflet_id: Text, paper: Name, copies: Int }
@@ -78,18 +75,11 @@ pub fn make(basis: Basis) -> Order {
 }
 
 // The country's entry in the order. `status` is that of its own leaflet.
-pub fn share_of(basis: Basis, code: CountryCode, status: stock.Status) -> Share {
+pub fn share_of(basis: Basis, code: CountryCode, status: Status) -> Share {
   claim result.country == code and is_honest(result, basis)
 
   if not basis.demand.has(code) {
-    return Share {
-      country: code,
-      demand: 0,
-      status: standing_for(status),
-      from_stock: [],
-      to_print: 0,
-      unmet: 0,
-    }
+    return Share { country: code, demand: 0, status, from_stock: [], to_print: 0, unmet: 0 }
   }
 
   order = make(basis)
@@ -180,7 +170,7 @@ spec fn is_need_of(need: Need, code: CountryCode, basis: Basis) -> Bool {
 // ## Who may use what
 
 // A country that has a demand, and the id of its own leaflet.
-data Market { code: CountryCode, demand: Copies, own_id: Text?, standing: Standing }
+data Market { code: CountryCode, demand: Copies, own_id: Text?, status: Status }
 
 // The puzzle has a need for each market, and a lot for each batch.
 fn survey(basis: Basis) -> (List<Market>, Puzzle) {
@@ -189,18 +179,18 @@ fn survey(basis: Basis) -> (List<Market>, Puzzle) {
   claim every at, market in result.0 {
     market.code == basis.demand.keys()[at]
       and market.demand == result.1.needs[at].copies
-      and (market.standing is :usable) == result.1.needs[at].can_print
+      and (market.status is :usable) == result.1.needs[at].can_print
   }
 
   Basis { demand, entries, contents, batches, current } = basis
-  (released, latest) = (Rulebook(current.released), Rulebook(current.latest))
+  judge = Judge(current)
   codes = demand.keys()
   issued = entries.map(entry => {
     wanting = entry.countries.filter(code => demand.has(code))
-    stock.reach(contents[entry.id], released, latest, wanting)
+    judge.reach(contents[entry.id], wanting)
   })
 
-  stocked = batches.map(batch => stock.reach(batch.leaflet, released, latest, codes))
+  stocked = batches.map(batch => judge.reach(batch.leaflet, codes))
   markets = codes.map(code => market_for(code, demand[code], entries, issued))
   needs = markets.map(market => need_for(market, batches, stocked))
   lots = batches.map(batch => {
@@ -212,14 +202,8 @@ fn survey(basis: Basis) -> (List<Market>, Puzzle) {
 
 fn market_for(code: CountryCode, demand: Copies, entries: [Entry], issued: [Reach]) -> Market {
   at = entries.find_where(entry => entry.countries.has(code))
-    else return Market { code, demand, own_id: none, standing: :not_released }
-  Market { code, demand, own_id: entries[at].id, standing: standing_for(issued[at].status(code)) }
-}
-
-table standing_for(status: stock.Status) -> Standing {
-  :usable   => :usable
-  :on_hold  => :on_hold
-  :unusable => :unusable
+    else return Market { code, demand, own_id: none, status: :not_released }
+  Market { code, demand, own_id: entries[at].id, status: issued[at].status(code) }
 }
 
 fn need_for(market: Market, batches: [Batch], stocked: [Reach]) -> Need {
@@ -227,7 +211,7 @@ fn need_for(market: Market, batches: [Batch], stocked: [Reach]) -> Need {
     fit_for(stocked[at].usable_in.has(market.code), market.own_id == batches[at].id)
   })
 
-  Need { copies: market.demand, can_print: market.standing is :usable, fits }
+  Need { copies: market.demand, can_print: market.status is :usable, fits }
 }
 
 table fit_for(is_usable: Bool, is_own: Bool) -> Fit {
@@ -240,11 +224,11 @@ table fit_for(is_usable: Bool, is_own: Bool) -> Fit {
 
 fn share_for(market: Market, taken: [Size], batches: [Batch]) -> Share {
   rest = market.demand - taken.sum()
-  to_print = if market.standing is :usable { rest } else { 0 }
+  to_print = if market.status is :usable { rest } else { 0 }
   Share {
     country: market.code,
     demand: market.demand,
-    status: market.standing,
+    status: market.status,
     from_stock: amounts(batches, taken),
     to_print,
     unmet: rest - to_print,

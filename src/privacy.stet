@@ -3,7 +3,8 @@
 import ./leaflet { Leaflet, meets }
 import ./requirements { CountryCode, Requirements, Wording }
 import ./rulebook { forbids_wording }
-import ./stock { Batch, Current }
+import ./status { Current }
+import ./stock { Batch }
 
 // Two devices look the same to a country's distributor if they agree on the revision's number, that
 // country's leaflet, its requirements and which of its own leaflets are in stock. So the reply says

@@ -9,7 +9,8 @@ import ./leaflet { Leaflet }
 import ./print_order { Basis }
 import ./requirements { Country, CountryCode, Name, Paper, Requirements, Statement, is_left_by }
 import ./revision { Proposal, Revision, equal_leaflet_is_right, gives_each_one, is_right }
-import ./stock { Batch, Copies, Current }
+import ./status { Current }
+import ./stock { Batch, Copies }
 
 pub type DeviceName = Text
   where not it.is_blank() and it.char_count() <= 200, "must have 1 to 200 characters"

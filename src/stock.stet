@@ -1,8 +1,9 @@
 // What may be done with leaflets that are already printed.
 import json { Json }
 import ./leaflet { Leaflet, meets }
-import ./requirements { CountryCode, Language, Name, Requirements }
+import ./requirements { CountryCode, Requirements }
 import ./rulebook { Rulebook }
+import ./status { Current, Judge, Status, is_usable }
 
 pub const max_copies = 1_000_000_000
 pub type Copies = Int where 1 <= it <= max_copies
@@ -69,56 +70,7 @@ table action_for(is_usable: Bool, is_in_set: Bool) -> Action {
   true  | false => :use_up
 }
 
-// ## Between revisions
-
-// The requirements as they were last released, and as the writers have them now.
-pub data Current { released: Requirements, latest: Requirements }
-
-pub type Status = usable | on_hold | unusable
-
-pub spec fn is_usable(leaflet: Leaflet, current: Current, code: CountryCode) -> Bool {
-  meets(leaflet, current.released, code) and meets(leaflet, current.latest, code)
-}
-
-fn status(leaflet: Leaflet, released: Rulebook, latest: Rulebook, code: CountryCode) -> Status {
-  claim (result is :usable)
-    == (meets(leaflet, released.requirements, code) and meets(leaflet, latest.requirements, code))
-
-  // An edit that no approver has seen can't condemn a leaflet.
-  claim (result is :unusable) == not meets(leaflet, released.requirements, code)
-
-  if not leaflet.serves(released, code) { return :unusable }
-  if leaflet.serves(latest, code) { :usable } else { :on_hold }
-}
-
-// Where one leaflet meets the released requirements, and where it meets the latest ones too.
-pub data Reach { approved_in: List<CountryCode>, usable_in: List<CountryCode> }
-
-// This is much faster than asking for the status in each of these countries.
-pub fn reach(
-  leaflet: Leaflet,
-  released: Rulebook,
-  latest: Rulebook,
-  codes: [CountryCode],
-) -> Reach {
-  claim every code: CountryCode {
-    result.approved_in.has(code)
-      == (codes.has(code) and meets(leaflet, released.requirements, code))
-  }
-
-  claim every code: CountryCode {
-    result.usable_in.has(code)
-      == (result.approved_in.has(code) and meets(leaflet, latest.requirements, code))
-  }
-
-  approved_in = leaflet.served_among(released, codes)
-  Reach { approved_in, usable_in: leaflet.served_among(latest, approved_in) }
-}
-
-pub fn Reach.status(self, code: CountryCode) -> Status {
-  if not @approved_in.has(code) { return :unusable }
-  if @usable_in.has(code) { :usable } else { :on_hold }
-}
+// ## What a distributor is told
 
 // The stock that a country's distributor may know of. `named` has the ids that were ever named for
 // that country, which stay listed so that the distributor hears when to stop.
@@ -160,72 +112,23 @@ pub fn supply(
   claim result.revision == revision and result.leaflet_id == leaflet_id
   claim identical(result.leaflet, leaflet)
   claim (result.status is :usable) == is_usable(leaflet, current, code)
+  claim result.status is not :not_released
+  claim every verdict in result.stock { verdict.status is not :not_released }
   claim result.stock.size == batches.size
   claim every at, batch in batches {
     result.stock[at].leaflet_id == batch.id
       and (result.stock[at].status is :usable) == is_usable(batch.leaflet, current, code)
   }
 
-  (released, latest) = (Rulebook(current.released), Rulebook(current.latest))
+  judge = Judge(current)
   Supply {
     revision,
     leaflet_id,
-    status: status(leaflet, released, latest, code),
+    status: judge.status(leaflet, code),
     leaflet,
     stock: batches.map(batch => Verdict {
       leaflet_id: batch.id,
-      status: status(batch.leaflet, released, latest, code),
+      status: judge.status(batch.leaflet, code),
     }),
-  }
-}
-
-// ## The harm that must never happen
-// These don't mention `meets`, so they would notice a mistake in it.
-
-pub proof fn a_banned_statement_is_never_shipped(
-  leaflet: Leaflet,
-  released: Rulebook,
-  latest: Rulebook,
-  code: CountryCode,
-  name: Name,
-) {
-  require latest.requirements.statements.get(name) is some(statement)
-    and statement.forbidden_in.has(code)
-  require leaflet.statements.has(name)
-  claim status(leaflet, released, latest, code) is not :usable
-}
-
-// A regulator reads the words, and never sees a name.
-pub proof fn banned_words_are_never_shipped(
-  leaflet: Leaflet,
-  released: Rulebook,
-  latest: Rulebook,
-  code: CountryCode,
-  banned_as: (Name, Language),
-  printed_as: (Name, Language),
-) {
-  require leaflet.statements.get(printed_as.0) is some(translations)
-    and translations.get(printed_as.1) is some(printed)
-    and latest.requirements.statements.get(banned_as.0) is some(statement)
-    and statement.forbidden_in.has(code)
-    and statement.translations.get(banned_as.1)?.text == printed.text
-  claim status(leaflet, released, latest, code) is not :usable
-}
-
-pub proof fn a_patient_can_read_each_warning(
-  leaflet: Leaflet,
-  released: Rulebook,
-  latest: Rulebook,
-  code: CountryCode,
-  name: Name,
-  language: Language,
-) {
-  require latest.requirements.needs_language(code, language)
-  require status(leaflet, released, latest, code) is :usable
-  claim if latest.requirements.statements.get(name) is some(warning)
-      and warning.required_in.has(code) {
-    leaflet.statements.get(name) is some(translations)
-      and translations.get(language) is some(printed)
-      and warning.translations.get(language)?.text == printed.text
   }
 }

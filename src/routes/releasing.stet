@@ -14,7 +14,8 @@ import ../requirements { Requirements }
 import ../revision { Ban, Entry, Proposal, Revision }
 import ../sheet { Sheet }
 import ../state { database, State }
-import ../stock { Current, Disposition }
+import ../status { Current }
+import ../stock { Disposition }
 
 pub fn add_routes(edit router: http.Router<Text>) {
   // Planning can take half a minute for a device that's at its quotas.

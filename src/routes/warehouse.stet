@@ -5,11 +5,10 @@ import server/http { Request, Response, SignedIn }
 import server/private_rows { Private }
 import server/verbs { Verbs }
 import ../access { Viewer }
-import ../leaflet { meets }
 import ../requirements { CountryCode }
-import ../rulebook { Rulebook }
 import ../state { database, Holding, State }
-import ../stock { Batch, Copies, Count, Current, Reach }
+import ../status { Judge, is_usable }
+import ../stock { Batch, Copies, Count }
 
 pub fn add_routes(edit router: http.Router<Text>) {
   router.write("PUT /devices/:device/stock/:id", count)
@@ -66,27 +65,28 @@ fn shelf(state: State, viewer: Viewer) -> List<BatchReply> {
         and viewer.current(state) returns some(current)
         and state.has_current(viewer.device(), current)
         and every code: CountryCode {
-          reply.usable_in.has(code) == stock.is_usable(leaflet, current, code)
+          reply.usable_in.has(code) == is_usable(leaflet, current, code)
         }
     }
   }
 
   // Only a released leaflet can be in stock.
   current = viewer.current(state) else return []
-  (released, latest) = (Rulebook(current.released), Rulebook(current.latest))
-  viewer.batches(state).map(batch => reply_for(batch, released, latest))
+  judge = Judge(current)
+  viewer.batches(state).map(batch => reply_for(batch, judge))
 }
 
-fn reply_for(batch: Batch, released: Rulebook, latest: Rulebook) -> BatchReply {
+fn reply_for(batch: Batch, judge: Judge) -> BatchReply {
   claim result.leaflet_id == batch.id
   claim every code: CountryCode {
-    result.usable_in.has(code)
-      == (meets(batch.leaflet, released.requirements, code)
-        and meets(batch.leaflet, latest.requirements, code))
+    result.usable_in.has(code) == is_usable(batch.leaflet, judge.current, code)
   }
 
-  codes = released.requirements.countries.keys()
-  Reach { approved_in, usable_in } = stock.reach(batch.leaflet, released, latest, codes)
-  on_hold_in = approved_in.filter(code => not usable_in.has(code))
-  BatchReply { leaflet_id: batch.id, copies: batch.copies, usable_in, on_hold_in }
+  reach = judge.reach(batch.leaflet, judge.current.released.countries.keys())
+  BatchReply {
+    leaflet_id: batch.id,
+    copies: batch.copies,
+    usable_in: reach.usable_in,
+    on_hold_in: reach.on_hold_in(),
+  }
 }

@@ -296,7 +296,7 @@ fn History.check_share(self, code: CountryCode, shares: [Share]) {
   share = json.decode<Share>(reply.body)
   nothing = Share { ..share, country: code, demand: 0, from_stock: [], to_print: 0, unmet: 0 }
   expect share == (shares.first_where(it => it.country == code) else nothing)
-  expect share.status.name == @model.status(id, code).name
+  expect share.status == @model.status(id, code)
   expect reply.int_at("revision") == @model.revisions.size
   expect share.from_stock.all(amount => @model.is_own(amount.leaflet_id, code))
 }
