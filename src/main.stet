@@ -12,6 +12,7 @@ import server/private_rows
 import server/saved_state
 import ./access
 import ./device_key
+import ./limits
 import ./privacy
 import ./routes/accounts
 import ./routes/devices
@@ -39,16 +40,10 @@ fn add_routes(edit router: http.Router<Text>) {
   accounts.add_routes(edit router)
   devices.add_routes(edit router)
   writing.add_routes(edit router)
-
-  // These may hold all of a device's stock, its requirements and a set. At the quotas, short texts
-  // can make that take nearly all of the usual 256 MiB.
-  router.with(http.Options { memory: 1 << 30 }, group => {
-    releasing.add_routes(edit group)
-    warehouse.add_routes(edit group)
-    ordering.add_routes(edit group)
-    distributing.add_routes(edit group)
-  })
-
+  releasing.add_routes(edit router)
+  warehouse.add_routes(edit router)
+  ordering.add_routes(edit router)
+  distributing.add_routes(edit router)
   router.health("/healthz", () => true)
 }
 
@@ -64,7 +59,7 @@ fn main() {
   port = settings.port("PORT") else 8080
   key = device_key.from_settings()
 
-  http_config = http.Config { max_body: 65_536, logged_params: ["device"] }
+  http_config = http.Config { max_body: limits.body_bytes, logged_params: ["device"] }
 
   // Check the settings first, since opening the data may upgrade it, and that can't be undone.
   http_config.validate(host)

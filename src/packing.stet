@@ -1,6 +1,7 @@
 // Divides countries among as few leaflets as it can. This is bin packing, except that some
 // countries can't share a bin, and that a passage (one statement in one language) is printed only
 // once however many of a bin's countries need it. Countries and passages are just numbers here.
+import ./limits
 
 pub data Puzzle {
   capacity: Int,
@@ -12,11 +13,7 @@ pub data Puzzle {
 // `is_fewest` is false if the search ran out of effort before it could rule out fewer groups.
 pub data Packing { groups: List<List<Size>>, is_fewest: Bool }
 
-// Effort is counted in steps and not in time, so that a puzzle always gets the same answer. An
-// approver relies on that to release the very plan that they reviewed.
-const usual_effort = 100_000_000
-
-pub fn pack(puzzle: Puzzle, effort: Int = usual_effort) -> Packing {
+pub fn pack(puzzle: Puzzle, effort: Int = limits.search_steps) -> Packing {
   var needed_by = List.filled(puzzle.lengths.size, List<Size>())
   for country, passages in puzzle.needs {
     for passage in passages { needed_by[passage].push(country) }

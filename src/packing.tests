@@ -76,7 +76,7 @@ test "it finds as few groups as trying every partition does" (seed: u32) {
 
 test "wherever the search stops, each country is in one group that works" (seed: u32) {
   puzzle = random_puzzle(seed)
-  for effort in [0, 200, 300, 500, usual_effort] {
+  for effort in [0, 200, 300, 500, limits.search_steps] {
     packing = pack(puzzle, effort)
     placed = packing.groups.flat_map(group => copy group).sorted()
     expect placed == List.filled_by(puzzle.needs.size, country => Size(country))

@@ -1,6 +1,7 @@
 // Chooses each country's leaflet. Countries that a leaflet in stock still serves keep to the stock,
 // and the others share as few new leaflets as possible.
 import ./leaflet { Leaflet, is_printable, meets }
+import ./limits
 import ./packing { Puzzle }
 import ./problems { Problem }
 import ./requirements { CountryCode, Language, Name, Requirements, Statement, Translation }
@@ -13,14 +14,11 @@ pub data Plan { assignments: List<Assignment>, is_fewest: Bool }
 
 pub data Blocked { problems: List<Problem> }
 
-// Leaflets repeat each other's texts, so a set can be far larger than its requirements.
-const max_set_bytes = 16_000_000
-
 // Where several leaflets in `stock` would do equally well, the earliest is used.
 pub fn plan(
   requirements: Requirements,
   stock: [read Leaflet],
-  max_bytes: Int = max_set_bytes,
+  max_bytes: Int = limits.set_bytes,
 ) -> Plan {
   claim if succeeds { is_sound(result.assignments, requirements, stock) }
 

@@ -1,5 +1,6 @@
 // Why a set of requirements can't be printed yet, in terms that a writer can act on.
 import json { Json }
+import ./limits
 import ./requirements { Country, CountryCode, Language, Name, Requirements }
 import ./rulebook { Rulebook }
 
@@ -17,8 +18,6 @@ pub data ForbiddenWording { country: CountryCode, statement: Name, language: Lan
 pub data TooLong { country: CountryCode, lines: Int, capacity: Int }
 pub Problem is Json { tag = :member("problem") }
 
-const max_listed = 200
-
 // Returns an empty list if each country could at least have a leaflet of its own.
 pub fn find(rulebook: Rulebook) -> List<Problem> {
   requirements = rulebook.requirements
@@ -26,10 +25,10 @@ pub fn find(rulebook: Rulebook) -> List<Problem> {
   var problems = List<Problem>()
   for code, country in requirements.countries {
     problems.append(of_country(rulebook, code, country))
-    if problems.size >= max_listed { break }
+    if problems.size >= limits.listed_problems { break }
   }
 
-  problems.truncate(max_listed)
+  problems.truncate(limits.listed_problems)
   problems
 }
 

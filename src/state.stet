@@ -6,6 +6,7 @@ import server/saved_state { Tx }
 import server/store
 import ./device_key { Permit }
 import ./leaflet { Leaflet }
+import ./limits { Quota }
 import ./print_order { Basis }
 import ./requirements { Country, CountryCode, Name, Paper, Requirements, Statement, is_left_by }
 import ./revision { Proposal, Revision, equal_leaflet_is_right, gives_each_one, is_right }
@@ -106,8 +107,7 @@ pub fn State.team(self, reader: Reader) -> List<(Text, Seat)> {
   @seats.all().under(reader.owner).to_list().map((((_, member), seat)) => (copy member, copy seat))
 }
 
-// One page of what `describe` makes of the ids of the member's devices. Any manager can seat them,
-// so there's no limit on how many they have.
+// One page of what `describe` makes of the ids of the member's devices.
 pub fn State.devices_of<T: Owned, E>(
   self,
   member: Str,
@@ -116,7 +116,12 @@ pub fn State.devices_of<T: Owned, E>(
 ) -> store.Page<T> {
   @seats
     .all_with_key(it => it.member, member)
-    .page(cursor, 1_000, ((device, _), _) => some(describe(device)), max_bytes: 1_000_000)
+    .page(
+      cursor,
+      limits.devices_per_page,
+      ((device, _), _) => some(describe(device)),
+      max_bytes: limits.device_page_bytes,
+    )
 }
 
 pub fn State.put_seat(edit self, device: Str, member: Str, take seat: Seat) {
@@ -322,40 +327,33 @@ fn raises_version<K: store.SavedKey, V: Copy + Owned + Equal>(
 }
 
 fn guard_quotas(before: State, after: State, edit tx: Tx) {
-  few_seats = stays_within(after.seats, before.seats, 1_000)
-  tx.guard_rule("seat quota", few_seats, message: "A team can have 1,000 members.")
+  guard_rows("seat quota", limits.seats, after.seats, before.seats, edit tx)
 
-  few_devices = after.devices.count_by(it => it.creator, tx.user_id) <= 1_000
-  tx.guard_rule("device quota", few_devices, message: "You can create 1,000 devices.")
+  few_devices = after.devices.count_by(it => it.creator, tx.user_id) <= limits.devices.most
+  tx.guard_rule("device quota", few_devices, message: limits.devices.message)
 
-  few_papers = stays_within(after.papers, before.papers, 100)
-  tx.guard_rule("paper quota", few_papers, message: "A device can have 100 papers.")
+  guard_rows("paper quota", limits.papers, after.papers, before.papers, edit tx)
+  guard_rows("country quota", limits.countries, after.countries, before.countries, edit tx)
+  guard_rows("statement quota", limits.statements, after.statements, before.statements, edit tx)
+  guard_rows("revision quota", limits.revisions, after.revisions, before.revisions, edit tx)
 
-  few_countries = stays_within(after.countries, before.countries, 250)
-  tx.guard_rule("country quota", few_countries, message: "A device can have 250 countries.")
-
-  few_statements = stays_within(after.statements, before.statements, 500)
-  tx.guard_rule("statement quota", few_statements, message: "A device can have 500 statements.")
-
-  few_revisions = stays_within(after.revisions, before.revisions, 10_000)
-  tx.guard_rule("revision quota", few_revisions, message: "A device can have 10,000 revisions.")
-
-  // What's released is kept for good, and one small request can add megabytes to it.
   short_history = after.history_bytes.all_changes(before.history_bytes, (_, _, bytes) => {
-    bytes is some(total) and total <= 1_000_000_000
+    bytes is some(total) and total <= limits.history_bytes.most
   })
 
-  tx.guard_rule("history quota", short_history, message: "A device's releases can take 1 GB.")
-
-  few_holdings = stays_within(after.holdings, before.holdings, 500)
-  tx.guard_rule("stock quota", few_holdings, message: "A device can have stock of 500 leaflets.")
+  tx.guard_rule("history quota", short_history, message: limits.history_bytes.message)
+  guard_rows("stock quota", limits.holdings, after.holdings, before.holdings, edit tx)
 }
 
-// Whether each device whose rows changed has at most `limit` of them.
-fn stays_within<K: store.SavedKey, V: Copy + Owned + Equal, By: store.Indexes<(Text, K), V>>(
+// Refuses the change if it leaves a device with more of these rows than the quota allows.
+fn guard_rows<K: store.SavedKey, V: Copy + Owned + Equal, By: store.Indexes<(Text, K), V>>(
+  name: Literal,
+  quota: Quota,
   after: store.Table<(Text, K), V, store.InMemory, By>,
   before: store.Table<(Text, K), V, store.InMemory, By>,
-  limit: Int,
-) -> Bool {
-  after.all_changes(before, ((device, _), _, _) => after.count_under(device) <= limit)
+  edit tx: Tx,
+) {
+  is_within =
+    after.all_changes(before, ((device, _), _, _) => after.count_under(device) <= quota.most)
+  tx.guard_rule(name, is_within, message: quota.message)
 }

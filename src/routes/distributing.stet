@@ -5,16 +5,19 @@ import json { Json }
 import server/http { Request, SignedIn }
 import server/verbs { Verbs }
 import ../access
+import ../limits
 import ../print_order { Share }
 import ../requirements { CountryCode }
 import ../state { database }
 import ../stock { Supply }
 
 pub fn add_routes(edit router: http.Router<Text>) {
-  router.read("GET /devices/:device/countries/:code/leaflet", show)
+  router.with(limits.more_memory, group => {
+    group.read("GET /devices/:device/countries/:code/leaflet", show)
+  })
 
   // This takes as long as the whole print order.
-  router.with(http.Options { time_limit: 2m }, group => {
+  router.with(limits.more_memory_and_time, group => {
     group.read("GET /devices/:device/countries/:code/share", show_share)
   })
 }

@@ -6,6 +6,7 @@ import server/http { Request, Response, SignedIn }
 import server/private_rows { Private }
 import server/verbs { Verbs }
 import ../access
+import ../limits
 import ../print_order { Order }
 import ../requirements { CountryCode }
 import ../state { database }
@@ -14,9 +15,7 @@ import ../stock { Copies, Count }
 pub fn add_routes(edit router: http.Router<Text>) {
   router.write("PUT /devices/:device/demand/:code", set_demand)
   router.read("GET /devices/:device/demand", show_demand)
-
-  // This takes several seconds for a device that's at its quotas.
-  router.with(http.Options { time_limit: 2m }, group => {
+  router.with(limits.more_memory_and_time, group => {
     group.read("GET /devices/:device/print-order", show_order)
   })
 }

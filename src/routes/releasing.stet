@@ -7,6 +7,7 @@ import server/saved_state { Tx }
 import server/verbs { Verbs }
 import ../access { Viewer }
 import ../leaflet { Leaflet, upholds_bans }
+import ../limits
 import ../planner { Blocked }
 import ../print_order { Basis, Order }
 import ../problems { Problem }
@@ -18,17 +19,18 @@ import ../status { Current }
 import ../stock { Disposition }
 
 pub fn add_routes(edit router: http.Router<Text>) {
-  // Planning can take half a minute for a device that's at its quotas.
-  router.with(http.Options { time_limit: 2m }, group => {
+  router.with(limits.more_memory_and_time, group => {
     group.read("GET /devices/:device/plan", show_plan)
     group.read("GET /devices/:device/plan/print-order", show_preview)
     group.write("POST /devices/:device/revisions", release)
   })
 
-  router.read("GET /devices/:device/revisions", list_revisions)
-  router.read("GET /devices/:device/revisions/:number", show_revision)
-  router.read("GET /devices/:device/leaflets/:id", show_leaflet)
-  router.read("GET /devices/:device/leaflets/:id/sheet", show_sheet)
+  router.with(limits.more_memory, group => {
+    group.read("GET /devices/:device/revisions", list_revisions)
+    group.read("GET /devices/:device/revisions/:number", show_revision)
+    group.read("GET /devices/:device/leaflets/:id", show_leaflet)
+    group.read("GET /devices/:device/leaflets/:id/sheet", show_sheet)
+  })
 }
 
 // ## The plan
@@ -226,7 +228,7 @@ fn list_revisions(
   database.read(request, state => {
     viewer = access.viewer_for(state, caller, device, :see_everything)
     newest_first = state.revisions.all().under(device).reversed()
-    page = newest_first.page(wanted.from, 20, ((_, number), _) => {
+    page = newest_first.page(wanted.from, limits.revisions_per_page, ((_, number), _) => {
       reply_for(number, try viewer.revision(state, number))
     })
 

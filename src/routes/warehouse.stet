@@ -5,22 +5,18 @@ import server/http { Request, Response, SignedIn }
 import server/private_rows { Private }
 import server/verbs { Verbs }
 import ../access { Viewer }
+import ../limits
 import ../requirements { CountryCode }
 import ../state { database, Holding, State }
 import ../status { Judge, is_usable }
 import ../stock { Batch, Copies, Count }
 
 pub fn add_routes(edit router: http.Router<Text>) {
-  router.write("PUT /devices/:device/stock/:id", count)
-
-  // This takes several seconds for a device that's at its quotas.
-  router.with(http.Options { time_limit: 2m }, group => {
+  router.with(limits.more_memory, group => group.write("PUT /devices/:device/stock/:id", count))
+  router.with(limits.more_memory_and_time, group => {
     group.read("GET /devices/:device/stock", list)
   })
 }
-
-// A plan reads every leaflet that's in stock.
-const max_stock_bytes = 48_000_000
 
 fn count(caller: SignedIn<Text>, request: Request, device: Str, id: Str, new: Count) -> Response {
   database.write(request, caller, (state, tx) => {
@@ -35,8 +31,8 @@ fn count(caller: SignedIn<Text>, request: Request, device: Str, id: Str, new: Co
       state.holdings.remove((device, id))
     }
 
-    if viewer.holdings(state).values().sum(holding => holding.weight) > max_stock_bytes {
-      fail error.conflict("The leaflets in stock can take 48 MB.", code: "too_much_text")
+    if viewer.holdings(state).values().sum(holding => holding.weight) > limits.stock_bytes.most {
+      fail error.conflict("{limits.stock_bytes.message}", code: "too_much_text")
     }
 
     http.empty(204)

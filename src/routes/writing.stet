@@ -8,6 +8,7 @@ import server/http { Request, Response, SignedIn }
 import server/private_rows { Private }
 import server/verbs { Verbs }
 import ../access
+import ../limits
 import ../requirements {
   Country, CountryCode, Language, Languages, Lines, Name, Paper, Requirements, Statement,
   Translation,
@@ -21,7 +22,7 @@ pub fn add_routes(edit router: http.Router<Text>) {
   router.write("PUT /devices/:device/countries/:code", put_country)
   router.write("DELETE /devices/:device/countries/:code", remove_country)
   router.write("DELETE /devices/:device/statements/:name", remove_statement)
-  router.with(http.Options { max_body: 1_000_000 }, group => {
+  router.with(limits.statement_body, group => {
     group.write("PUT /devices/:device/statements/:name", put_statement)
   })
 }
@@ -105,8 +106,6 @@ fn remove_country(
 
 // ## Statements
 
-const max_text_bytes = 8_000_000
-
 // Neither list has a default, so that leaving one out of an edit can't lift a ban.
 data NewStatement is Json {
   translations: Map<Language, Translation>,
@@ -125,7 +124,7 @@ fn put_statement(
     current = access.editor_for(state, tx, device, :change_requirements).requirements(state)
     statement = new.checked(current.countries)
     if not has_room(current, name, statement) {
-      fail error.conflict("A device's statements can take 8 MB.", code: "too_much_text")
+      fail error.conflict("{limits.statement_bytes.message}", code: "too_much_text")
     }
 
     state.statements.put((device, name), Private(device, statement))
@@ -139,7 +138,8 @@ fn has_room(take current: Requirements, name: Name, statement: Statement) -> Boo
   weight_before = current.statement_weight(name)
   current.statements[name] = statement
   current.statement_weight(name) <= weight_before
-    or current.statements.map((other, _) => current.statement_weight(other)).sum() <= max_text_bytes
+    or current.statements.map((other, _) => current.statement_weight(other)).sum()
+      <= limits.statement_bytes.most
 }
 
 fn NewStatement.checked(self, countries: Map<CountryCode, Country>) -> Statement {
