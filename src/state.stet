@@ -1,5 +1,5 @@
 // The stored data, and the rules that every change to it has to follow.
-part releases
+part state/releases, state/terms
 
 import server/private_rows { Private, Reader }
 import server/saved_state { Tx }
