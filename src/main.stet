@@ -17,7 +17,9 @@ import ./privacy
 import ./routes/accounts
 import ./routes/devices
 import ./routes/distributing
+import ./routes/leaflets
 import ./routes/ordering
+import ./routes/planning
 import ./routes/releasing
 import ./routes/warehouse
 import ./routes/writing
@@ -40,7 +42,9 @@ fn add_routes(edit router: http.Router<Text>) {
   accounts.add_routes(edit router)
   devices.add_routes(edit router)
   writing.add_routes(edit router)
+  planning.add_routes(edit router)
   releasing.add_routes(edit router)
+  leaflets.add_routes(edit router)
   warehouse.add_routes(edit router)
   ordering.add_routes(edit router)
   distributing.add_routes(edit router)
